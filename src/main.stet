@@ -1,15 +1,35 @@
+// Reads the command line and the plan, and writes the results. No other module uses ports.
 import cli
-import time
+import io
+import system
+import ./plan_file
 import ./report
 import ./sun
 
-// Says when the sun is up.
-data Options { latitude: sun.Latitude, date: time.Date }
+// Follows a day of shadows across a playground.
+data Options { plan: cli.File }
 
-Options is cli.Cli
+Options is cli.Cli { plan as "PLAN" }
+
+data Failure { exit_code: u8, message: Text }
+
+fn bad_input(message: Str) -> Failure { Failure { exit_code: 2, message } }
+fn lost_output(message: Str) -> Failure { Failure { exit_code: 3, message } }
+
+fn run(options: Options) {
+  text = io.read_text(options.plan.path()) catch e { fail bad_input("{e}") }
+  playground = plan_file.read(text) catch e { fail bad_input("{options.plan.text()}: {e.message}") }
+
+  samples = sun.daylight(playground.latitude, playground.date, playground.noon)
+  summary = report.heading(playground) + report.daylight(samples)
+  io.write_stdout(summary) catch e { fail lost_output("{e}") }
+}
 
 fn main() -> u8 {
   options = cli.read<Options>("shadows") catch e { return cli.report(e) }
-  Console.print(report.daylight(sun.daylight(options.latitude, options.date, 720)).trim_end())
+  run(options) catch failure {
+    return io.report(failure.exit_code, "shadows: {system.unquoted_line(failure.message)}")
+  }
+
   0
 }

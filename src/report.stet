@@ -1,10 +1,23 @@
 // The text that the command prints.
+import printf
+import time
 import ./clock { time_text }
+import ./plan { Plan }
 import ./sun { Sample }
 
 // From the start of one minute to the end of another.
 fn span_text(first: clock.Minute, last: clock.Minute) -> Text {
   "{time_text(first)} to {time_text(last + 1)}"
+}
+
+pub fn date_and_latitude(playground: Plan) -> Text {
+  date = playground.date
+  side = if playground.latitude < 0.0 { "south" } else { "north" }
+  "{date.day} {time.month_names[date.month - 1]} {date.year}, {playground.latitude.abs()}° {side}"
+}
+
+pub fn heading(playground: Plan) -> Text {
+  "{printf.replace_control_chars(playground.title)}, {date_and_latitude(playground)}\n"
 }
 
 pub fn daylight(samples: [Sample]) -> Text {

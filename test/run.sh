@@ -2,4 +2,5 @@
 # Runs the built program, $PROGRAM, in an empty folder.
 set -eu
 
-"$PROGRAM" --latitude 51.5 --date 2027-06-21 | grep -q '984 minutes'
+cp "$(dirname "$0")/../examples/maple-street.txt" plan.txt
+"$PROGRAM" plan.txt | grep -q '984 minutes'

@@ -1,0 +1,43 @@
+// A playground, and what stands in and around it.
+import time
+import ./clock
+import ./measure { Extent, Length, Point, Rect }
+import ./sun
+
+// In degrees.
+pub type Bearing = F64 where -360.0 <= it <= 360.0
+
+pub data Plan {
+  title: Text,
+  latitude: sun.Latitude,
+  date: time.Date,
+  noon: clock.Minute,  // When the clock has the sun at its highest.
+  north: Bearing,      // How far clockwise north is from the top of the plan.
+  ground: Extent,
+  obstacles: List<Obstacle>,
+}
+
+pub data Obstacle { name: Text, height: Length, shape: Shape }
+pub type Shape = building(Rect) | wall(Wall) | tree(Tree)
+
+// The line from `start` to `end` runs along the middle of the wall.
+pub data Wall { start: Point, end: Point, thickness: Length } where start != end
+
+// `radius` is the treetop's, and `trunk` is a diameter.
+pub data Tree { centre: Point, radius: Length, trunk: Length }
+
+// The clear height that people need under a treetop.
+pub const headroom = 2000
+
+// How high the bottom of the treetop is. A treetop is a ball, which is flattened if it would
+// otherwise come down into both the headroom and the lower half of the tree.
+pub fn Tree.underside(self, height: Length) -> Int {
+  max(height - 2 * @radius, min(headroom, height / 2))
+}
+
+test "a treetop is a ball if there's room, and is flattened if not" {
+  tree = Tree { centre: Point { x: 0, y: 0 }, radius: 3000, trunk: 400 }
+  expect tree.underside(10_000) == 4000
+  expect tree.underside(each(7000, 4000)) == 2000
+  expect tree.underside(3000) == 1500
+}

@@ -1,0 +1,128 @@
+// Reads a plan from the text that README.md describes.
+import time
+import ./clock
+import ./measure { Extent, Length, Point, Rect }
+import ./plan { Bearing, Obstacle, Plan, Shape, Tree, Wall }
+import ./sun
+
+const default_wall_thickness = 200
+const default_trunk = 400
+const midday = 12 * 60
+
+// What's wrong with a plan, in words for its author.
+pub data Mistake { message: Text }
+
+fn mistake(message: Str) -> Mistake { Mistake { message } }
+
+// Named values, such as "height 7". Each is removed as it's read, so what's left was misspelled.
+type Fields { unread: Map<Text, Text> = Map() }
+
+fn Fields.add(edit self, name: Str, value: Str) {
+  if @unread.has(name) { fail mistake("{name} is given twice") }
+  @unread[name] = value
+}
+
+fn Fields.optional<T: Plain>(edit self, name: Str, wanted: Str, read: fn(Str) -> T?) -> T? {
+  text = try @unread.swap_remove(name)
+  read(text) else fail mistake("{name} should be {wanted}, not \"{text}\"")
+}
+
+fn Fields.required<T: Plain>(edit self, name: Str, wanted: Str, read: fn(Str) -> T?) -> T {
+  @optional(name, wanted, read) else fail mistake("{name} is missing. It should be {wanted}")
+}
+
+const a_length = "metres from 0.001 to 10000, such as 2.5"
+
+fn Fields.length(edit self, name: Str) -> Length { @required(name, a_length, measure.read_length) }
+
+fn Fields.length_or(edit self, name: Str, usual: Length) -> Length {
+  @optional(name, a_length, measure.read_length) else usual
+}
+
+fn Fields.point(edit self, name: Str) -> Point {
+  @required(name, "X,Y in metres from -10000 to 10000, such as 12,3.5", measure.read_point)
+}
+
+fn Fields.extent(edit self, name: Str) -> Extent {
+  @required(name, "WIDTHxDEPTH in metres up to 10000, such as 30x20", measure.read_extent)
+}
+
+type Kind = building | wall | tree
+
+fn read_shape(kind: Kind, edit fields: Fields) -> Shape {
+  match kind {
+    :building => {
+      corner = fields.point("at")
+      size = fields.extent("size")
+      :building(Rect { left: corner.x, bottom: corner.y, width: size.width, depth: size.depth })
+    }
+    :wall => {
+      start = fields.point("from")
+      end = fields.point("to")
+      if start == end { fail mistake("the wall ends where it starts") }
+      :wall(Wall { start, end, thickness: fields.length_or("thickness", default_wall_thickness) })
+    }
+    :tree => {
+      centre = fields.point("at")
+      radius = fields.length("radius")
+      trunk = fields.length_or("trunk", min(default_trunk, radius))
+      if trunk > 2 * radius { fail mistake("the trunk is wider than the treetop") }
+      :tree(Tree { centre, radius, trunk })
+    }
+  }
+}
+
+// Reads what follows the kind, such as "Old oak: at 5,5 radius 3 height 9".
+fn read_obstacle(kind: Kind, text: Str) -> Obstacle {
+  (name, after_name) = text.cut_last(':')
+  if name.is_blank() or after_name is none {
+    fail mistake("a {kind.name} needs a name, and then a colon")
+  }
+
+  var fields = Fields {}
+  for pair in (after_name else "").words().list().chunks(2) {
+    [field, value] = pair else fail mistake("\"{pair[0]}\" has no value after it")
+    fields.add(field, value)
+  }
+
+  shape = read_shape(kind, edit fields)
+  height = fields.length("height")
+  if fields.unread.keys() is [extra, ..] { fail mistake("a {kind.name} has no \"{extra}\"") }
+  Obstacle { name: name.trim(), height, shape }
+}
+
+type Setting = title | latitude | date | noon | north | ground
+
+fn read_line(line: Str, edit settings: Fields, edit obstacles: List<Obstacle>) {
+  [word, ..] = line.words().list() else return
+  if word.starts_with("#") { return }
+  rest = line.trim().trim_prefix(word).trim()
+  if Kind.from_name(word) is some(kind) { return obstacles.push(read_obstacle(kind, rest)) }
+  if Setting.from_name(word) is not none { return settings.add(word, rest) }
+
+  known = Setting.all.map(setting => setting.name) + Kind.all.map(kind => kind.name)
+  fail mistake("\"{word}\" should be one of {known.join(", ")}")
+}
+
+fn read_latitude(text: Str) -> sun.Latitude? { sun.Latitude.of(try text.to_float()) }
+fn read_bearing(text: Str) -> Bearing? { Bearing.of(try text.to_float()) }
+fn read_minute(text: Str) -> clock.Minute? { clock.Minute.of(try clock.read_time(text)) }
+
+pub fn read(text: Str) -> Plan {
+  var settings = Fields {}, obstacles = List<Obstacle>()
+  for index, line in text.trim_prefix("\u{feff}").lines() {
+    read_line(line, edit settings, edit obstacles) catch e {
+      fail mistake("line {index + 1}: {e.message}")
+    }
+  }
+
+  Plan {
+    title: settings.unread.swap_remove("title") else "Shadows across the playground",
+    latitude: settings.required("latitude", "degrees from -90 to 90", read_latitude),
+    date: settings.required("date", "a date such as 2027-06-21", date => time.Date.read(date)),
+    noon: settings.optional("noon", "a time such as 13:05", read_minute) else midday,
+    north: settings.optional("north", "degrees from -360 to 360", read_bearing) else 0.0,
+    ground: settings.extent("ground"),
+    obstacles,
+  }
+}

@@ -1,0 +1,87 @@
+import random
+
+const heading = "latitude 51.5\ndate 2027-06-21\nground 30x20\n"
+
+const whole = """
+  # A comment
+  title Corner park
+  latitude -33.9
+  date 2027-12-21
+  noon 13:05
+  north -20
+  ground 30x20.5
+
+  building Hall #2: east: at -1,2 size 10x6 height 7
+    wall Fence: height 1.8 from 0,0 to 30,1 thickness 0.05
+  tree Oak: at 15,10 radius 3.5 height 9
+  """
+
+test "a plan with every kind of line" {
+  expect read(each(whole, "\u{feff}{whole.replace("\n", "\r\n")}")) == Plan {
+    title: "Corner park",
+    latitude: -33.9,
+    date: time.Date { year: 2027, month: 12, day: 21 },
+    noon: 785,
+    north: -20.0,
+    ground: Extent { width: 30_000, depth: 20_500 },
+    obstacles: [
+      Obstacle {
+        name: "Hall #2: east",
+        height: 7000,
+        shape: :building(Rect { left: -1000, bottom: 2000, width: 10_000, depth: 6000 }),
+      },
+      Obstacle {
+        name: "Fence",
+        height: 1800,
+        shape: :wall(Wall {
+          start: Point { x: 0, y: 0 },
+          end: Point { x: 30_000, y: 1000 },
+          thickness: 50,
+        }),
+      },
+      Obstacle {
+        name: "Oak",
+        height: 9000,
+        shape: :tree(Tree { centre: Point { x: 15_000, y: 10_000 }, radius: 3500, trunk: 400 }),
+      },
+    ],
+  }
+}
+
+test "unless it says otherwise, a plan has north at the top and keeps sun time" {
+  expect read(heading).north == 0.0 and read(heading).noon == 720
+}
+
+fn complaint(text: Str) -> Text {
+  _ = read(text) catch e { return e.message }
+  "no complaint"
+}
+
+test "a mistake in a line is reported with its number" {
+  (line, message) = each(
+    ("date 2027-06-22", "date is given twice"),
+    ("tree at 1,1", "a tree needs a name, and then a colon"),
+    ("tree Oak: at 1,1 radius 2 height", "\"height\" has no value after it"),
+    ("tree Oak: at 1,1 radius 2", "height is missing. It should be {a_length}"),
+    ("tree Oak: at 1,1 radius 0 height 5", "radius should be {a_length}, not \"0\""),
+    ("tree Oak: at 1,1 radius 2 height 5 trunc 1", "a tree has no \"trunc\""),
+    ("tree Oak: at 1,1 radius 2 height 5 trunk 5", "the trunk is wider than the treetop"),
+    ("wall Fence: from 1,1 to 1,1 height 2", "the wall ends where it starts"),
+  )
+
+  expect complaint("{heading}{line}") == "line 4: {message}"
+}
+
+test "a mistake in a setting names it" {
+  expect complaint("") == "latitude is missing. It should be degrees from -90 to 90"
+  expect complaint("latitude {each("90.1", "nan", "51N")}").starts_with("latitude should be")
+  expect complaint("latitude 0\ndate 2027-02-29").starts_with("date should be")
+  expect complaint("{heading}noon 24:00").starts_with("noon should be")
+  expect complaint("shed Hut: at 1,1").starts_with("line 1: \"shed\" should be one of title, ")
+}
+
+test "a damaged plan is read or refused, and never crashes the reader" (seed: u32) {
+  var rng = random.new(seed), bytes = copy whole.bytes
+  for _ in 0..3 { bytes[rng.below(bytes.size)] = " \n:,x-.09e#"[rng.below(11)] }
+  _ = complaint(bytes.utf8_lossy())
+}
