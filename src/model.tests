@@ -1,0 +1,85 @@
+// A slow model of shade, which follows a ray from the ground toward the sun, and random obstacles
+// to try it on. It shares no geometry with the program.
+import random
+import ./measure { Point, Rect }
+import ./plan { Obstacle, Tree, Wall }
+import ./sun
+
+// It starts on the ground at x, y.
+pub data Ray { x: F64, y: F64, dx: F64, dy: F64, dz: F64 }
+
+pub fn ray_to_sun(x: F64, y: F64, direction: sun.Direction, north: F64) -> Ray {
+  (sin, cos) = (north.to_radians().sin(), north.to_radians().cos())
+  dx = direction.east * cos + direction.north * sin
+  dy = direction.north * cos - direction.east * sin
+  Ray { x, y, dx, dy, dz: direction.up }
+}
+
+// Each slab is where the ray starts, how fast it moves, and the lowest and highest that's inside.
+fn meets_all(slabs: [(F64, F64, F64, F64)]) -> Bool {
+  var enters = 0.0, leaves = F64.infinity()
+  for (start, speed, low, high) in slabs {
+    (one, other) = ((low - start) / speed, (high - start) / speed)
+    enters = max(enters, min(one, other))
+    leaves = min(leaves, max(one, other))
+  }
+
+  enters <= leaves
+}
+
+fn meets_wall(ray: Ray, wall: Wall, height: F64, margin: F64) -> Bool {
+  (run, rise) = (F64(wall.end.x - wall.start.x), F64(wall.end.y - wall.start.y))
+  length = run.hypot(rise)
+  (cos, sin) = (run / length, rise / length)
+  (x, y) = (ray.x - F64(wall.start.x), ray.y - F64(wall.start.y))
+  half = F64(wall.thickness) / 2.0 + margin
+  meets_all([
+    (x * cos + y * sin, ray.dx * cos + ray.dy * sin, -margin, length + margin),
+    (y * cos - x * sin, ray.dy * cos - ray.dx * sin, -half, half),
+    (0.0, ray.dz, 0.0, height),
+  ])
+}
+
+fn meets_tree(ray: Ray, tree: Tree, height: measure.Length, margin: F64) -> Bool {
+  (x, y) = (ray.x - F64(tree.centre.x), ray.y - F64(tree.centre.y))
+  middle = F64(height + tree.underside(height)) / 2.0
+  passes = -(x * ray.dx + y * ray.dy) / (ray.dx * ray.dx + ray.dy * ray.dy)
+  gap = (x + passes * ray.dx).hypot(y + passes * ray.dy)
+  if -margin <= passes <= middle / ray.dz and gap <= F64(tree.trunk) / 2.0 + margin { return true }
+
+  // Heights are scaled so that the treetop is a ball.
+  scale = F64(tree.radius) / (F64(height) - middle)
+  (z, dz) = (-middle * scale, ray.dz * scale)
+  nearest = -(x * ray.dx + y * ray.dy + z * dz) / (ray.dx * ray.dx + ray.dy * ray.dy + dz * dz)
+  distance = (x + nearest * ray.dx).hypot(y + nearest * ray.dy).hypot(z + nearest * dz)
+  distance <= F64(tree.radius) + margin
+}
+
+// Whether the ray meets the obstacle, after that has grown sideways by `margin` millimetres.
+pub fn meets(ray: Ray, obstacle: Obstacle, margin: F64 = 0.0) -> Bool {
+  match obstacle.shape {
+    :building(rect) => meets_all([
+      (ray.x, ray.dx, F64(rect.left) - margin, F64(rect.left + rect.width) + margin),
+      (ray.y, ray.dy, F64(rect.bottom) - margin, F64(rect.bottom + rect.depth) + margin),
+      (0.0, ray.dz, 0.0, F64(obstacle.height)),
+    ])
+    :wall(wall) => meets_wall(ray, wall, F64(obstacle.height), margin)
+    :tree(tree) => meets_tree(ray, tree, obstacle.height, margin)
+  }
+}
+
+// Something in or near the square from 0,0 to 8,8, which is a whole number of `unit`s in size.
+pub fn random_obstacle(edit rng: random.Rng, unit: Int = 1) -> Obstacle {
+  var numbers = List<Int>()
+  for _ in 0..5 { numbers.push((1 + rng.below(4000 / unit)) * unit) }
+  [x, y, width, depth, height] = numbers else panic("there are five")
+  at = Point { x: 3 * x - 2000, y: 3 * y - 2000 }
+  end = Point { x: at.x + 2 * width - 4000, y: at.y + 2 * depth - 4000 }
+  shape: plan.Shape = match rng.below(3) {
+    0 if end != at => :wall(Wall { start: at, end, thickness: 100 + 100 * rng.below(6) })
+    1 => :tree(Tree { centre: at, radius: width, trunk: min(width, 500) })
+    else => :building(Rect { left: at.x, bottom: at.y, width, depth })
+  }
+
+  Obstacle { name: "Thing", height: 3 * height, shape }
+}
