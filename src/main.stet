@@ -2,14 +2,12 @@
 import cli
 import io
 import system
+import ./grid { Grid }
+import ./options { Options }
 import ./plan_file
 import ./report
 import ./sun
-
-// Follows a day of shadows across a playground.
-data Options { plan: cli.File }
-
-Options is cli.Cli { plan as "PLAN" }
+import ./sun_map { SunMap }
 
 data Failure { exit_code: u8, message: Text }
 
@@ -20,8 +18,13 @@ fn run(options: Options) {
   text = io.read_text(options.plan.path()) catch e { fail bad_input("{e}") }
   playground = plan_file.read(text) catch e { fail bad_input("{options.plan.text()}: {e.message}") }
 
+  cells = Grid.over(playground.ground, options.cell.length) else fail bad_input(
+    "the ground has over {grid.max_cells.with_commas()} cells. Use a larger --cell"
+  )
+
   samples = sun.daylight(playground.latitude, playground.date, playground.noon)
-  summary = report.heading(playground) + report.daylight(samples)
+  day = SunMap.of(playground, cells, samples)
+  summary = report.heading(playground) + report.daylight(samples) + report.sunniest_ground(day)
   io.write_stdout(summary) catch e { fail lost_output("{e}") }
 }
 

@@ -21,6 +21,7 @@ fn refused(message: Str) -> CommandResult {
 const yard_summary = """
   Yard, 21 June 2027, 51.5° north
   The sun is up from 03:48 to 20:12 (984 minutes), and reaches 62°.
+  The sunniest ground has 984 minutes of sun and 0 of shade.
 
   """
 
@@ -35,5 +36,13 @@ test "a plan that's missing or wrong is refused" with scenarios {
     expect run_command("park") == refused("\"park\": no such file or folder")
     write_file("park", "{yard}\nground 1x1")
     expect run_command("park") == refused("park: line 7: ground is given twice")
+  })
+}
+
+test "a cell size that can't be used is refused" with scenarios {
+  with_yard(() => {
+    expect run_command("yard --cell 0").exit_code == 2
+    expect run_command("yard --cell 0.001")
+      == refused("the ground has over 4,000,000 cells. Use a larger --cell")
   })
 }

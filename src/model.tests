@@ -1,8 +1,9 @@
 // A slow model of shade, which follows a ray from the ground toward the sun, and random obstacles
 // to try it on. It shares no geometry with the program.
 import random
-import ./measure { Point, Rect }
-import ./plan { Obstacle, Tree, Wall }
+import time
+import ./measure { Extent, Point, Rect }
+import ./plan { Obstacle, Plan, Tree, Wall }
 import ./sun
 
 // It starts on the ground at x, y.
@@ -82,4 +83,30 @@ pub fn random_obstacle(edit rng: random.Rng, unit: Int = 1) -> Obstacle {
   }
 
   Obstacle { name: "Thing", height: 3 * height, shape }
+}
+
+// Up to four obstacles on about 8 by 7 metres, anywhere on Earth and on any day.
+pub fn random_plan(edit rng: random.Rng) -> Plan {
+  var obstacles = List<Obstacle>()
+  for number in 0..rng.below(5) {
+    obstacles.push(Obstacle { ..random_obstacle(edit rng), name: "Thing {number}" })
+  }
+
+  Plan {
+    title: "Somewhere",
+    latitude: rng.float() * 180.0 - 90.0,
+    date: time.Date.from_day_number(20_000 + rng.below(365)),
+    noon: 660 + rng.below(180),
+    north: rng.float() * 360.0,
+    ground: Extent { width: 7500 + 100 * rng.below(10), depth: 6500 + 100 * rng.below(10) },
+    obstacles,
+  }
+}
+
+// How many of the samples have one of the plan's obstacles between the sun and this point.
+pub fn shaded_minutes(playground: Plan, samples: [sun.Sample], x: Int, y: Int) -> Int {
+  samples.count(sample => {
+    ray = ray_to_sun(F64(x), F64(y), sample.sun, playground.north)
+    playground.obstacles.any(obstacle => meets(ray, obstacle))
+  })
 }

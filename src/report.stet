@@ -4,6 +4,7 @@ import time
 import ./clock { time_text }
 import ./plan { Plan }
 import ./sun { Sample }
+import ./sun_map { SunMap }
 
 // From the start of one minute to the end of another.
 fn span_text(first: clock.Minute, last: clock.Minute) -> Text {
@@ -30,4 +31,9 @@ pub fn daylight(samples: [Sample]) -> Text {
 
   highest = samples[samples.size / 2].sun.elevation()
   "The sun is up {span} ({samples.size} minutes), and reaches {highest.to_fixed(0)}°.\n"
+}
+
+pub fn sunniest_ground(day: SunMap) -> Text {
+  cell = day.sunny.find_max_by(minutes => minutes) else panic("a grid has at least one cell")
+  "The sunniest ground has {day.sunny[cell]} minutes of sun and {day.shaded[cell]} of shade.\n"
 }

@@ -1,0 +1,75 @@
+// Counts each cell's sunny and shaded minutes.
+import ./grid { Grid, Run }
+import ./plan { Plan }
+import ./shadow { Light }
+import ./sun { Sample }
+
+pub type SunMap {
+  pub readonly daylight: u16,  // How many minutes have been counted.
+  pub readonly sunny: List<u16>,
+  pub readonly shaded: List<u16>,
+}
+  // For every cell, sunny and shaded minutes add up to the daylight.
+  claim @sunny.size == @shaded.size
+  claim every cell in 0..@sunny.size { @sunny[cell] + @shaded[cell] == @daylight }
+
+pub fn SunMap.new(size: Size) -> SunMap {
+  claim result.daylight == 0 and result.sunny.size == size
+
+  SunMap { daylight: 0, sunny: List.filled(size, u16(0)), shaded: List.filled(size, u16(0)) }
+}
+
+spec fn is_covered(cell: Int, runs: [Run]) -> Bool {
+  any run in runs { run.first <= cell < run.end }
+}
+
+// Returns 1 for each cell that's in any run, and 0 for the rest.
+fn shade_mask(size: Size, runs: [Run]) -> List<u8> {
+  claim result.size == size
+  claim every cell in 0..size {
+    result[cell] == if is_covered(cell, runs) { 1 } else { 0 }
+  }
+
+  var mask = List.filled(size, u8(0))
+  for run in runs { mask[run.first..run.end].fill(1) }
+  mask
+}
+
+fn SunMap.add_minute(edit self, runs: [Run]) {
+  claim @daylight == old @daylight + 1 and @shaded.size == (old @shaded).size
+
+  // A cell gains one minute of shade, however many shadows cover it, and none if none does.
+  claim every cell in 0..@shaded.size {
+    @shaded[cell] == (old @shaded)[cell] + if is_covered(cell, runs) { 1 } else { 0 }
+  }
+
+  mask = shade_mask(@shaded.size, runs)
+  for cell, shade in mask {
+    @shaded[cell] += shade
+    @sunny[cell] += 1 - shade
+  }
+
+  @daylight += 1
+}
+
+// Counts more minutes of the day.
+pub fn SunMap.add(edit self, playground: Plan, cells: Grid, samples: [Sample]) {
+  require @shaded.size == cells.size()
+  claim @daylight == old @daylight + samples.size and @shaded.size == cells.size()
+
+  for sample in samples {
+    light = Light.from(sample.sun, playground.north)
+    @add_minute(
+      playground.obstacles.flat_map(obstacle => shadow.shaded_runs(obstacle, light, cells))
+    )
+  }
+}
+
+pub fn SunMap.of(playground: Plan, cells: Grid, samples: [Sample]) -> SunMap {
+  claim result.sunny.size == cells.size() and result.shaded.size == cells.size()
+  claim every cell in 0..cells.size() { result.sunny[cell] + result.shaded[cell] == samples.size }
+
+  var map = SunMap.new(cells.size())
+  map.add(playground, cells, samples)
+  map
+}
