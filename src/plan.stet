@@ -23,6 +23,8 @@ pub type Shape = building(Rect) | wall(Wall) | tree(Tree)
 // The line from `start` to `end` runs along the middle of the wall.
 pub data Wall { start: Point, end: Point, thickness: Length } where start != end
 
+pub fn Wall.offset(self) -> (Int, Int) { (@end.x - @start.x, @end.y - @start.y) }
+
 // `radius` is the treetop's, and `trunk` is a diameter.
 pub data Tree { centre: Point, radius: Length, trunk: Length }
 
