@@ -10,6 +10,8 @@ pub type Coordinate = Int where -max_length <= it <= max_length
 pub data Point { x: Coordinate, y: Coordinate }
 pub data Extent { width: Length, depth: Length }
 
+pub fn Extent.turned(self) -> Extent { Extent { width: @depth, depth: @width } }
+
 // A rectangle that's square to the plan, placed by its bottom left corner.
 pub data Rect { left: Coordinate, bottom: Coordinate, width: Length, depth: Length }
 
