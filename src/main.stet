@@ -2,6 +2,7 @@
 import cli
 import io
 import system
+import ./advice { Advice }
 import ./grid { Grid }
 import ./options { Options }
 import ./plan_file
@@ -18,13 +19,21 @@ fn run(options: Options) {
   text = io.read_text(options.plan.path()) catch e { fail bad_input("{e}") }
   playground = plan_file.read(text) catch e { fail bad_input("{options.plan.text()}: {e.message}") }
 
-  cells = Grid.over(playground.ground, options.cell.length) else fail bad_input(
+  cells = Grid.over(playground.ground, options.cell.millimetres) else fail bad_input(
     "the ground has over {grid.max_cells.with_commas()} cells. Use a larger --cell"
   )
 
   samples = sun.daylight(playground.latitude, playground.date, playground.noon)
   day = SunMap.of(playground, cells, samples)
-  summary = report.heading(playground) + report.daylight(samples) + report.sunniest_ground(day)
+  var answer: Advice? = none
+  if options.question() is some(question) {
+    answer = advice.ask(question, playground, cells, samples, day) catch e {
+      fail Failure { exit_code: 1, message: e.message }
+    }
+  }
+
+  var summary = report.heading(playground) + report.daylight(samples) + report.sunniest_ground(day)
+  if answer is some(found) { summary.add(report.ranking(found)) }
   io.write_stdout(summary) catch e { fail lost_output("{e}") }
 }
 

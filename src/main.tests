@@ -46,3 +46,72 @@ test "a cell size that can't be used is refused" with scenarios {
       == refused("the ground has over 4,000,000 cells. Use a larger --cell")
   })
 }
+
+// At the equator on an equinox, the afternoon sun sinks due west by a degree every 4 minutes. The
+// cell beside the shed has its middle 0.5 m out, which a 2 m wall shades from atan(0.25) = 14.04
+// degrees on. That's from 12:56, or 64 of the 120 minutes.
+const equator = """
+  title Equator
+  latitude 0
+  date 2027-03-20
+  ground 4x1
+  building Shed: at 0,-5 size 2x11 height 2
+  """
+
+fn ranking_for(plan_text: Str, arguments: Str) -> Text {
+  write_file("plan", plan_text)
+  run_command("plan {arguments}").stdout.cut_text("\n\n").1 else panic("there's a ranking")
+}
+
+test "a ranking that can be worked out by hand" with scenarios {
+  with_yard(() => {
+    expect ranking_for(equator, "--cell 1 --bench 1x1 --hours 12-14 --apart 0") == """
+      Shadiest spots for 1 × 1 m, from 12:00 to 14:00 (120 minutes of daylight):
+      1. 53.3% shade at x 2 to 3, y 0 to 1
+           Shed: 53.3%, within 12:56 to 14:00
+      2. 0% shade at x 3 to 4, y 0 to 1
+
+      """
+  })
+}
+
+test "a second shadow in the same place adds no shade, and hours are by the clock" with scenarios {
+  with_yard(() => {
+    twice = "{equator}\nnoon 13:00\nwall Fence: from 1.9,-5 to 1.9,6 height 2"
+    expect ranking_for(twice, "--cell 1 --bench 1x1 --hours 13-15 --spots 1") == """
+      Shadiest spots for 1 × 1 m, from 13:00 to 15:00 (120 minutes of daylight):
+      1. 53.3% shade at x 2 to 3, y 0 to 1
+           Shed: 53.3%, within 13:56 to 15:00
+           Fence: 53.3%, within 13:56 to 15:00
+
+      """
+  })
+}
+
+test "night isn't counted as shade" with scenarios {
+  with_yard(() => {
+    expect ranking_for(equator, "--cell 1 --bench 1x1 --hours 0-7")
+      .ends_with("(60 minutes of daylight):\n1. 0% shade at x 2 to 3, y 0 to 1\n")
+  })
+}
+
+test "a question with no answer ends with 1" with scenarios {
+  with_yard(() => {
+    expect run_command("yard --bench 2x1 --hours 22-24")
+      == CommandResult { exit_code: 1, stderr: "shadows: the sun is down for all of those hours\n" }
+    expect run_command("yard --bench 9x9 --hours 11-15") == CommandResult {
+      exit_code: 1,
+      stderr: "shadows: there's no room for a bench of that size\n",
+    }
+  })
+}
+
+test "a question that's incomplete or malformed is refused" with scenarios {
+  with_yard(() => {
+    expect run_command("yard --bench 2x1")
+      == refused("--bench and --hours go together (see --help)")
+    for wrong in ["--hours 15-11", "--bench 2", "--spots 0", "--apart -1"] {
+      expect run_command("yard --bench 2x1 --hours 11-15 {wrong}").exit_code == 2
+    }
+  })
+}

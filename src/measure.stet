@@ -23,7 +23,7 @@ type Metres = Decimal(3)
 // Reads metres, such as "1.8".
 pub fn read_length(text: Str) -> Length? { Length.of((try Metres.read(text)).units) }
 
-fn read_coordinate(text: Str) -> Coordinate? { Coordinate.of((try Metres.read(text)).units) }
+pub fn read_coordinate(text: Str) -> Coordinate? { Coordinate.of((try Metres.read(text)).units) }
 
 // Reads "12,-3.5".
 pub fn read_point(text: Str) -> Point? {
@@ -39,6 +39,15 @@ pub fn read_extent(text: Str) -> Extent? {
 
 pub fn metres_text(millimetres: Int) -> Text {
   Metres.units(millimetres).text().without_trailing_zeros()
+}
+
+pub Extent is Shown {
+  fn text(self) -> Text { "{metres_text(@width)}x{metres_text(@depth)}" }
+}
+
+pub Extent is FromText {
+  misfit = "must be WIDTHxDEPTH in metres, such as 1.8x0.6"
+  fn read(text: Str) -> Extent? { read_extent(text) }
 }
 
 expect read_point("12,-3.5") == Point { x: 12_000, y: -3500 }

@@ -1,7 +1,9 @@
 // The text that the command prints.
 import printf
 import time
+import ./advice { Advice }
 import ./clock { time_text }
+import ./measure { Rect, metres_text }
 import ./plan { Plan }
 import ./sun { Sample }
 import ./sun_map { SunMap }
@@ -36,4 +38,36 @@ pub fn daylight(samples: [Sample]) -> Text {
 pub fn sunniest_ground(day: SunMap) -> Text {
   cell = day.sunny.find_max_by(minutes => minutes) else panic("a grid has at least one cell")
   "The sunniest ground has {day.sunny[cell]} minutes of sun and {day.shaded[cell]} of shade.\n"
+}
+
+pub fn share_text(answer: Advice, shade: Int) -> Text {
+  thousandths = answer.thousandths(shade)
+  if thousandths == 0 and shade > 0 { return "under 0.1%" }
+  "{thousandths / 10}.{thousandths % 10}".without_trailing_zeros() + "%"
+}
+
+pub fn place_text(place: Rect) -> Text {
+  x_range = "{metres_text(place.left)} to {metres_text(place.right())}"
+  "x {x_range}, y {metres_text(place.bottom)} to {metres_text(place.top())}"
+}
+
+pub fn question_text(question: advice.Question) -> Text {
+  size = "{metres_text(question.size.width)} × {metres_text(question.size.depth)} m"
+  hours = "{time_text(question.hours.start)} to {time_text(question.hours.end)}"
+  "Shadiest spots for {size}, from {hours}"
+}
+
+pub fn ranking(answer: Advice) -> Text {
+  var text = "\n{question_text(answer.question)} ({answer.daylight.with_noun("minute", "minutes")} of daylight):\n"
+  for at, suggestion in answer.suggestions {
+    spot = suggestion.spot
+    text.add("{at + 1}. {share_text(answer, spot.shade)} shade at {place_text(spot.place)}\n")
+    for provider in suggestion.providers {
+      name = printf.replace_control_chars(provider.name)
+      span = span_text(provider.first, provider.last)
+      text.add("     {name}: {share_text(answer, provider.shade)}, within {span}\n")
+    }
+  }
+
+  text
 }
