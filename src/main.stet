@@ -5,6 +5,7 @@ import system
 import ./advice { Advice }
 import ./grid { Grid }
 import ./options { Options }
+import ./picture/page
 import ./plan_file
 import ./report
 import ./sun
@@ -14,6 +15,12 @@ data Failure { exit_code: u8, message: Text }
 
 fn bad_input(message: Str) -> Failure { Failure { exit_code: 2, message } }
 fn lost_output(message: Str) -> Failure { Failure { exit_code: 3, message } }
+
+fn save_picture(path: Path, plan_path: Path, svg: Str) {
+  is_the_plan = io.is_same_file(path, plan_path) catch e { fail lost_output("{e}") }
+  if is_the_plan { fail bad_input("--out would overwrite the plan") }
+  io.save_or_print(path, add => add(svg)) catch e { fail lost_output("{e}") }
+}
 
 fn run(options: Options) {
   text = io.read_text(options.plan.path()) catch e { fail bad_input("{e}") }
@@ -30,6 +37,10 @@ fn run(options: Options) {
     answer = advice.ask(question, playground, cells, samples, day) catch e {
       fail Failure { exit_code: 1, message: e.message }
     }
+  }
+
+  if options.out is some(file) {
+    save_picture(file.path(), options.plan.path(), page.draw(playground, samples))
   }
 
   var summary = report.heading(playground) + report.daylight(samples) + report.sunniest_ground(day)

@@ -1,5 +1,5 @@
 // These tests run the real main on a simulated machine.
-import server/scenarios { CommandResult, run_command, write_file }
+import server/scenarios { CommandResult, read_file, run_command, write_file }
 
 const yard = """
   title Yard
@@ -113,5 +113,37 @@ test "a question that's incomplete or malformed is refused" with scenarios {
     for wrong in ["--hours 15-11", "--bench 2", "--spots 0", "--apart -1"] {
       expect run_command("yard --bench 2x1 --hours 11-15 {wrong}").exit_code == 2
     }
+  })
+}
+
+fn picture_of(plan_text: Str, arguments: Str = "") -> Text {
+  write_file("plan", plan_text)
+  expect run_command("plan -o day.svg {arguments}").exit_code == 0
+  read_file("day.svg") else panic("it was saved")
+}
+
+test "the picture is an animated SVG, in which names are only text" with scenarios {
+  with_yard(() => {
+    svg = picture_of(yard.replace("Oak", "<b>Oak & ash"))
+    expect svg.starts_with("<svg xmlns=") and svg.ends_with("</svg>\n")
+    expect svg.contains(">&lt;b&gt;Oak &amp; ash</text>")
+
+    // There's one for each of the hall's four faces, and one for the trunk.
+    expect svg.count("<animate attributeName='points'") == 5
+  })
+}
+
+test "a day with no sunrise is a still picture" with scenarios {
+  with_yard(() => {
+    svg = picture_of(yard.replace("51.5", "-80"))
+    expect svg.contains("rise on this day") and not svg.contains("<animate")
+  })
+}
+
+test "the picture never replaces the plan" with scenarios {
+  with_yard(() => {
+    expect run_command("yard -o ./yard") == refused("--out would overwrite the plan")
+    expect read_file("yard") == yard
+    expect run_command("yard -o nowhere/day.svg").exit_code == 3
   })
 }

@@ -25,6 +25,7 @@ pub type SpotCount = Int where it >= 1
 // Follows a day of shadows across a playground, and finds shady spots for a bench or a sandbox.
 pub data Options {
   plan: cli.File,  // the playground, its latitude and the date
+  out: cli.File?,  // where to save the animated SVG
   bench: Extent?,  // the size of a bench or a sandbox in metres, such as 1.8x0.6
   hours: Hours?,  // when it should be shaded, such as 11-15 or 10:30-14:00
   spots: SpotCount = 5,  // how many spots to suggest
@@ -36,6 +37,7 @@ pub data Options {
 
 pub Options is cli.Cli {
   plan as "PLAN"
+  out as "-o --out FILE"
   bench as "--bench SIZE"
   hours as "--hours FROM-TO"
   apart as "--apart METRES"

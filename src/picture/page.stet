@@ -1,0 +1,57 @@
+// Lays out the animated SVG.
+import markup
+import /src/plan { Plan }
+import /src/report
+import /src/sun { Sample }
+import ./moving_shadows
+import ./timeline { Timeline }
+import ./view { View, panel_width }
+
+const style: Html = embed "style.html"
+
+// In pixels.
+const edge = 24.0
+const panels_top = 160.0
+
+// A nested `svg` would clip too, but browsers give each of those its own animation clock.
+fn captioned(caption: Str, left: F64, panel: View, contents: Html) -> Html {
+  """
+    <text class='caption' x='{left}' y='{panels_top - 10.0}'>{caption}</text>
+    <g transform='translate({left} {panels_top})' clip-path='url(#panel)'>
+    <rect width='100%' height='100%' fill='#ece8dc'/>{contents}</g>
+    """
+}
+
+fn shadows_panel(playground: Plan, panel: View, day: Timeline?) -> Html {
+  shadows: Html = if day is some(frames) {
+    moving_shadows.draw(playground, panel, frames)
+  } else {
+    "<rect class='shadows' width='100%' height='100%'/>"
+  }
+
+  labels = playground.obstacles.map(obstacle => panel.label(obstacle))
+  """
+    {panel.ground_polygon("grass")}{shadows}{panel.obstacles(playground)}
+    {labels}{panel.rulers()}{view.compass(playground.north)}
+    """
+}
+
+pub fn draw(playground: Plan, samples: [Sample]) -> Text {
+  panel = View.of(playground.ground)
+  day = Timeline.of(samples)
+  width = panel_width + 2.0 * edge
+  height = panels_top + panel.height() + edge
+  page: Html = """
+    <svg xmlns='http://www.w3.org/2000/svg' viewBox='0 0 {width} {height}'>
+    <title>{playground.title}</title>{style}<rect width='100%' height='100%' fill='#fbf9f3'/>
+    <clipPath id='panel'><rect width='{panel_width}' height='{panel.height()}'/></clipPath>
+    <text class='title' x='{edge}' y='50'>{playground.title}</text>
+    <text class='quiet' x='{edge}' y='76'>{report.date_and_latitude(playground)}</text>
+    <text class='quiet' x='{edge}' y='97'>{report.daylight(samples).trim_end()}</text>
+    {captioned("Shadows", edge, panel, shadows_panel(playground, panel, day))}
+    </svg>
+
+    """
+
+  page.xml()
+}
