@@ -3,6 +3,7 @@ import markup
 import /src/plan { Plan }
 import /src/report
 import /src/sun { Sample }
+import ./dial
 import ./moving_shadows
 import ./timeline { Timeline }
 import ./view { View, panel_width }
@@ -11,10 +12,11 @@ const style: Html = embed "style.html"
 
 // In pixels.
 const edge = 24.0
+const second_column = 2.0 * edge + panel_width
 const panels_top = 160.0
 
 // A nested `svg` would clip too, but browsers give each of those its own animation clock.
-fn captioned(caption: Str, left: F64, panel: View, contents: Html) -> Html {
+fn captioned(caption: Str, left: F64, contents: Html) -> Html {
   """
     <text class='caption' x='{left}' y='{panels_top - 10.0}'>{caption}</text>
     <g transform='translate({left} {panels_top})' clip-path='url(#panel)'>
@@ -39,16 +41,21 @@ fn shadows_panel(playground: Plan, panel: View, day: Timeline?) -> Html {
 pub fn draw(playground: Plan, samples: [Sample]) -> Text {
   panel = View.of(playground.ground)
   day = Timeline.of(samples)
-  width = panel_width + 2.0 * edge
+  clock: Html = if day is some(frames) { dial.draw(frames) } else { "" }
+  width = second_column + panel_width + edge
   height = panels_top + panel.height() + edge
+
+  // A long title is made smaller, to stay clear of the clock.
+  title_size = min(28, 950 / max(playground.title.char_count(), 1))
   page: Html = """
     <svg xmlns='http://www.w3.org/2000/svg' viewBox='0 0 {width} {height}'>
     <title>{playground.title}</title>{style}<rect width='100%' height='100%' fill='#fbf9f3'/>
     <clipPath id='panel'><rect width='{panel_width}' height='{panel.height()}'/></clipPath>
-    <text class='title' x='{edge}' y='50'>{playground.title}</text>
+    <text class='title' x='{edge}' y='50' font-size='{title_size}'>{playground.title}</text>
     <text class='quiet' x='{edge}' y='76'>{report.date_and_latitude(playground)}</text>
     <text class='quiet' x='{edge}' y='97'>{report.daylight(samples).trim_end()}</text>
-    {captioned("Shadows", edge, panel, shadows_panel(playground, panel, day))}
+    <g transform='translate({second_column} 16)'>{clock}</g>
+    {captioned("Shadows", edge, shadows_panel(playground, panel, day))}
     </svg>
 
     """

@@ -1,14 +1,18 @@
 <style>
-text { font-family: system-ui, "Segoe UI", Helvetica, Arial, sans-serif; font-size: 14px; fill: #2b3140 }
-.title { font-size: 28px; font-weight: 700 }
+svg { font-family: system-ui, "Segoe UI", Helvetica, Arial, sans-serif; font-size: 14px; fill: #2b3140 }
+.title { font-weight: 700 }
 .caption { font-size: 16px; font-weight: 700 }
 .quiet { fill: #666c7a }
 .ruler { font-size: 10px; fill: #555b69 }
 .name { font-size: 11px; text-anchor: middle; paint-order: stroke; stroke: #fff; stroke-opacity: .85; stroke-width: 3px; stroke-linejoin: round }
 .grass { fill: #cfe39a; stroke: #9db36a }
-.shadows { fill: #1b2a5c; opacity: .42 }
+.shadows { fill: #1b2a5c; stroke: #1b2a5c; stroke-width: .5; stroke-linejoin: round; opacity: .42 }
 .building { fill: #d98b6a; stroke: #8a4a35; stroke-width: 1.5 }
 .wall { fill: #8d8478; stroke: #5b544b }
 .treetop { fill: #3f9b4f; fill-opacity: .55; stroke: #2a7239; stroke-width: 1.5 }
 .trunk { fill: #5d4027 }
+.digits text { font-size: 27px; font-weight: 700; font-variant-numeric: tabular-nums }
+.hand { stroke: #2b3140; stroke-linecap: round }
+.sky { fill: #d9ebf7; stroke: #8fb4d1 }
+.sun { fill: #ffc531; stroke: #e08e0b; stroke-width: 1.5 }
 </style>

@@ -68,6 +68,14 @@ pub fn Timeline.transform(self, kind: Literal, values: [List<F64>]) -> Html {
   @element("animateTransform attributeName='transform' type", kind, values)
 }
 
+// Jumps to an offset as each frame begins. The last frame only marks the animation's end.
+pub fn Timeline.jump(self, offsets: [List<F64>]) -> Html {
+  require offsets.size == @frames.size
+
+  start: Literal = "animateTransform calcMode='discrete' attributeName='transform' type"
+  @element(start, "translate", offsets[..offsets.size - 1])
+}
+
 test "frames are five minutes apart, and end with the whole day" {
   up = sun.Direction { east: 0.0, north: 0.0, up: 1.0 }
   timeline = Timeline.of(List.filled_by(12, at => Sample { minute: 700 + at, sun: up }))
