@@ -40,7 +40,7 @@ fn run(options: Options) {
   }
 
   if options.out is some(file) {
-    save_picture(file.path(), options.plan.path(), page.draw(playground, samples))
+    save_picture(file.path(), options.plan.path(), page.draw(playground, cells, samples))
   }
 
   var summary = report.heading(playground) + report.daylight(samples) + report.sunniest_ground(day)

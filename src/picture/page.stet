@@ -1,9 +1,11 @@
 // Lays out the animated SVG.
 import markup
+import /src/grid { Grid }
 import /src/plan { Plan }
 import /src/report
 import /src/sun { Sample }
 import ./dial
+import ./heat_map
 import ./moving_shadows
 import ./timeline { Timeline }
 import ./view { View, panel_width }
@@ -38,12 +40,30 @@ fn shadows_panel(playground: Plan, panel: View, day: Timeline?) -> Html {
     """
 }
 
-pub fn draw(playground: Plan, samples: [Sample]) -> Text {
+fn map_panel(
+  playground: Plan,
+  cells: Grid,
+  samples: [Sample],
+  panel: View,
+  day: Timeline?,
+) -> Html {
+  map: Html = if day is some(frames) {
+    heat_map.draw(playground, cells, samples, panel, frames)
+  } else {
+    ""
+  }
+
+  "{panel.ground_polygon("sunless")}{map}<g class='on-map'>{panel.obstacles(playground)}</g>{panel.rulers()}"
+}
+
+pub fn draw(playground: Plan, cells: Grid, samples: [Sample]) -> Text {
   panel = View.of(playground.ground)
   day = Timeline.of(samples)
   clock: Html = if day is some(frames) { dial.draw(frames) } else { "" }
   width = second_column + panel_width + edge
-  height = panels_top + panel.height() + edge
+  legend: Html = if day is none { "" } else { heat_map.legend(samples.size) }
+  legend_top = panels_top + panel.height() + 10.0
+  height = legend_top + 30.0 + edge
 
   // A long title is made smaller, to stay clear of the clock.
   title_size = min(28, 950 / max(playground.title.char_count(), 1))
@@ -56,6 +76,8 @@ pub fn draw(playground: Plan, samples: [Sample]) -> Text {
     <text class='quiet' x='{edge}' y='97'>{report.daylight(samples).trim_end()}</text>
     <g transform='translate({second_column} 16)'>{clock}</g>
     {captioned("Shadows", edge, shadows_panel(playground, panel, day))}
+    {captioned("Minutes of sun since the day began", second_column, map_panel(playground, cells, samples, panel, day))}
+    <g transform='translate({second_column} {legend_top})'>{legend}</g>
     </svg>
 
     """

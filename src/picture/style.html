@@ -11,6 +11,10 @@ svg { font-family: system-ui, "Segoe UI", Helvetica, Arial, sans-serif; font-siz
 .wall { fill: #8d8478; stroke: #5b544b }
 .treetop { fill: #3f9b4f; fill-opacity: .55; stroke: #2a7239; stroke-width: 1.5 }
 .trunk { fill: #5d4027 }
+.sunless { fill: #1e2454 }
+.on-map .building, .on-map .wall { fill: #c9c4b8; stroke: #5b544b; stroke-width: 1 }
+.on-map .treetop { fill: none; stroke: #fff; stroke-width: 1; stroke-dasharray: 3 3 }
+.on-map .trunk { fill: #c9c4b8 }
 .digits text { font-size: 27px; font-weight: 700; font-variant-numeric: tabular-nums }
 .hand { stroke: #2b3140; stroke-linecap: round }
 .sky { fill: #d9ebf7; stroke: #8fb4d1 }

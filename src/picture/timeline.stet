@@ -29,11 +29,6 @@ pub fn Timeline.of(samples: [Sample]) -> Timeline? {
 // The frame that a viewer shows if it can't animate, which is midday.
 pub fn Timeline.still(self) -> Size { @daylight / 2 / minutes_per_frame }
 
-// How far through the animation it is when this much daylight has passed, from 0 to 1.
-pub fn Timeline.progress(self, elapsed: Size) -> F64 {
-  F64(elapsed.ceil_div(minutes_per_frame)) / F64(@frames.size - 1)
-}
-
 pub fn numbers_text(numbers: [F64], places: Int = 1) -> Text {
   numbers.map(number => number.to_fixed(places).without_trailing_zeros()).join(" ")
 }
@@ -82,6 +77,6 @@ test "frames are five minutes apart, and end with the whole day" {
     else panic("it's day")
   expect timeline.frames[..5].map(frame => (frame.elapsed, frame.sample.minute))
     == [(0, 700), (5, 705), (10, 710), (12, 711), (12, 711)]
-  expect timeline.progress(12) == 3.0 / 35.0
+  expect timeline.frames.size == 4 + held_frames
   expect Timeline.of([]) is none
 }
