@@ -40,7 +40,7 @@ fn run(options: Options) {
   }
 
   if options.out is some(file) {
-    save_picture(file.path(), options.plan.path(), page.draw(playground, cells, samples))
+    save_picture(file.path(), options.plan.path(), page.draw(playground, cells, samples, answer))
   }
 
   var summary = report.heading(playground) + report.daylight(samples) + report.sunniest_ground(day)

@@ -147,3 +147,11 @@ test "the picture never replaces the plan" with scenarios {
     expect run_command("yard -o nowhere/day.svg").exit_code == 3
   })
 }
+
+test "the picture marks the best spot on both panels, and says what shades it" with scenarios {
+  with_yard(() => {
+    svg = picture_of(equator, "--cell 1 --bench 1x1 --hours 12-14")
+    expect svg.count("<polygon class='spot' points='295 163 427.5 163 427.5 30.5 295 30.5'/>") == 2
+    expect svg.contains(">53.3% shade<") and svg.contains(">Shed 53.3%<")
+  })
+}

@@ -1,6 +1,6 @@
 // Draws the clock, and beside it the sun's path across the sky.
 import markup
-import /src/clock { Time, time_text }
+import /src/clock { Hours, Time, time_text }
 import /src/sun
 import ./timeline { Frame, Timeline, numbers_text }
 import ./view { px }
@@ -60,7 +60,7 @@ fn hour_marks(day: Timeline) -> List<Html> {
   every_minutes = if day.daylight > 1080 { 180 } else if day.daylight > 480 { 120 } else { 60 }
   var marks = List<Html>()
   for elapsed in 0..day.daylight {
-    minute = (day.frames[0].sample.minute + elapsed) % clock.minutes_per_day
+    minute = day.minute_after(elapsed)
     if minute % every_minutes != 0 { continue }
     x = px(arc_x(elapsed, day))
     marks.push("""
@@ -72,7 +72,21 @@ fn hour_marks(day: Timeline) -> List<Html> {
   marks
 }
 
-fn sun_arc(day: Timeline) -> Html {
+// Underlines the hours that matter. Under the midnight sun they may be at both ends of the day.
+fn underline(day: Timeline, hours: Hours) -> Html {
+  var path = ""
+  minutes = List.filled_by(day.daylight, elapsed => elapsed)
+  for stretch in minutes.chunks_by(elapsed => hours.has(day.minute_after(elapsed))) {
+    if not hours.has(day.minute_after(stretch[0])) { continue }
+    path.add("M{px(arc_x(stretch[0], day))} 0H{px(arc_x(stretch[0] + stretch.size, day))}")
+  }
+
+  "<path d='{path}' stroke='#0b7d69' stroke-width='5'/>"
+}
+
+fn sun_arc(day: Timeline, hours: Hours?) -> Html {
+  wanted: Html = if hours is some(range) { underline(day, range) } else { "" }
+
   // A low winter sun is drawn lower, and one above 60 degrees is scaled to fit.
   top = max(60.0, day.frames[day.still()].sample.sun.elevation())
   points: List<List<F64>> = day.frames.map(frame => [
@@ -82,18 +96,18 @@ fn sun_arc(day: Timeline) -> Html {
 
   """
     <polygon class='sky' points='0 0 {numbers_text(points.flat_map(point => point))} {arc_width} 0'/>
-    {hour_marks(day)}
+    {hour_marks(day)}{wanted}
     <circle class='sun' r='8' transform='translate({numbers_text(points[day.still()])})'>
     {day.transform("translate", points)}</circle>
     """
 }
 
 // It's as wide as a panel.
-pub fn draw(day: Timeline) -> Html {
+pub fn draw(day: Timeline, hours: Hours?) -> Html {
   """
     <g transform='translate(38 52)'>{face(day)}</g>
     <g transform='translate(86 62)'>{digits(day)}</g>
-    <g transform='translate(190 82)'>{sun_arc(day)}</g>
+    <g transform='translate(190 82)'>{sun_arc(day, hours)}</g>
     """
 }
 
@@ -105,4 +119,11 @@ test "the clock runs from sunrise to sunset, even past midnight" {
   expect svg.contains("<text y='0'>23:53</text><text y='40'>23:58</text><text y='80'>00:03</text>")
   expect svg.contains("<text y='120'>00:05</text></g>")
   expect svg.contains("values='0 0;0 -40;0 -80;0 -120;0 -120;")
+}
+
+test "hours that the day's ends split are underlined in two parts" {
+  up = sun.Direction { east: 0.0, north: 0.0, up: 1.0 }
+  samples = List.filled_by(1440, at => sun.Sample { minute: (144 + at) % 1440, sun: up })
+  day = Timeline.of(samples) else panic("it's day")
+  expect underline(day, Hours { start: 0, end: 288 }).text().contains("'M0 0H39M351 0H390'")
 }

@@ -1,5 +1,6 @@
 // Lays out the animated SVG.
 import markup
+import /src/advice { Advice }
 import /src/grid { Grid }
 import /src/plan { Plan }
 import /src/report
@@ -7,6 +8,7 @@ import /src/sun { Sample }
 import ./dial
 import ./heat_map
 import ./moving_shadows
+import ./spots
 import ./timeline { Timeline }
 import ./view { View, panel_width }
 
@@ -15,7 +17,12 @@ const style: Html = embed "style.html"
 // In pixels.
 const edge = 24.0
 const second_column = 2.0 * edge + panel_width
+const page_width = second_column + panel_width + edge
 const panels_top = 160.0
+
+fn moved(x: F64, y: F64, contents: Html) -> Html {
+  "<g transform='translate({x} {y})'>{contents}</g>"
+}
 
 // A nested `svg` would clip too, but browsers give each of those its own animation clock.
 fn captioned(caption: Str, left: F64, contents: Html) -> Html {
@@ -56,28 +63,42 @@ fn map_panel(
   "{panel.ground_polygon("sunless")}{map}<g class='on-map'>{panel.obstacles(playground)}</g>{panel.rulers()}"
 }
 
-pub fn draw(playground: Plan, cells: Grid, samples: [Sample]) -> Text {
-  panel = View.of(playground.ground)
-  day = Timeline.of(samples)
-  clock: Html = if day is some(frames) { dial.draw(frames) } else { "" }
-  width = second_column + panel_width + edge
-  legend: Html = if day is none { "" } else { heat_map.legend(samples.size) }
-  legend_top = panels_top + panel.height() + 10.0
-  height = legend_top + 30.0 + edge
-
+fn heading(playground: Plan, samples: [Sample]) -> Html {
   // A long title is made smaller, to stay clear of the clock.
   title_size = min(28, 950 / max(playground.title.char_count(), 1))
-  page: Html = """
-    <svg xmlns='http://www.w3.org/2000/svg' viewBox='0 0 {width} {height}'>
-    <title>{playground.title}</title>{style}<rect width='100%' height='100%' fill='#fbf9f3'/>
-    <clipPath id='panel'><rect width='{panel_width}' height='{panel.height()}'/></clipPath>
+  """
     <text class='title' x='{edge}' y='50' font-size='{title_size}'>{playground.title}</text>
     <text class='quiet' x='{edge}' y='76'>{report.date_and_latitude(playground)}</text>
     <text class='quiet' x='{edge}' y='97'>{report.daylight(samples).trim_end()}</text>
-    <g transform='translate({second_column} 16)'>{clock}</g>
-    {captioned("Shadows", edge, shadows_panel(playground, panel, day))}
-    {captioned("Minutes of sun since the day began", second_column, map_panel(playground, cells, samples, panel, day))}
-    <g transform='translate({second_column} {legend_top})'>{legend}</g>
+    """
+}
+
+pub fn draw(playground: Plan, cells: Grid, samples: [Sample], answer: Advice?) -> Text {
+  panel = View.of(playground.ground)
+  day = Timeline.of(samples)
+  legend_top = panels_top + panel.height() + 10.0
+  var parts: List<Html> = [heading(playground, samples)], markers: Html = ""
+  var height = legend_top + 30.0 + edge
+  if day is some(frames) {
+    parts.push(moved(second_column, 16.0, dial.draw(frames, answer?.question.hours)))
+    parts.push(moved(second_column, legend_top, heat_map.legend(samples.size)))
+  }
+
+  if answer is some(found) {
+    markers = spots.markers(found, panel)
+    parts.push(moved(edge, height, spots.list(found)))
+    height += spots.list_height(found)
+  }
+
+  shadows = shadows_panel(playground, panel, day)
+  map = map_panel(playground, cells, samples, panel, day)
+  page: Html = """
+    <svg xmlns='http://www.w3.org/2000/svg' viewBox='0 0 {page_width} {height}'>
+    <title>{playground.title}</title>{style}<rect width='100%' height='100%' fill='#fbf9f3'/>
+    <clipPath id='panel'><rect width='{panel_width}' height='{panel.height()}'/></clipPath>
+    {parts}
+    {captioned("Shadows", edge, "{shadows}{markers}")}
+    {captioned("Minutes of sun since the day began", second_column, "{map}{markers}")}
     </svg>
 
     """

@@ -15,6 +15,11 @@ svg { font-family: system-ui, "Segoe UI", Helvetica, Arial, sans-serif; font-siz
 .on-map .building, .on-map .wall { fill: #c9c4b8; stroke: #5b544b; stroke-width: 1 }
 .on-map .treetop { fill: none; stroke: #fff; stroke-width: 1; stroke-dasharray: 3 3 }
 .on-map .trunk { fill: #c9c4b8 }
+.spot { fill: #19c7a6; fill-opacity: .2; stroke: #fff; stroke-width: 1.5 }
+.badge circle { fill: #fff; stroke: #0b7d69; stroke-width: 1.5 }
+.badge text { fill: #0b7d69; font-size: 11px; font-weight: 700; text-anchor: middle }
+.best circle { fill: #0b7d69; stroke: #fff }
+.best text { fill: #fff }
 .digits text { font-size: 27px; font-weight: 700; font-variant-numeric: tabular-nums }
 .hand { stroke: #2b3140; stroke-linecap: round }
 .sky { fill: #d9ebf7; stroke: #8fb4d1 }

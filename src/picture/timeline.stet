@@ -1,5 +1,6 @@
 // The frames that every moving part of the picture shares, and SVG animations over them.
 import markup
+import /src/clock
 import /src/sun { Sample }
 
 pub const minutes_per_frame = 5
@@ -28,6 +29,10 @@ pub fn Timeline.of(samples: [Sample]) -> Timeline? {
 
 // The frame that a viewer shows if it can't animate, which is midday.
 pub fn Timeline.still(self) -> Size { @daylight / 2 / minutes_per_frame }
+
+pub fn Timeline.minute_after(self, elapsed: Size) -> clock.Minute {
+  (@frames[0].sample.minute + elapsed) % clock.minutes_per_day
+}
 
 pub fn numbers_text(numbers: [F64], places: Int = 1) -> Text {
   numbers.map(number => number.to_fixed(places).without_trailing_zeros()).join(" ")

@@ -1,0 +1,62 @@
+// Draws the suggested spots on the plan, and lists them below it.
+import markup
+import /src/advice { Advice, Suggestion }
+import /src/report
+import /src/shadow
+import ./view { View, px }
+
+// In pixels.
+const row_height = 30.0
+const bar_width = 160.0
+
+// No more fit on a row. The printed report names them all.
+const most_named = 3
+
+fn badge(rank: Int, x: F64, y: F64) -> Html {
+  """
+    <g class='{if rank == 1 { "badge best" } else { "badge" }}' transform='translate({px(x)} {px(y)})'>
+    <circle r='9'/><text y='4'>{rank}</text></g>
+    """
+}
+
+// Each number is just off its spot's top right corner, so that it doesn't hide a small bench.
+pub fn markers(answer: Advice, panel: View) -> Html {
+  var shapes = List<Html>(), badges = List<Html>()
+  for at, suggestion in answer.suggestions {
+    outline = shadow.rect_outline(suggestion.spot.place)
+    corner = panel.pixel(outline[2])
+    shapes.push(panel.polygon("spot", outline))
+    badges.push(badge(at + 1, corner.x + 5.0, corner.y - 5.0))
+  }
+
+  "{shapes}{badges.reversed()}"
+}
+
+fn providers_text(suggestion: Suggestion, answer: Advice) -> Text {
+  all = suggestion.providers
+  if all.is_empty() { return "Nothing shades it" }
+  var parts = all.first_items(most_named)
+    .map(provider => "{provider.name} {report.share_text(answer, provider.shade)}")
+  if all.size > most_named { parts.push("and {all.size - most_named} more") }
+  parts.join(", ")
+}
+
+pub fn list_height(answer: Advice) -> F64 { row_height * F64(answer.suggestions.size + 1) }
+
+pub fn list(answer: Advice) -> Html {
+  var rows = List<Html>()
+  for at, suggestion in answer.suggestions {
+    spot = suggestion.spot
+    filled = bar_width * F64(answer.thousandths(spot.shade)) / 1000.0
+    rows.push("""
+      <g transform='translate(0 {row_height * F64(at + 1)})'>{badge(at + 1, 10.0, -5.0)}
+      <rect x='30' y='-12' width='{bar_width}' height='14' fill='#fcc458'/>
+      <rect x='30' y='-12' width='{px(filled)}' height='14' fill='#3e4896'/>
+      <text x='202' font-weight='700'>{report.share_text(answer, spot.shade)} shade</text>
+      <text class='quiet' x='320'>{report.place_text(spot.place)}</text>
+      <text x='614'>{providers_text(suggestion, answer)}</text></g>
+      """)
+  }
+
+  "<text class='caption'>{report.question_text(answer.question)}</text>{rows}"
+}
