@@ -11,11 +11,16 @@ import ./sun_map { SunMap }
 pub data Question { size: Extent, hours: Hours, shortlist: Shortlist }
 pub data Suggestion { spot: Spot, providers: List<Provider> }
 
-// `daylight` is how many minutes the sun is up in the question's hours.
-pub data Advice { question: Question, daylight: Size, suggestions: List<Suggestion> }
+pub data Advice {
+  question: Question,
+  daylight: Size,  // How many minutes the sun is up in the question's hours.
+  covered: Int,    // How many cells the bench covers.
+  suggestions: List<Suggestion>,
+}
 
 pub table NoAdvice | message: Str {
   dark             | "the sun is down for all of those hours"
+  too_narrow       | "the bench is too narrow to cover the middle of a cell. Use a smaller --cell"
   no_room          | "there's no room for a bench of that size"
 }
 
@@ -27,6 +32,8 @@ pub fn ask(
   samples: [Sample],
   day: SunMap,
 ) -> Advice {
+  covered = cells.covered_by(question.size)
+  if covered == 0 { fail NoAdvice.too_narrow }
   wanted = samples.filter(sample => question.hours.has(sample.minute))
   if wanted.is_empty() { fail NoAdvice.dark }
 
@@ -40,12 +47,9 @@ pub fn ask(
     providers: providers.of(spot.place, playground, cells, wanted),
   })
 
-  Advice { question, daylight: wanted.size, suggestions }
+  Advice { question, daylight: wanted.size, covered, suggestions }
 }
 
 // An amount of shade, in thousandths of what would cover the bench for all of its hours. It's
-// rounded down, so that 1000 means no sun at all.
-pub fn Advice.thousandths(self, shade: Int) -> Int {
-  most = @question.size.width * @question.size.depth * @daylight
-  shade.mul_div(1000, most, :down) else panic("there's some daylight, and no more shade than that")
-}
+// rounded down, so that 1000 means that no cell under it has any sun.
+pub fn Advice.thousandths(self, shade: Int) -> Int { shade * 1000 / (@covered * @daylight) }

@@ -8,7 +8,7 @@ import ./plan { Plan }
 // Each cell's shaded minutes, in the hours that matter and in the whole day.
 pub data Shade { cells: Grid, in_hours: [u16], all_day: [u16] }
 
-// `shade` is for the hours that matter. Both are areas times minutes, as in the coverage module.
+// `shade` is for the hours that matter. Both are totals of cells' shaded minutes.
 pub data Spot { place: Rect, shade: Int, all_day: Int }
 
 // How many spots to suggest, and the least gap between two, so that they're real alternatives.

@@ -24,17 +24,16 @@ test "a bench is turned if it only fits that way, and isn't suggested if it does
   shade = Shade { cells: Grid { cell: 10, columns: 1, rows: 2 }, in_hours: [1, 1], all_day: [1, 1] }
   shortlist = Shortlist { count: 3, gap: 0 }
   expect suggest(open_ground(8, 19), shade, Extent { width: 19, depth: 8 }, shortlist)
-    == [Spot { place: Rect { left: 0, bottom: 0, width: 8, depth: 19 }, shade: 152, all_day: 152 }]
+    == [Spot { place: Rect { left: 0, bottom: 0, width: 8, depth: 19 }, shade: 2, all_day: 2 }]
   expect suggest(open_ground(8, 19), shade, Extent { width: 20, depth: 8 }, shortlist).is_empty()
 }
 
-// Adds up the bench's shade by 10 cm squares.
+// Asks of every cell whether the bench is over its middle.
 fn plain_shade(minutes: [u16], cells: Grid, place: Rect) -> Int {
   var total = 0
-  for y in place.bottom..place.top() by 100 {
-    for x in place.left..place.right() by 100 {
-      total += 100 * 100 * Int(minutes[y / cells.cell * cells.columns + x / cells.cell])
-    }
+  for at, shaded in minutes {
+    (x, y) = (at % cells.columns * 500 + 250, at / cells.columns * 500 + 250)
+    if place.left < x < place.right() and place.bottom < y < place.top() { total += shaded }
   }
 
   total

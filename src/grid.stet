@@ -25,6 +25,18 @@ pub fn Grid.size(self) -> Size { @columns * @rows }
 // The coordinate of the middle of a row or a column.
 pub fn Grid.middle(self, index: Int) -> F64 { (F64(index) + 0.5) * F64(@cell) }
 
+// How many cells have their middles less than this far from the edge of the first.
+pub fn Grid.middles_within(self, length: Length) -> Size {
+  claim every index: Size { (index < result) == ((2 * index + 1) * @cell < 2 * length) }
+
+  (2 * length + @cell - 1) / (2 * @cell)
+}
+
+// How many cells' middles are covered by something of this size that starts on a corner of a cell.
+pub fn Grid.covered_by(self, size: Extent) -> Int {
+  @middles_within(size.width) * @middles_within(size.depth)
+}
+
 // Of `count` rows or columns, the range whose middles are from `low` to `high`. Shadows reach past
 // the ground, so the range is cut off at its edges.
 pub fn Grid.between(self, low: F64, high: F64, count: Count) -> (Size, Size) {

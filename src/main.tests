@@ -99,6 +99,11 @@ test "a question with no answer ends with 1" with scenarios {
   with_yard(() => {
     expect run_command("yard --bench 2x1 --hours 22-24")
       == CommandResult { exit_code: 1, stderr: "shadows: the sun is down for all of those hours\n" }
+    expect run_command("yard --bench 2x0.5 --hours 11-15 --cell 1") == CommandResult {
+      exit_code: 1,
+      stderr: "shadows: the bench is too narrow to cover the middle of a cell. Use a smaller --cell\n",
+    }
+
     expect run_command("yard --bench 9x9 --hours 11-15") == CommandResult {
       exit_code: 1,
       stderr: "shadows: there's no room for a bench of that size\n",
@@ -153,5 +158,14 @@ test "the picture marks the best spot on both panels, and says what shades it" w
     svg = picture_of(equator, "--cell 1 --bench 1x1 --hours 12-14")
     expect svg.count("<polygon class='spot' points='295 163 427.5 163 427.5 30.5 295 30.5'/>") == 2
     expect svg.contains(">53.3% shade<") and svg.contains(">Shed 53.3%<")
+  })
+}
+
+// The bench ends partway through a cell whose middle is inside the building.
+test "a building on the side away from the sun isn't said to give shade" with scenarios {
+  with_yard(() => {
+    terrace = "latitude 50\ndate 2027-03-20\nground 2x1\nbuilding Hall: at 0,0.6 size 2x5 height 5"
+    expect ranking_for(terrace, "--bench 2x0.6 --hours 11-13")
+      .ends_with("daylight):\n1. 0% shade at x 0 to 2, y 0 to 0.6\n")
   })
 }

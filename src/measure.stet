@@ -1,6 +1,6 @@
 // Places and lengths. They're whole millimetres, so that tests for overlap are exact.
 
-// 10 km is far beyond any playground, and keeps areas times minutes inside an Int.
+// 10 km is far beyond any playground, and keeps the products of lengths inside an Int.
 pub const max_length = 10_000_000
 
 pub type Length = Int where 1 <= it <= max_length
