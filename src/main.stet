@@ -17,6 +17,8 @@ fn bad_input(message: Str) -> Failure { Failure { exit_code: 2, message } }
 fn lost_output(message: Str) -> Failure { Failure { exit_code: 3, message } }
 
 fn save_picture(path: Path, plan_path: Path, svg: Str) {
+  claim before io.save_or_print(_, _) { io.is_same_file(path, plan_path) returned false }
+
   is_the_plan = io.is_same_file(path, plan_path) catch e { fail lost_output("{e}") }
   if is_the_plan { fail bad_input("--out would overwrite the plan") }
   io.save_or_print(path, add => add(svg)) catch e { fail lost_output("{e}") }

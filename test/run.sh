@@ -1,6 +1,17 @@
 #!/bin/sh
-# Runs the built program, $PROGRAM, in an empty folder.
+# Runs the built program, $PROGRAM, on the example, and checks that its picture is well-formed XML.
 set -eu
 
 cp "$(dirname "$0")/../examples/maple-street.txt" plan.txt
-"$PROGRAM" plan.txt | grep -q '984 minutes'
+"$PROGRAM" plan.txt --out day.svg --bench 2.5x2.5 --hours 11-17 > report
+grep -q '984 minutes' report
+grep -q '^     Old oak: ' report
+python3 -c 'import xml.etree.ElementTree as tree; tree.parse("day.svg")'
+
+# A link to the plan is still the plan.
+ln -s plan.txt link.svg
+cp plan.txt before.txt
+code=0
+"$PROGRAM" plan.txt --out link.svg 2> error || code=$?
+test "$code" = 2
+cmp plan.txt before.txt
