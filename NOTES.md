@@ -15,3 +15,22 @@
 5. Shadows point away from the sun, and are as long as its height makes them.
 6. Whatever is named as giving shade really does shade that spot in those hours.
 7. A run never overwrites my plan.
+
+## Other rules
+- The sun is sampled halfway through every minute. A cell is shaded if its middle is, so ground
+  inside a building is always shaded.
+- A day is the 24 hours around `noon`. `--hours` can't run past midnight.
+- A treetop is a ball, flattened if need be to leave 2 m under it, or half the tree's height if
+  that's less. One that leaves under 2 m blocks all the ground below it.
+- A trunk that isn't given is no thicker than the treetop's radius.
+- A bench may touch an obstacle. It has to be more than half a cell wide and deep.
+- A tie goes to the spot with more shade over the whole day. A spot within `--apart` of a better
+  suggested one, in both x and y, is passed over.
+- Percentages are of the daylight in the chosen hours, and are rounded down.
+- The picture has a frame every 5 minutes. Its map has at most 36 snapshots and 37 colours, and
+  is drawn from at most 300 cells across. Its list names up to three obstacles for each spot.
+- A viewer that can't animate shows midday's shadows, and the whole day's map.
+- Measurements are whole millimetres, up to 10 km. A grid has at most 4,000,000 cells, which take
+  about 1 GB and 15 seconds.
+- The exit code is 1 if no spot can be suggested (no picture is saved then), 2 for a mistake in the
+  plan or the options, and 3 if output can't be written.
