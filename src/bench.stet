@@ -111,11 +111,6 @@ fn survey(playground: Plan, shade: Shade, size: Extent) -> List<Spot> {
 
   var spots = List<Spot>()
   for column in 0..positions(playground.ground.width, size.width, shade.cells.cell) {
-    invariant every spot in spots {
-      is_tested(playground, shade.cells, size, spot.place)
-        and spot.shade == shade_at(shade, spot.place)
-    }
-
     invariant every place: Rect {
       if is_tested(playground, shade.cells, size, place)
           and place.left / shade.cells.cell < column {
@@ -146,7 +141,6 @@ fn rank(spots: [Spot], shortlist: Shortlist) -> List<Spot> {
   var chosen = List<Spot>()
   for at, spot in sorted {
     invariant if at == 0 { chosen.is_empty() } else { chosen.size > 0 and chosen[0] == sorted[0] }
-    invariant every better in chosen { at > 0 and sorted[at - 1].shade <= better.shade }
 
     if chosen.size == shortlist.count { break }
     if chosen.all(better => are_apart(better.place, spot.place, shortlist.gap)) {

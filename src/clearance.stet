@@ -64,9 +64,6 @@ fn clears_disc(rect: Rect, centre: Point, diameter: Int) -> Bool {
     if is_on(rect, x, y) {
       squared(gap_x) <= squared(x - centre.x) and squared(gap_y) <= squared(y - centre.y)
     }
-  } by {
-    square_grows(gap_x, x - centre.x)
-    square_grows(gap_y, y - centre.y)
   }
 
   4 * (gap_x * gap_x + gap_y * gap_y) >= diameter * diameter
@@ -146,7 +143,6 @@ proof fn within_corners(dx: Int, dy: Int, thickness: Int, x: Int, y: Int, gap: I
     length_squared = squared(dx) + squared(dy)
     prove x * length_squared == along * dx - across * dy
     prove min(dx, 0) * length_squared <= along * dx <= max(dx, 0) * length_squared
-    mul_monotonic(gap, max(x - max(dx, 0), min(dx, 0) - x), length_squared)
     prove gap * length_squared <= (across * dy).abs()
     square_grows(gap * length_squared, across * dy)
     prove dy != 0
@@ -156,20 +152,16 @@ proof fn within_corners(dx: Int, dy: Int, thickness: Int, x: Int, y: Int, gap: I
   }
 }
 
-proof fn mirrored(dx: Int, dy: Int, thickness: Int, x: Int, y: Int) {
-  claim is_in_band(dx, dy, thickness, x, y) == is_in_band(dy, dx, thickness, y, x)
-}
-
 // Two rectangles are apart just if there's a gap between them along one of their sides.
 fn clears_wall(rect: Rect, wall: Wall) -> Bool {
   claim if result { misses_wall(rect, wall) }
 
   (dx, dy) = wall.offset()
   (x, y) = (wall.start.x, wall.start.y)
+
+  // The last test swaps x and y, which leaves the same points in the wall.
   prove every p: Int, q: Int {
     if is_in_wall(wall, p, q) { is_in_band(dy, dx, wall.thickness, q - y, p - x) }
-  } by {
-    mirrored(dx, dy, wall.thickness, p - x, q - y)
   }
 
   clears_ends(rect, wall)

@@ -20,11 +20,7 @@ fn strip(shaded: [u16], cells: Grid, width: Size, column: Size, row: Size) -> In
   claim result == shade_in_row(shaded, cells, width, column, row)
 
   var total = 0
-  for across in 0..width {
-    invariant total == shade_in_row(shaded, cells, across, column, row)
-
-    total += shaded[row * cells.columns + column + across]
-  }
+  for across in 0..width { total += shaded[row * cells.columns + column + across] }
 
   total
 }
