@@ -1,5 +1,4 @@
 // Outlines the parts of a table of numbers that are above a level, by marching squares.
-import arrays
 import /src/vector { Vector }
 
 // The values are row by row. In the outlines, the one in a column and a row is at that x and y.
@@ -48,7 +47,8 @@ fn Field.links(self, level: F64) -> Map<Crossing, Crossing> {
         Node { column, row: row + 1 },
       ]
 
-      high = arrays.map(corners, corner => @is_above(corner, level))
+      var high = [false; 4]
+      for at, corner in corners { high[at] = @is_above(corner, level) }
       for side in 0..4 {
         if not high[side] or high[(side + 1) % 4] { continue }
 
