@@ -1,10 +1,14 @@
+import random
 import time
 import /src/bench { Shortlist }
 import /src/clock { Hours }
 import /src/measure { Extent }
+import /src/model
 import /src/plan { Obstacle }
 import /src/plan_file
 import /src/sun_map { SunMap }
+import ./reading
+import ./viewer { Element, Scene }
 
 // At 15:00 the sun is 45 degrees up in the west, so the 2 m shed's shadow is 2 m long.
 test "a shadow is drawn where it falls" {
@@ -45,4 +49,70 @@ test "any measurements at all give a picture with real numbers in it" (
 
   svg = draw(playground, cells, samples, answer).lower_ascii()
   expect not svg.contains("nan") and not svg.replace("indefinite", "").contains("inf")
+}
+
+// A plan, its daylight and its picture.
+data Drawn { playground: Plan, samples: List<Sample>, picture: Element }
+
+fn Drawn.of(playground: Plan, cell: measure.Length) -> Drawn {
+  samples = sun.daylight(playground.latitude, playground.date, playground.noon)
+  cells = Grid.over(playground.ground, cell) else panic("the ground is small")
+  Drawn { playground, picture: viewer.parse(draw(playground, cells, samples, none)), samples }
+}
+
+// What's shown in a frame. There are eight to the second.
+fn Drawn.frame(self, number: Int) -> Scene { @picture.scene(F64(number) / 8.0) }
+
+fn Drawn.last_frame(self) -> Int { @samples.size.ceil_div(5) }
+
+// How many minutes after sunrise the picture's own clock says it is.
+fn Drawn.elapsed(self, scene: Scene) -> Int {
+  (reading.time_shown(scene) - @samples[0].minute).floor_mod(1440)
+}
+
+// The points of the ground where the shadows that are drawn aren't those of this sample. Within a
+// third of a pixel of a shadow's edge, either answer is right. A building hides the ground under
+// it.
+fn wrongly_shaded(scene: Scene, playground: Plan, sample: Sample) -> List<(Int, Int)> {
+  panel = reading.shadows_panel(scene, playground.ground)
+  dark = scene.of_class("shadows") + scene.of_class("building") + scene.of_class("wall")
+  var wrong = List<(Int, Int)>()
+  for x in 50..playground.ground.width by 300 {
+    for y in 50..playground.ground.depth by 300 {
+      is_dark = dark.any(shape => shape.covers(panel.pixel(x, y)))
+      margin = (if is_dark { 0.33 } else { -0.33 }) / panel.scale
+      ray = model.ray_to_sun(F64(x), F64(y), sample.sun, playground.north)
+      if playground.obstacles.any(obstacle => model.meets(ray, obstacle, margin)) != is_dark {
+        wrong.push((x, y))
+      }
+    }
+  }
+
+  wrong
+}
+
+test "the shadows are where rays say, at the time on the picture's clock" {
+  var rng = random.new(each(0..24))
+  day = Drawn.of(model.random_plan(edit rng), 4000)
+  sunset = day.samples.last() else return
+  for eighth in 0..8 {
+    frame = day.last_frame() * eighth / 8
+    scene = day.frame(frame)
+    expect day.elapsed(scene) == 5 * frame
+    expect wrongly_shaded(scene, day.playground, day.samples[5 * frame]) == []
+  }
+
+  // The day's end is held for four seconds, and then it all starts again.
+  for held in [0, 31] {
+    scene = day.frame(day.last_frame() + held)
+    expect reading.time_shown(scene) == sunset.minute + 1
+    expect wrongly_shaded(scene, day.playground, sunset) == []
+  }
+
+  expect day.elapsed(day.frame(day.last_frame() + 32)) == 0
+
+  // A viewer that can't animate shows the last frame before noon.
+  still = day.picture.scene(none)
+  expect 0 <= day.playground.noon - reading.time_shown(still) < 5
+  expect wrongly_shaded(still, day.playground, day.samples[day.elapsed(still)]) == []
 }
