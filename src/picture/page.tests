@@ -7,7 +7,7 @@ import /src/model
 import /src/plan { Obstacle }
 import /src/plan_file
 import /src/sun_map { SunMap }
-import ./reading
+import ./reading { Legend, MinuteMap }
 import ./viewer { Element, Scene }
 
 // At 15:00 the sun is 45 degrees up in the west, so the 2 m shed's shadow is 2 m long.
@@ -115,4 +115,69 @@ test "the shadows are where rays say, at the time on the picture's clock" {
   still = day.picture.scene(none)
   expect 0 <= day.playground.noon - reading.time_shown(still) < 5
   expect wrongly_shaded(still, day.playground, day.samples[day.elapsed(still)]) == []
+}
+
+// The middles of the squares of this `side` at which the map doesn't show the sunny minutes among
+// `samples`, to the nearest band. An outline may be half a pixel out, so this also allows for how
+// much the minutes can change in that distance, toward a corner of the square.
+fn wrongly_mapped(scene: Scene, day: Drawn, samples: [Sample], side: Int) -> List<(Int, Int)> {
+  ground = day.playground.ground
+  panel = reading.map_panel(scene, ground)
+  map = MinuteMap.of(scene, Legend.of(scene))
+  tolerance = F64(day.band()) / 2.0 + F64(samples.size) * 0.71 / (F64(side) * panel.scale)
+
+  // The legend has about 400 colours, so one can't be read more closely than this.
+  precision = F64(day.samples.size) / 400.0
+  var wrong = List<(Int, Int)>()
+  for x in side / 2..ground.width by side {
+    for y in side / 2..ground.depth by side {
+      sunny = samples.size - model.shaded_minutes(day.playground, samples, x, y)
+      if not map.at(panel.pixel(x, y)).is_near(F64(sunny), tolerance + precision) {
+        wrong.push((x, y))
+      }
+    }
+  }
+
+  wrong
+}
+
+// The minutes between the map's snapshots, and between its colours.
+fn Drawn.band(self) -> Int { 5 * @last_frame().ceil_div(36) }
+
+test "by its legend, the map shows the sunny minutes that rays find up to the time on the clock" {
+  var rng = random.new(each(0..16))
+  day = Drawn.of(model.random_plan(edit rng), 1000)
+  if day.samples.is_empty() { return }
+  for snapshot in 0..day.samples.size by 4 * day.band() {
+    scene = day.frame(snapshot / 5)
+    expect wrongly_mapped(scene, day, day.samples[..day.elapsed(scene)], 1000) == []
+  }
+
+  ends = [day.frame(day.last_frame()), day.frame(day.last_frame() + 31), day.picture.scene(none)]
+  for scene in ends { expect wrongly_mapped(scene, day, day.samples, 1000) == [] }
+}
+
+test "between snapshots, the map of open ground keeps pace with the clock" {
+  day = Drawn.of(plan_file.read("latitude 0\ndate 2027-03-20\nground 2x1"), 1000)
+  legend = Legend.of(day.frame(0))
+  expect legend.colours.size == 720 + 1
+  for frame in 0..=day.last_frame() {
+    scene = day.frame(frame)
+    middle = reading.map_panel(scene, day.playground.ground).pixel(1000, 500)
+    expect MinuteMap.of(scene, legend).at(middle).is_near(F64(day.elapsed(scene)), 2.0)
+  }
+}
+
+test "a grid that's too fine to draw is mapped from every third cell, in the right places" {
+  playground = plan_file.read("""
+    latitude 66.4
+    date 2027-12-21
+    north 50
+    ground 35x3
+    building Hut: at 4,0.5 size 3x1 height 2
+    wall Fence: from 20,-1 to 31,1 height 1
+    """)
+
+  day = Drawn.of(playground, 50)
+  expect wrongly_mapped(day.picture.scene(none), day, day.samples, 150) == []
 }

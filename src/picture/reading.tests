@@ -1,6 +1,6 @@
 // Reads the picture as a person would, by what's drawn in it and not by the program's constants.
 import /src/measure { Extent }
-import ./viewer { Pixel, Scene }
+import ./viewer { Pixel, Scene, Shape }
 
 // Where the ground is drawn. `corner` is its bottom left, and `scale` is in pixels per millimetre.
 pub data Panel { corner: Pixel, scale: F64 }
@@ -12,6 +12,7 @@ fn panel(scene: Scene, class: Str, ground: Extent) -> Panel {
 }
 
 pub fn shadows_panel(scene: Scene, ground: Extent) -> Panel { panel(scene, "grass", ground) }
+pub fn map_panel(scene: Scene, ground: Extent) -> Panel { panel(scene, "sunless", ground) }
 
 pub fn Panel.pixel(self, x: Int, y: Int) -> Pixel {
   Pixel { x: @corner.x + F64(x) * @scale, y: @corner.y - F64(y) * @scale }
@@ -23,4 +24,70 @@ pub fn time_shown(scene: Scene) -> Int {
   [digits] = shown else panic("the window shows one time")
   parts = digits.text.split(':').filter_map(part => part.to_int())
   parts[0] * 60 + parts[1]
+}
+
+// Reads a colour such as "#1e2454".
+fn channels(colour: Str) -> List<F64> {
+  [1, 3, 5].map(at => F64(colour[at..at + 2].parse_digits(16) else panic("it's a colour")))
+}
+
+// The colour that the legend has for each whole number of minutes, from 0 to its far end.
+pub data Legend { colours: List<List<F64>> }
+
+pub fn Legend.of(scene: Scene) -> Legend {
+  bar_at = scene.shapes.find_where(shape => shape.get("fill") == "url(#ramp)")
+    else panic("there's a legend")
+  bar = scene.shapes[bar_at]
+  [zero, next, ..] =
+    scene.shapes[bar_at..].filter(shape => shape.tag == "text") else panic("it has two marks")
+  if zero.text != "0" or zero.point().x != bar.point().x { panic("it starts at 0") }
+  mark = next.text.to_float() else panic("a mark is a number")
+  most = (mark * bar.number("width") / (next.point().x - zero.point().x)).round()
+
+  stops = scene.shapes
+    .filter(shape => shape.tag == "stop")
+    .map(stop => (stop.number("offset"), channels(stop.get("stop-color"))))
+  Legend {
+    colours: List.filled_by(most.to_int_clamped(0, 9999) + 1, minutes => {
+      offset = F64(minutes) / most
+      after = max(1, stops.find_where(stop => stop.0 >= offset) else panic("the last stop is at 1"))
+      ((start, from), (end, to)) = (stops[after - 1], stops[after])
+      List.filled_by(3, at => from[at] + (to[at] - from[at]) * (offset - start) / (end - start))
+    }),
+  }
+}
+
+fn Legend.minutes(self, colour: Str) -> Int {
+  seen = channels(colour)
+  @colours.find_min_by(
+    known => (known[0] - seen[0]).hypot(known[1] - seen[1]).hypot(known[2] - seen[2])
+  ) else panic("the legend has colours")
+}
+
+// The map's patches of colour from back to front, each with the minutes that it stands for.
+pub data MinuteMap { patches: List<(Shape, Int)> }
+
+pub fn MinuteMap.of(scene: Scene, legend: Legend) -> MinuteMap {
+  style = scene.shapes.first_where(shape => shape.tag == "style") else panic("there are styles")
+  sunless = style.text.cut_text(".sunless \{ fill: ").1 else panic("sunless ground has a colour")
+  first =
+    scene.shapes.find_where(shape => shape.get("class") == "sunless") else panic("there's a map")
+  var patches = List<(Shape, Int)>()
+  for shape in scene.shapes[first..] {
+    if shape.get("class") == "sunless" { patches.push((shape, legend.minutes(sunless))) }
+    if shape.tag == "path" { patches.push((shape, legend.minutes(shape.get("fill")))) }
+  }
+
+  MinuteMap { patches }
+}
+
+// Each layer starts with sunless ground, and fades in as a whole over those below it.
+pub fn MinuteMap.at(self, point: Pixel) -> F64 {
+  var below = 0.0, shown = 0.0
+  for (patch, minutes) in @patches {
+    if patch.get("class") == "sunless" { below = shown }
+    if patch.covers(point) { shown = below + (F64(minutes) - below) * patch.opacity }
+  }
+
+  shown
 }
