@@ -7,8 +7,8 @@ import /src/model
 import /src/plan { Obstacle }
 import /src/plan_file
 import /src/sun_map { SunMap }
-import ./reading { Legend, MinuteMap }
-import ./viewer { Element, Scene }
+import ./reading { Legend, MinuteMap, Panel }
+import ./viewer { Element, Scene, Shape }
 
 // At 15:00 the sun is 45 degrees up in the west, so the 2 m shed's shadow is 2 m long.
 test "a shadow is drawn where it falls" {
@@ -180,4 +180,72 @@ test "a grid that's too fine to draw is mapped from every third cell, in the rig
 
   day = Drawn.of(playground, 50)
   expect wrongly_mapped(day.picture.scene(none), day, day.samples, 150) == []
+}
+
+fn both_panels(scene: Scene, ground: Extent) -> [Panel; 2] {
+  [reading.shadows_panel(scene, ground), reading.map_panel(scene, ground)]
+}
+
+test "both panels show each obstacle where a ray straight up would meet it" {
+  var rng = random.new(each(0..12))
+  playground = model.random_plan(edit rng)
+  scene = Drawn.of(playground, 4000).picture.scene(none)
+  solid = scene.of_class("building") + scene.of_class("wall") + scene.of_class("treetop")
+  for panel in both_panels(scene, playground.ground) {
+    for x in 50..playground.ground.width by 200 {
+      for y in 50..playground.ground.depth by 200 {
+        is_drawn = solid.any(shape => shape.covers(panel.pixel(x, y)))
+        margin = (if is_drawn { 0.15 } else { -0.15 }) / panel.scale
+        ray = model.Ray { x: F64(x), y: F64(y), dx: 1e-9, dy: 1e-9, dz: 1.0 }
+        expect playground.obstacles.any(obstacle => model.meets(ray, obstacle, margin)) == is_drawn
+      }
+    }
+  }
+}
+
+const yard = """
+  latitude 51.5
+  date 2027-03-01
+  noon 12:37
+  north 70
+  ground 12x9
+  building Hall: at 0,0 size 6x3 height 6
+  tree Oak: at 9,5 radius 2.5 height 7
+  """
+
+// Whether a shape is turned clockwise by this much of a circle.
+fn is_turned_by(shape: Shape, turns: F64) -> Bool {
+  difference = shape.axes.turn.to_degrees() / 360.0 - turns
+  difference.is_near(difference.round(), 0.001)
+}
+
+test "the compass, the rulers and the names agree with the plan" {
+  playground = plan_file.read(yard)
+  scene = Drawn.of(playground, 1000).picture.scene(none)
+  expect scene.shapes.count(shape => shape.text == "N" and is_turned_by(shape, 70.0 / 360.0)) == 1
+  for panel in both_panels(scene, playground.ground) {
+    (at, marks) = (panel.pixel(10_000, 8000), scene.of_class("ruler"))
+    expect marks.any(mark => mark.text == "10 m" and mark.point().x.is_near(at.x, 0.1))
+    expect marks.any(mark => mark.text == "8" and mark.point().y.is_near(at.y, 5.0))
+  }
+
+  for (name, class) in [("Hall", "building"), ("Oak", "treetop")] {
+    labels = scene.of_class("name").filter(label => scene.of_class(class)[0].covers(label.point()))
+    expect labels.map(label => label.text) == [name]
+  }
+}
+
+test "the clock's hands, and the sun on its path, agree with the clock's digits" {
+  day = Drawn.of(plan_file.read(yard), 4000)
+  scene = day.picture.scene(each(none, 0.0, 3.0, 11.5, 17.0))
+  now = F64(reading.time_shown(scene))
+  [.., hour_hand, minute_hand] = scene.of_class("hand") else panic("there are two hands")
+  expect is_turned_by(hour_hand, now / 720.0) and is_turned_by(minute_hand, now / 60.0)
+
+  [eight, ten] = scene.of_class("ruler")
+      .filter(mark => mark.text is "08:00" | "10:00")
+      .map(mark => mark.point().x)
+    else panic("every second hour is marked")
+  expected = eight + (ten - eight) * (now - 480.0) / 120.0
+  expect scene.of_class("sun")[0].point().x.is_near(expected, 1.0)
 }
