@@ -1,5 +1,14 @@
 // These tests run the real main on a simulated machine.
+import random
 import server/scenarios { CommandResult, read_file, run_command, write_file }
+import ./bench { Shortlist }
+import ./clock { Hours }
+import ./measure { Extent }
+import ./model
+import ./model_report { Search, clock_time, metres }
+import ./picture/reading
+import ./picture/viewer
+import ./plan { Plan }
 
 const yard = """
   title Yard
@@ -167,5 +176,98 @@ test "a building on the side away from the sun isn't said to give shade" with sc
     terrace = "latitude 50\ndate 2027-03-20\nground 2x1\nbuilding Hall: at 0,0.6 size 2x5 height 5"
     expect ranking_for(terrace, "--bench 2x0.6 --hours 11-13")
       .ends_with("daylight):\n1. 0% shade at x 0 to 2, y 0 to 0.6\n")
+  })
+}
+
+// Noon may be at any time, so the day may run past midnight.
+fn random_search(seed: Int) -> Search {
+  var rng = random.new(u64(seed))
+  playground = model.random_plan(edit rng)
+  noon = rng.below(1440)
+  start = max(0, noon - rng.below(400))
+  hours = if seed % 5 == 0 {
+    Hours { start: 0, end: 1440 }
+  } else {
+    Hours { start, end: min(1440, start + 1 + rng.below(500)) }
+  }
+
+  size = Extent { width: 500 + 100 * rng.below(20), depth: 500 + 100 * rng.below(10) }
+  shortlist = Shortlist { count: 1 + rng.below(5), gap: 200 * rng.below(10) }
+  question = advice.Question { size, hours, shortlist }
+  Search { playground: Plan { ..playground, noon }, cell: 800, question }
+}
+
+fn arguments_for(search: Search) -> Text {
+  advice.Question { size, hours, shortlist } = search.question
+  "--cell {metres(search.cell)} --bench {metres(size.width)}x{metres(size.depth)}"
+    + " --hours {clock_time(hours.start)}-{clock_time(hours.end)}"
+    + " --spots {shortlist.count} --apart {metres(shortlist.gap)}"
+}
+
+test "the ranking is the one that rays and a plain search give" with scenarios {
+  search = random_search(each(0..40))
+  with_yard(() => {
+    write_file("plan", model_report.plan_text(search.playground))
+    outcome = run_command("plan {arguments_for(search)}")
+    if search.wanted().is_empty() {
+      expect outcome.exit_code == 1 and outcome.stdout == ""
+      return
+    }
+
+    lines = outcome.stdout.lines()
+    expect lines[4].contains("({search.wanted().size.with_commas()} minute")
+    expect lines[5..].join("\n") == search.ranking().join("\n")
+  })
+}
+
+test "the picture marks and lists the same spots, with the same shares" with scenarios {
+  search = random_search(each(0..12))
+  if search.wanted().is_empty() { return }
+  with_yard(() => {
+    svg = picture_of(model_report.plan_text(search.playground), arguments_for(search))
+    scene = viewer.parse(svg).scene(none)
+    places = search.best_places()
+    bars = scene.shapes.filter(shape => shape.tag == "rect" and shape.get("height") == "14")
+    expect scene.of_class("spot").size == 2 * places.size and bars.size == 2 * places.size
+
+    for at, place in places {
+      share = search.share(place, search.playground.obstacles)
+      var named =
+        search.providers(place).map(giver => "{giver.name} {search.share(place, [giver])}")
+      if named.size == 4 { named[3] = "and 1 more" }
+      if named.is_empty() { named.push("Nothing shades it") }
+      expect scene.texts()
+        .join("|")
+        .contains("|{at + 1}|{share} shade|{model_report.place_text(place)}|{named.join(", ")}|")
+
+      filled = 100.0 * bars[2 * at + 1].number("width") / bars[2 * at].number("width")
+      expect filled.is_near(share.trim_suffix("%").to_float() else 0.0, 0.05)
+
+      for panel in reading.both_panels(scene, search.playground.ground) {
+        (low, high) =
+          (panel.pixel(place.left, place.bottom), panel.pixel(place.right(), place.top()))
+        outlines = scene.of_class("spot").map(spot => spot.corners())
+        expect outlines.any(spot => spot[0].distance(low) < 0.2 and spot[2].distance(high) < 0.2)
+        badges = scene.of_class("badge").filter(badge => badge.point().distance(high) < 10.0)
+        expect badges.any(badge => badge.text == "{at + 1}")
+      }
+    }
+  })
+}
+
+// A low kerb shades a few cells of the 200, in the day's last few minutes.
+test "a little shade isn't called 0%, and a little sun isn't called 100%" with scenarios {
+  with_yard(() => {
+    field = "latitude 0\ndate 2027-03-20\nground 20x10\n"
+    kerb = "{field}building Kerb: at -1,0 size 1x1 height 0.01"
+    expect ranking_for(kerb, "--cell 1 --bench 20x10 --hours 6-18").lines()[1..] == [
+      "1. under 0.1% shade at x 0 to 20, y 0 to 10",
+      "     Kerb: under 0.1%, within 17:55 to 18:00",
+    ]
+
+    // The shadow reaches the last cells' middles, 19.5 m out, at 15:00.
+    cliff = "{field}building Cliff: at -1,-50 size 1x100 height 19.5"
+    expect ranking_for(cliff, "--cell 1 --bench 20x10 --hours 14:59-18").contains("1. 99.9% shade")
+    expect ranking_for(cliff, "--cell 1 --bench 20x10 --hours 15-18").contains("1. 100% shade")
   })
 }

@@ -7,7 +7,7 @@ import /src/model
 import /src/plan { Obstacle }
 import /src/plan_file
 import /src/sun_map { SunMap }
-import ./reading { Legend, MinuteMap, Panel }
+import ./reading { Legend, MinuteMap }
 import ./viewer { Element, Scene, Shape }
 
 // At 15:00 the sun is 45 degrees up in the west, so the 2 m shed's shadow is 2 m long.
@@ -182,16 +182,12 @@ test "a grid that's too fine to draw is mapped from every third cell, in the rig
   expect wrongly_mapped(day.picture.scene(none), day, day.samples, 150) == []
 }
 
-fn both_panels(scene: Scene, ground: Extent) -> [Panel; 2] {
-  [reading.shadows_panel(scene, ground), reading.map_panel(scene, ground)]
-}
-
 test "both panels show each obstacle where a ray straight up would meet it" {
   var rng = random.new(each(0..12))
   playground = model.random_plan(edit rng)
   scene = Drawn.of(playground, 4000).picture.scene(none)
   solid = scene.of_class("building") + scene.of_class("wall") + scene.of_class("treetop")
-  for panel in both_panels(scene, playground.ground) {
+  for panel in reading.both_panels(scene, playground.ground) {
     for x in 50..playground.ground.width by 200 {
       for y in 50..playground.ground.depth by 200 {
         is_drawn = solid.any(shape => shape.covers(panel.pixel(x, y)))
@@ -223,7 +219,7 @@ test "the compass, the rulers and the names agree with the plan" {
   playground = plan_file.read(yard)
   scene = Drawn.of(playground, 1000).picture.scene(none)
   expect scene.shapes.count(shape => shape.text == "N" and is_turned_by(shape, 70.0 / 360.0)) == 1
-  for panel in both_panels(scene, playground.ground) {
+  for panel in reading.both_panels(scene, playground.ground) {
     (at, marks) = (panel.pixel(10_000, 8000), scene.of_class("ruler"))
     expect marks.any(mark => mark.text == "10 m" and mark.point().x.is_near(at.x, 0.1))
     expect marks.any(mark => mark.text == "8" and mark.point().y.is_near(at.y, 5.0))

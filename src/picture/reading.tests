@@ -14,6 +14,10 @@ fn panel(scene: Scene, class: Str, ground: Extent) -> Panel {
 pub fn shadows_panel(scene: Scene, ground: Extent) -> Panel { panel(scene, "grass", ground) }
 pub fn map_panel(scene: Scene, ground: Extent) -> Panel { panel(scene, "sunless", ground) }
 
+pub fn both_panels(scene: Scene, ground: Extent) -> [Panel; 2] {
+  [shadows_panel(scene, ground), map_panel(scene, ground)]
+}
+
 pub fn Panel.pixel(self, x: Int, y: Int) -> Pixel {
   Pixel { x: @corner.x + F64(x) * @scale, y: @corner.y - F64(y) * @scale }
 }

@@ -1,0 +1,127 @@
+// A slow model of the report, from rays and a search of every position. Of the program's own code
+// it uses only the sun's position and `clearance.is_clear`.
+import ./advice { Question }
+import ./clearance
+import ./measure { Rect }
+import ./model
+import ./plan { Obstacle, Plan }
+import ./sun { Sample }
+
+pub fn metres(millimetres: Int) -> F64 { F64(millimetres) / 1000.0 }
+pub fn clock_time(minute: Int) -> Text { "{(minute / 60).zero_pad(2)}:{(minute % 60).zero_pad(2)}" }
+
+fn obstacle_line(obstacle: Obstacle) -> Text {
+  start = "{obstacle.name}: height {metres(obstacle.height)}"
+  match obstacle.shape {
+    :building(base) => "building {start} at {metres(base.left)},{metres(base.bottom)}"
+      + " size {metres(base.width)}x{metres(base.depth)}"
+    :wall(wall) => "wall {start} from {metres(wall.start.x)},{metres(wall.start.y)}"
+      + " to {metres(wall.end.x)},{metres(wall.end.y)} thickness {metres(wall.thickness)}"
+    :tree(tree) => "tree {start} at {metres(tree.centre.x)},{metres(tree.centre.y)}"
+      + " radius {metres(tree.radius)} trunk {metres(tree.trunk)}"
+  }
+}
+
+pub fn plan_text(playground: Plan) -> Text {
+  """
+    latitude {playground.latitude}
+    date {playground.date}
+    noon {clock_time(playground.noon)}
+    north {playground.north}
+    ground {metres(playground.ground.width)}x{metres(playground.ground.depth)}
+    {playground.obstacles.map(obstacle_line).join("\n")}
+    """
+}
+
+// A question about a plan whose cells have this side, which is even.
+pub data Search { playground: Plan, cell: Int, question: Question }
+
+fn Search.day(self) -> List<Sample> {
+  sun.daylight(@playground.latitude, @playground.date, @playground.noon)
+}
+
+pub fn Search.wanted(self) -> List<Sample> {
+  @day().filter(sample => @question.hours.start <= sample.minute < @question.hours.end)
+}
+
+fn Search.middles_under(self, place: Rect) -> List<(Int, Int)> {
+  var middles = List<(Int, Int)>()
+  for x in place.left + @cell / 2..place.left + place.width by @cell {
+    for y in place.bottom + @cell / 2..place.bottom + place.depth by @cell { middles.push((x, y)) }
+  }
+
+  middles
+}
+
+fn Search.shade(self, place: Rect, obstacles: [Obstacle], samples: [Sample]) -> Int {
+  playground = Plan { ..@playground, obstacles }
+  @middles_under(place).sum(((x, y)) => model.shaded_minutes(playground, samples, x, y))
+}
+
+fn Search.free_places(self) -> List<Rect> {
+  size = @question.size
+  var places = List<Rect>()
+  for (width, depth) in [(size.width, size.depth), (size.depth, size.width)] {
+    for left in 0..=@playground.ground.width - width by @cell {
+      for bottom in 0..=@playground.ground.depth - depth by @cell {
+        places.push(Rect { left, bottom, width, depth })
+      }
+    }
+  }
+
+  places.filter(place => @playground.obstacles.all(obstacle => clearance.is_clear(place, obstacle)))
+}
+
+// The larger of the gaps in x and in y, which is negative if they overlap.
+fn gap(one: Rect, other: Rect) -> Int {
+  max(
+    max(one.left, other.left) - min(one.left + one.width, other.left + other.width),
+    max(one.bottom, other.bottom) - min(one.bottom + one.depth, other.bottom + other.depth),
+  )
+}
+
+pub fn Search.best_places(self) -> List<Rect> {
+  (wanted, day, all) = (@wanted(), @day(), @playground.obstacles)
+  scored = @free_places().map(place => (@shade(place, all, wanted), @shade(place, all, day), place))
+  var chosen = List<Rect>()
+  for (_, _, place) in scored.sorted_by(score => (-score.0, -score.1)) {
+    if chosen.all(better => gap(better, place) >= @question.shortlist.gap) { chosen.push(place) }
+  }
+
+  chosen.first_items(@question.shortlist.count)
+}
+
+// How much of the place is shaded by these obstacles in the question's hours.
+pub fn Search.share(self, place: Rect, obstacles: [Obstacle]) -> Text {
+  shade = @shade(place, obstacles, @wanted())
+  thousandths = 1000 * shade / (@middles_under(place).size * @wanted().size)
+  if shade > 0 and thousandths == 0 { "under 0.1%" } else { "{F64(thousandths) / 10.0}%" }
+}
+
+// The obstacles that shade the place, with the most shade first.
+pub fn Search.providers(self, place: Rect) -> List<Obstacle> {
+  @playground.obstacles
+    .filter(obstacle => @shade(place, [obstacle], @wanted()) > 0)
+    .sorted_by(obstacle => -@shade(place, [obstacle], @wanted()))
+}
+
+pub fn place_text(place: Rect) -> Text {
+  (right, top) = (place.left + place.width, place.bottom + place.depth)
+  "x {metres(place.left)} to {metres(right)}, y {metres(place.bottom)} to {metres(top)}"
+}
+
+// The lines below the ranking's heading.
+pub fn Search.ranking(self) -> List<Text> {
+  var lines = List<Text>()
+  for at, place in @best_places() {
+    lines.push("{at + 1}. {@share(place, @playground.obstacles)} shade at {place_text(place)}")
+    for obstacle in @providers(place) {
+      shading = @wanted().filter(sample => @shade(place, [obstacle], [sample]) > 0)
+      minutes = shading.map(sample => sample.minute).sorted()
+      span = "{clock_time(minutes[0])} to {clock_time(minutes[minutes.size - 1] + 1)}"
+      lines.push("     {obstacle.name}: {@share(place, [obstacle])}, within {span}")
+    }
+  }
+
+  lines
+}
