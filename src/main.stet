@@ -45,7 +45,8 @@ fn run(options: Options) {
     save_picture(file.path(), options.plan.path(), page.draw(playground, cells, samples, answer))
   }
 
-  var summary = report.heading(playground) + report.daylight(samples) + report.sunniest_ground(day)
+  var summary = report.heading(playground) + report.daylight(samples)
+  summary.add(report.sunniest_ground(day, cells, playground.ground))
   if answer is some(found) { summary.add(report.ranking(found)) }
   io.write_stdout(summary) catch e { fail lost_output("{e}") }
 }

@@ -271,3 +271,33 @@ test "a little shade isn't called 0%, and a little sun isn't called 100%" with s
     expect ranking_for(cliff, "--cell 1 --bench 20x10 --hours 15-18").contains("1. 100% shade")
   })
 }
+
+// The last cells' middles are 4.125 m out.
+test "the sunniest ground isn't beyond the ground's edge" with scenarios {
+  with_yard(() => {
+    size = each("4.1x4", "4x4.1")
+    write_file(
+      "plan",
+      "latitude 50\ndate 2027-06-21\nground {size}\nbuilding Hall: at 0,0 size {size} height 5",
+    )
+    expect run_command("plan").stdout.ends_with("has 0 minutes of sun and 968 of shade.\n")
+  })
+}
+
+test "the sunniest ground is the one that rays find" with scenarios {
+  var rng = random.new(each(0..20))
+  playground = Plan { ..model.random_plan(edit rng), ground: Extent { width: 4300, depth: 3700 } }
+  samples = sun.daylight(playground.latitude, playground.date, playground.noon)
+  var least = samples.size
+  for x in 500..4300 by 1000 {
+    for y in 500..3700 by 1000 {
+      least = min(least, model.shaded_minutes(playground, samples, x, y))
+    }
+  }
+
+  with_yard(() => {
+    write_file("plan", model_report.plan_text(playground))
+    expect run_command("plan --cell 1").stdout
+      .ends_with("has {samples.size - least} minutes of sun and {least} of shade.\n")
+  })
+}
