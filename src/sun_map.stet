@@ -1,6 +1,6 @@
 // Counts each cell's sunny and shaded minutes.
 import ./grid { Grid, Run }
-import ./plan { Plan }
+import ./plan { Bearing, Obstacle, Plan }
 import ./shadow { Light }
 import ./sun { Sample }
 
@@ -19,8 +19,30 @@ pub fn SunMap.new(size: Size) -> SunMap {
   SunMap { daylight: 0, sunny: List.filled(size, u16(0)), shaded: List.filled(size, u16(0)) }
 }
 
-spec fn is_covered(cell: Int, runs: [Run]) -> Bool {
+pub spec fn is_covered(cell: Int, runs: [Run]) -> Bool {
   any run in runs { run.first <= cell < run.end }
+}
+
+// What the claims mean by an obstacle's shade. Which cells `shaded_runs` finds is only tested.
+pub spec fn shades(
+  obstacle: Obstacle,
+  north: Bearing,
+  cells: Grid,
+  sample: Sample,
+  cell: Int,
+) -> Bool {
+  light = Light.from(sample.sun, north)
+  shadow.shaded_runs(obstacle, light, cells) returns _
+    and is_covered(cell, shadow.shaded_runs(obstacle, light, cells))
+}
+
+pub spec fn is_shaded(playground: Plan, cells: Grid, sample: Sample, cell: Int) -> Bool {
+  any obstacle in playground.obstacles { shades(obstacle, playground.north, cells, sample, cell) }
+}
+
+// Each minute counts once, however many obstacles shade the cell.
+pub spec fn shaded_minutes(playground: Plan, cells: Grid, samples: [Sample], cell: Int) -> Int {
+  samples.count(sample => is_shaded(playground, cells, sample, cell))
 }
 
 // Returns 1 for each cell that's in any run, and 0 for the rest.
@@ -56,8 +78,16 @@ fn SunMap.add_minute(edit self, runs: [Run]) {
 pub fn SunMap.add(edit self, playground: Plan, cells: Grid, samples: [Sample]) {
   require @shaded.size == cells.size()
   claim @daylight == old @daylight + samples.size and @shaded.size == cells.size()
+  claim every cell in 0..cells.size() {
+    @shaded[cell] == (old @shaded)[cell] + shaded_minutes(playground, cells, samples, cell)
+  }
 
-  for sample in samples {
+  for at, sample in samples {
+    invariant @shaded.size == cells.size()
+    invariant every cell in 0..cells.size() {
+      @shaded[cell] == (old @shaded)[cell] + shaded_minutes(playground, cells, samples[..at], cell)
+    }
+
     light = Light.from(sample.sun, playground.north)
     @add_minute(
       playground.obstacles.flat_map(obstacle => shadow.shaded_runs(obstacle, light, cells))
@@ -68,6 +98,11 @@ pub fn SunMap.add(edit self, playground: Plan, cells: Grid, samples: [Sample]) {
 pub fn SunMap.of(playground: Plan, cells: Grid, samples: [Sample]) -> SunMap {
   claim result.sunny.size == cells.size() and result.shaded.size == cells.size()
   claim every cell in 0..cells.size() { result.sunny[cell] + result.shaded[cell] == samples.size }
+
+  // A cell is shaded in just the minutes when some obstacle shades it.
+  claim every cell in 0..cells.size() {
+    result.shaded[cell] == shaded_minutes(playground, cells, samples, cell)
+  }
 
   var map = SunMap.new(cells.size())
   map.add(playground, cells, samples)
