@@ -34,6 +34,10 @@ pub const headroom = 2000
 // How high the bottom of the treetop is. A treetop is a ball, which is flattened if it would
 // otherwise come down into both the headroom and the lower half of the tree.
 pub fn Tree.underside(self, height: Length) -> Int {
+  // Only a tree that's under 4 m tall can hang too low, and it does if a ball would.
+  claim (result < headroom) == (height < 4000 and height < 2 * @radius + 2000)
+  claim 0 <= result < height
+
   max(height - 2 * @radius, min(headroom, height / 2))
 }
 
