@@ -15,6 +15,8 @@ pub data Spot { place: Rect, shade: Int, all_day: Int }
 pub data Shortlist { count: Int, gap: Size } where count >= 1
 
 fn is_free(playground: Plan, place: Rect) -> Bool {
+  claim result == every obstacle in playground.obstacles { not clearance.overlaps(place, obstacle) }
+
   playground.obstacles.all(obstacle => clearance.is_clear(place, obstacle))
 }
 
@@ -31,7 +33,7 @@ spec fn is_tested(playground: Plan, cells: Grid, size: Extent, place: Rect) -> B
     and place.left % cells.cell == 0
     and place.bottom % cells.cell == 0
     and is_on_ground(playground, place)
-    and is_free(playground, place)
+    and every obstacle in playground.obstacles { not clearance.overlaps(place, obstacle) }
 }
 
 spec fn is_tested_either_way(playground: Plan, cells: Grid, size: Extent, place: Rect) -> Bool {

@@ -1,6 +1,8 @@
 // Whether a rectangle can stand somewhere without overlapping an obstacle. Touching is allowed.
 import ./measure { Length, Point, Rect }
 import ./plan { Obstacle, Tree, Wall }
+import ./proofs/fractions { Fraction, is_less, over }
+import ./proofs/separation { Pair, Range, mixed }
 
 part proofs/clearance
 
@@ -161,10 +163,11 @@ fn clears_corners(low: Int, high: Int, run: Int, slant: Int, thickness: Length) 
 
 // Two rectangles are apart just if there's a gap between them along one of their sides.
 fn clears_wall(rect: Rect, wall: Wall) -> Bool {
-  claim if result { not meets_wall(rect, wall) }
+  claim result == not meets_wall(rect, wall)
 
   (dx, dy) = wall.offset()
   (x, y) = (wall.start.x, wall.start.y)
+  proof no_gap_means_overlap(rect, wall)
 
   // The last test swaps x and y, which leaves the same points in the wall.
   prove every point: FinePoint {
@@ -180,7 +183,7 @@ fn clears_wall(rect: Rect, wall: Wall) -> Bool {
 }
 
 pub fn is_clear(rect: Rect, obstacle: Obstacle) -> Bool {
-  claim if result { not overlaps(rect, obstacle) }
+  claim result == not overlaps(rect, obstacle)
 
   match obstacle.shape {
     :building(base) => clears_building(rect, base)

@@ -51,7 +51,7 @@ fn cut(polygon: [(F64, F64)], outside: fn(F64, F64) -> F64) -> List<(F64, F64)> 
   kept
 }
 
-// The proof only shows that what's accepted is clear. This shows that what's clear is accepted.
+// This checks, by other geometry, what the claims take a wall to be.
 test "a bench is refused just if some of it is left when it's cut down to a wall" {
   var rng = random.new(1), refusals = 0
   for _ in 0..20_000 {

@@ -83,7 +83,6 @@ pub fn SunMap.add(edit self, playground: Plan, cells: Grid, samples: [Sample]) {
   }
 
   for at, sample in samples {
-    invariant @shaded.size == cells.size()
     invariant every cell in 0..cells.size() {
       @shaded[cell] == (old @shaded)[cell] + shaded_minutes(playground, cells, samples[..at], cell)
     }

@@ -58,8 +58,6 @@ proof fn within_faces(dx: Int, dy: Int, thickness: Int, point: FinePoint, least:
 
   nearest = 2 * max(max(least, -most), 0)
   square_grows(nearest * point.scale, 2 * (dx * point.y - dy * point.x))
-  prove squared(nearest) * squared(point.scale)
-    < squared(thickness) * (squared(dx) + squared(dy)) * squared(point.scale)
 }
 
 // No point of a wall is as far past its middle line's ends as its corners are.
@@ -77,10 +75,7 @@ proof fn within_corners(dx: Int, dy: Int, thickness: Int, point: FinePoint, low:
     length_squared = squared(dx) + squared(dy)
     whole = length_squared * scale
     prove x * length_squared == along * dx - across * dy
-    prove low * whole <= x * length_squared <= high * whole
-    prove min(dx, 0) * whole <= along * dx <= max(dx, 0) * whole
     prove gap * whole <= (across * dy).abs()
-    prove dy != 0
     overhang_in_squares(gap, across, dy, thickness, length_squared, scale)
   }
 }
@@ -102,8 +97,154 @@ proof fn overhang_in_squares(
   square_grows(gap * (length_squared * scale), across * dy)
   times_keeps_order(squared(2 * across), squared(thickness * scale) * length_squared, squared(dy))
   prove 4 * squared(gap) * length_squared * factor == 4 * squared(gap * (length_squared * scale))
-  prove squared(2 * across) * squared(dy) == 4 * squared(across * dy)
   prove squared(thickness * scale) * length_squared * squared(dy)
     == squared(thickness * dy) * factor
-  times_keeps_order(4 * squared(gap) * length_squared, squared(thickness * dy), factor)
+}
+
+proof fn mixed_scales(a: Int, x: Range, b: Int, y: Range, factor: Int) {
+  require factor > 0
+  claim mixed(a, x.times(factor), b, y.times(factor)) == mixed(a, x, b, y).times(factor)
+
+  times_keeps_order(a * x.low, a * x.high, factor)
+  times_keeps_order(b * y.low, b * y.high, factor)
+}
+
+// A wall's breadth is its thickness times its length, which is a square root. This is the breadth
+// above which its corners reach a range on one axis.
+spec fn breadth_to_reach(range: Range, run: Int, slant: Int) -> Fraction {
+  gap = max(range.low - max(run, 0), min(run, 0) - range.high)
+  if gap < 0 { over(0, 1) } else { over(2 * gap * (squared(run) + squared(slant)), slant.abs()) }
+}
+
+spec fn corners_reach(range: Range, run: Int, slant: Int, thickness: Int) -> Bool {
+  gap = max(range.low - max(run, 0), min(run, 0) - range.high)
+  gap < 0 or 4 * gap * gap * (run * run + slant * slant) < squared(thickness * slant)
+}
+
+proof fn is_broad_enough(range: Range, run: Int, slant: Int, thickness: Int) {
+  require thickness > 0, run * run + slant * slant > 0, corners_reach(range, run, slant, thickness)
+  claim fractions.is_below_root(
+    breadth_to_reach(range, run, slant),
+    thickness * thickness * (run * run + slant * slant),
+  )
+
+  gap = max(range.low - max(run, 0), min(run, 0) - range.high)
+  length_squared = run * run + slant * slant
+  times_keeps_order(4 * gap * gap * length_squared, squared(thickness * slant), length_squared)
+}
+
+proof fn corners_leave_no_gap(range: Range, run: Int, slant: Int, breadth: Fraction) {
+  require run * run + slant * slant > 0, breadth.top > 0
+  require is_less(breadth_to_reach(range, run, slant), breadth)
+
+  spec whole = (run * run + slant * slant) * (2 * breadth.bottom)
+  claim range.times(whole).meets(mixed(run, Range { low: 0, high: whole }, slant, Range {
+    low: -breadth.top,
+    high: breadth.top,
+  }))
+
+  prove whole > 0
+  gap = max(range.low - max(run, 0), min(run, 0) - range.high)
+  prove gap * whole < slant.abs() * breadth.top
+  prove (range.low - max(run, 0)) * whole <= gap * whole
+}
+
+// What it means that `clears_wall` finds no gap, with the wall's start at 0, 0.
+spec fn has_no_gap(x: Range, y: Range, dx: Int, dy: Int, thickness: Int) -> Bool {
+  across = mixed(-dy, x, dx, y)
+  length_squared = dx * dx + dy * dy
+  Range { low: 0, high: length_squared }.meets(mixed(dx, x, dy, y))
+    and squared(2 * max(max(across.low, -across.high), 0)) < thickness * thickness * length_squared
+    and corners_reach(x, dx, dy, thickness)
+    and corners_reach(y, dy, dx, thickness)
+}
+
+// The wall is made a little thinner, so that its breadth is a fraction, and then everything is
+// enlarged until it's whole numbers.
+spec fn point_in_band(x: Range, y: Range, dx: Int, dy: Int, thickness: Int) -> FinePoint {
+  opaque
+
+  require x.low < x.high, y.low < y.high, thickness > 0, dx * dx + dy * dy > 0
+  require has_no_gap(x, y, dx, dy, thickness)
+  claim result.scale > 0 and x.has(result.x, result.scale) and y.has(result.y, result.scale)
+  claim is_in_band(dx, dy, thickness, result)
+
+  length_squared = dx * dx + dy * dy
+  (along, across) = (mixed(dx, x, dy, y), mixed(-dy, x, dx, y))
+  to_faces = over(2 * max(max(across.low, -across.high), 0), 1)
+  (to_x, to_y) = (breadth_to_reach(x, dx, -dy), breadth_to_reach(y, dy, dx))
+  proof is_broad_enough(x, dx, -dy, thickness)
+  proof is_broad_enough(y, dy, dx, thickness)
+  breadth = fractions.below_root([to_faces, to_x, to_y], thickness * thickness * length_squared)
+  prove is_less(to_faces, breadth) and is_less(to_x, breadth) and is_less(to_y, breadth)
+  prove breadth.top > 0
+
+  factor = 2 * breadth.bottom
+  pair = Pair {
+    x: x.times(factor),
+    y: y.times(factor),
+    a: dx,
+    b: dy,
+    along: Range { low: 0, high: length_squared * factor },
+    across: Range { low: -breadth.top, high: breadth.top },
+  }
+
+  prove pair.along.meets(mixed(dx, pair.x, dy, pair.y)) by {
+    mixed_scales(dx, x, dy, y, factor)
+    times_keeps_order(0, along.high, factor)
+    times_keeps_order(along.low, length_squared, factor)
+  }
+
+  prove pair.across.meets(mixed(-dy, pair.x, dx, pair.y)) by {
+    mixed_scales(-dy, x, dx, y, factor)
+    times_keeps_order(to_faces.top, 2 * across.low, breadth.bottom)
+    times_keeps_order(to_faces.top, -2 * across.high, breadth.bottom)
+  }
+
+  proof corners_leave_no_gap(x, dx, -dy, breadth)
+  proof corners_leave_no_gap(y, dy, dx, breadth)
+  proof times_keeps_order(x.low, x.high, factor)
+  proof times_keeps_order(y.low, y.high, factor)
+  (at_x, at_y, scale) = separation.shared_point(pair)
+  proof is_within_breadth(dx * at_y - dy * at_x, scale, breadth, thickness, length_squared)
+  FinePoint { x: at_x, y: at_y, scale: scale * factor }
+}
+
+proof fn is_within_breadth(
+  across: Int,
+  scale: Int,
+  breadth: Fraction,
+  thickness: Int,
+  length_squared: Int,
+) {
+  require scale > 0, across.abs() < breadth.top * scale
+  require fractions.is_below_root(breadth, thickness * thickness * length_squared)
+  claim squared(2 * across) < squared(thickness * (scale * (2 * breadth.bottom))) * length_squared
+
+  square_grows(across.abs(), breadth.top * scale)
+  times_keeps_order(
+    squared(breadth.top),
+    squared(thickness * breadth.bottom) * length_squared,
+    squared(scale),
+  )
+}
+
+proof fn no_gap_means_overlap(rect: Rect, wall: Wall) {
+  spec x = Range { low: rect.left - wall.start.x, high: rect.right() - wall.start.x }
+  spec y = Range { low: rect.bottom - wall.start.y, high: rect.top() - wall.start.y }
+  spec dx = wall.end.x - wall.start.x
+  spec dy = wall.end.y - wall.start.y
+  claim if has_no_gap(x, y, dx, dy, wall.thickness) { meets_wall(rect, wall) }
+
+  if has_no_gap(x, y, dx, dy, wall.thickness) {
+    offset = point_in_band(x, y, dx, dy, wall.thickness)
+    scale = offset.scale
+    point = FinePoint {
+      x: offset.x + wall.start.x * scale,
+      y: offset.y + wall.start.y * scale,
+      scale,
+    }
+
+    prove measured_from(wall.start, point) == offset
+  }
 }
