@@ -2,13 +2,29 @@
 // is the total of the shaded minutes of the cells whose middles it covers. Other cells mustn't
 // count, even in part, since their middles may be inside a wall that the rectangle only touches.
 import ./grid { Grid }
-import ./measure { Extent }
+import ./measure { Extent, Rect }
+
+part proofs/coverage
+
+// Whether the cell's middle is inside the place. Lengths are doubled, to keep them whole.
+spec fn is_under(cells: Grid, place: Rect, cell: Int) -> Bool {
+  (column, row) = (cell % cells.columns, cell / cells.columns)
+  2 * place.left < (2 * column + 1) * cells.cell < 2 * (place.left + place.width)
+    and 2 * place.bottom < (2 * row + 1) * cells.cell < 2 * (place.bottom + place.depth)
+}
+
+// The cells that count toward a place's shade.
+pub spec fn counted_cells(cells: Grid, place: Rect) -> [Int] {
+  opaque
+
+  range_list(0, cells.columns * cells.rows).filter(cell => is_under(cells, place, cell))
+}
 
 spec fn shade_in_row(shaded: [u16], cells: Grid, width: Int, column: Int, row: Int) -> Int {
   range_list(0, width).sum(across => Int(shaded.get(row * cells.columns + column + across) else 0))
 }
 
-// What the claims mean by a position's shade.
+// A position's shade, row by row. `shade_is_of_counted_cells` ties this to `counted_cells`.
 pub spec fn shade_on(shaded: [u16], cells: Grid, size: Extent, column: Int, row: Int) -> Int {
   range_list(0, cells.middles_within(size.depth)).sum(up => {
     shade_in_row(shaded, cells, cells.middles_within(size.width), column, row + up)

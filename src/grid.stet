@@ -1,5 +1,5 @@
 // The ground, cut into square cells. They're numbered row by row from the bottom left corner.
-import ./measure { Extent, Length }
+import ./measure { Extent, Length, Rect }
 
 // This many take about a gigabyte to search for a bench.
 pub const max_cells = 4_000_000
@@ -14,6 +14,8 @@ pub data Run { first: Size, end: Size } where first <= end
 
 // Returns none if there would be too many cells.
 pub fn Grid.over(ground: Extent, cell: Length) -> Grid? {
+  claim if result is some(cells) { cells.cell == cell and cells.spans(ground) }
+
   columns = ground.width.ceil_div(cell)
   rows = ground.depth.ceil_div(cell)
   if columns * rows > max_cells { return none }
@@ -21,6 +23,18 @@ pub fn Grid.over(ground: Extent, cell: Length) -> Grid? {
 }
 
 pub fn Grid.size(self) -> Size { @columns * @rows }
+
+pub fn Grid.spans(self, ground: Extent) -> Bool {
+  ground.width <= @columns * @cell and ground.depth <= @rows * @cell
+}
+
+// Whether the place starts on a corner of a cell, and is all on the grid.
+pub spec fn Grid.holds(self, place: Rect) -> Bool {
+  place.left % @cell == 0
+    and place.bottom % @cell == 0
+    and 0 <= place.left <= @columns * @cell - place.width
+    and 0 <= place.bottom <= @rows * @cell - place.depth
+}
 
 // The coordinate of the middle of a row or a column.
 pub fn Grid.middle(self, index: Int) -> F64 { (F64(index) + 0.5) * F64(@cell) }
