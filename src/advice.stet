@@ -1,12 +1,15 @@
 // Answers the question of where a bench should go.
 import ./bench { Shade, Shortlist, Spot }
 import ./clock { Hours }
+import ./coverage
 import ./grid { Grid }
-import ./measure { Extent }
+import ./measure { Extent, Rect }
 import ./plan { Plan }
 import ./providers { Provider }
 import ./sun { Sample }
 import ./sun_map { SunMap }
+
+part proofs/advice
 
 pub data Question { size: Extent, hours: Hours, shortlist: Shortlist }
 pub data Suggestion { spot: Spot, providers: List<Provider> }
@@ -24,6 +27,16 @@ pub table NoAdvice | message: Str {
   no_room          | "there's no room for a bench of that size"
 }
 
+spec fn during(hours: Hours, samples: [Sample]) -> [Sample] {
+  samples.filter(sample => hours.start <= sample.minute < hours.end)
+}
+
+// What the claims mean by a place's shade.
+spec fn shade_of(place: Rect, playground: Plan, cells: Grid, samples: [Sample]) -> Int {
+  coverage.counted_cells(cells, place)
+    .sum(cell => sun_map.shaded_minutes(playground, cells, samples, cell))
+}
+
 // `samples` and `day` are for the whole day.
 pub fn ask(
   question: Question,
@@ -32,15 +45,59 @@ pub fn ask(
   samples: [Sample],
   day: SunMap,
 ) -> Advice {
+  proved require cells.spans(playground.ground), day.is_of(playground, cells, samples)
+  spec asked = during(question.hours, samples)
+  claim if succeeds {
+    result.question == question and result.daylight == asked.size
+  }
+
+  // Each suggestion is a tested position, and its shade is that of the hours that were asked for.
+  claim if succeeds {
+    every suggestion in result.suggestions {
+      bench.is_tested_either_way(playground, cells, question.size, suggestion.spot.place)
+        and suggestion.spot.shade == shade_of(suggestion.spot.place, playground, cells, asked)
+        and suggestion.spot.all_day == shade_of(suggestion.spot.place, playground, cells, samples)
+    }
+  }
+
+  // No tested position has more shade in those hours than the first, or as much and a shadier day.
+  claim every place: Rect {
+    if succeeds and bench.is_tested_either_way(playground, cells, question.size, place) {
+      not result.suggestions[0].spot.is_beaten_by(
+        shade_of(place, playground, cells, asked),
+        shade_of(place, playground, cells, samples),
+      )
+    }
+  }
+
+  // The rest follow in order.
+  claim if succeeds {
+    every later in 1..result.suggestions.size {
+      result.suggestions[later].spot.shade <= result.suggestions[later - 1].spot.shade
+    }
+  }
+
+  // There's advice just if the bench is over half a cell each way, the sun is up, and there's room.
+  claim succeeds
+    == (2 * min(question.size.width, question.size.depth) > cells.cell
+      and asked.size > 0
+      and any place: Rect {
+        bench.is_tested_either_way(playground, cells, question.size, place)
+      })
+
   covered = cells.covered_by(question.size)
   if covered == 0 { fail NoAdvice.too_narrow }
   wanted = samples.filter(sample => question.hours.has(sample.minute))
+  prove identical(wanted, asked)
   if wanted.is_empty() { fail NoAdvice.dark }
 
   in_hours = SunMap.of(playground, cells, wanted)
   shade = Shade { cells, in_hours: in_hours.shaded, all_day: day.shaded }
   spots = bench.suggest(playground, shade, question.size, question.shortlist)
   if spots.is_empty() { fail NoAdvice.no_room }
+  prove bench.is_tested_either_way(playground, cells, question.size, spots[0].place)
+  proof map_gives_shade(in_hours, playground, cells, asked)
+  proof map_gives_shade(day, playground, cells, samples)
 
   suggestions = spots.map(spot => Suggestion {
     spot,

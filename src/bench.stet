@@ -36,15 +36,25 @@ spec fn is_tested(playground: Plan, cells: Grid, size: Extent, place: Rect) -> B
     and every obstacle in playground.obstacles { not clearance.overlaps(place, obstacle) }
 }
 
-spec fn is_tested_either_way(playground: Plan, cells: Grid, size: Extent, place: Rect) -> Bool {
+// Whether the place is of this size, on a corner of a cell, on the ground and clear of obstacles.
+pub spec fn is_tested_either_way(playground: Plan, cells: Grid, size: Extent, place: Rect) -> Bool {
   turned = Extent { width: size.depth, depth: size.width }
   is_tested(playground, cells, size, place) or is_tested(playground, cells, turned, place)
 }
 
-spec fn shade_at(shade: Shade, place: Rect) -> Int {
+pub spec fn shade_at(minutes: [u16], cells: Grid, place: Rect) -> Int {
   size = Extent { width: place.width, depth: place.depth }
-  cell = shade.cells.cell
-  coverage.shade_on(shade.in_hours, shade.cells, size, place.left / cell, place.bottom / cell)
+  coverage.shade_on(minutes, cells, size, place.left / cells.cell, place.bottom / cells.cell)
+}
+
+spec fn is_measured(shade: Shade, spot: Spot) -> Bool {
+  spot.shade == shade_at(shade.in_hours, shade.cells, spot.place)
+    and spot.all_day == shade_at(shade.all_day, shade.cells, spot.place)
+}
+
+// Whether a position with these totals would be ranked above the spot.
+pub spec fn Spot.is_beaten_by(self, shade: Int, all_day: Int) -> Bool {
+  shade > @shade or (shade == @shade and all_day > @all_day)
 }
 
 // How many positions, a cell apart, something this long has in `room`.
@@ -60,8 +70,7 @@ fn positions(room: measure.Length, length: measure.Length, cell: measure.Length)
 fn survey_column(playground: Plan, shade: Shade, size: Extent, column: Size) -> List<Spot> {
   require column * shade.cells.cell + size.width <= playground.ground.width
   claim every spot in result {
-    is_tested(playground, shade.cells, size, spot.place)
-      and spot.shade == shade_at(shade, spot.place)
+    is_tested(playground, shade.cells, size, spot.place) and is_measured(shade, spot)
   }
 
   claim every place: Rect {
@@ -77,8 +86,7 @@ fn survey_column(playground: Plan, shade: Shade, size: Extent, column: Size) -> 
   var spots = List<Spot>()
   for row in 0..rows {
     invariant every spot in spots {
-      is_tested(playground, shade.cells, size, spot.place)
-        and spot.shade == shade_at(shade, spot.place)
+      is_tested(playground, shade.cells, size, spot.place) and is_measured(shade, spot)
     }
 
     invariant every other: Rect {
@@ -101,8 +109,7 @@ fn survey_column(playground: Plan, shade: Shade, size: Extent, column: Size) -> 
 // All the free positions for a bench that's one way round.
 fn survey(playground: Plan, shade: Shade, size: Extent) -> List<Spot> {
   claim every spot in result {
-    is_tested(playground, shade.cells, size, spot.place)
-      and spot.shade == shade_at(shade, spot.place)
+    is_tested(playground, shade.cells, size, spot.place) and is_measured(shade, spot)
   }
 
   claim every place: Rect {
@@ -136,7 +143,10 @@ fn are_apart(one: Rect, other: Rect, gap: Size) -> Bool {
 // The shadiest spots, best first. A tie goes to the one with more shade over the whole day.
 fn rank(spots: [Spot], shortlist: Shortlist) -> List<Spot> {
   claim every spot in result { spots.has(spot) }
-  claim every spot in spots { result.size > 0 and spot.shade <= result[0].shade }
+  claim every spot in spots {
+    result.size > 0 and not result[0].is_beaten_by(spot.shade, spot.all_day)
+  }
+
   claim every later in 1..result.size { result[later].shade <= result[later - 1].shade }
 
   sorted = spots.sorted_by(spot => (-spot.shade, -spot.all_day))
@@ -163,16 +173,21 @@ pub fn suggest(playground: Plan, shade: Shade, size: Extent, shortlist: Shortlis
 
   // It's the size that was asked for, and has the shade that it's said to have.
   claim every spot in result {
-    is_tested_either_way(playground, shade.cells, size, spot.place)
-      and spot.shade == shade_at(shade, spot.place)
+    is_tested_either_way(playground, shade.cells, size, spot.place) and is_measured(shade, spot)
   }
 
-  // No tested position has more shade than the one ranked first.
+  // No tested position has more shade than the one ranked first, or as much and a shadier day.
   claim every place: Rect {
     if is_tested_either_way(playground, shade.cells, size, place) {
-      result.size > 0 and shade_at(shade, place) <= shade_at(shade, result[0].place)
+      result.size > 0
+        and not result[0].is_beaten_by(
+          shade_at(shade.in_hours, shade.cells, place),
+          shade_at(shade.all_day, shade.cells, place),
+        )
     }
   }
+
+  claim every later in 1..result.size { result[later].shade <= result[later - 1].shade }
 
   var spots = survey(playground, shade, size)
   if size.width != size.depth { spots.append(survey(playground, shade, size.turned())) }

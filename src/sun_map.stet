@@ -45,6 +45,13 @@ pub spec fn shaded_minutes(playground: Plan, cells: Grid, samples: [Sample], cel
   samples.count(sample => is_shaded(playground, cells, sample, cell))
 }
 
+// Whether each cell is shaded in just the minutes when some obstacle shades it.
+pub spec fn SunMap.is_of(self, playground: Plan, cells: Grid, samples: [Sample]) -> Bool {
+  @shaded.size == cells.size() and every cell in 0..cells.size() {
+    @shaded[cell] == shaded_minutes(playground, cells, samples, cell)
+  }
+}
+
 // Returns 1 for each cell that's in any run, and 0 for the rest.
 fn shade_mask(size: Size, runs: [Run]) -> List<u8> {
   claim result.size == size
@@ -97,11 +104,7 @@ pub fn SunMap.add(edit self, playground: Plan, cells: Grid, samples: [Sample]) {
 pub fn SunMap.of(playground: Plan, cells: Grid, samples: [Sample]) -> SunMap {
   claim result.sunny.size == cells.size() and result.shaded.size == cells.size()
   claim every cell in 0..cells.size() { result.sunny[cell] + result.shaded[cell] == samples.size }
-
-  // A cell is shaded in just the minutes when some obstacle shades it.
-  claim every cell in 0..cells.size() {
-    result.shaded[cell] == shaded_minutes(playground, cells, samples, cell)
-  }
+  claim result.is_of(playground, cells, samples)
 
   var map = SunMap.new(cells.size())
   map.add(playground, cells, samples)
