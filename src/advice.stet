@@ -33,8 +33,18 @@ spec fn during(hours: Hours, samples: [Sample]) -> [Sample] {
 
 // What the claims mean by a place's shade.
 spec fn shade_of(place: Rect, playground: Plan, cells: Grid, samples: [Sample]) -> Int {
+  opaque
+
   coverage.counted_cells(cells, place)
     .sum(cell => sun_map.shaded_minutes(playground, cells, samples, cell))
+}
+
+spec fn has_no_sun(place: Rect, playground: Plan, cells: Grid, samples: [Sample]) -> Bool {
+  opaque
+
+  every cell in coverage.counted_cells(cells, place) {
+    every sample in samples { sun_map.is_shaded(playground, cells, sample, cell) }
+  }
 }
 
 // `samples` and `day` are for the whole day.
@@ -70,6 +80,18 @@ pub fn ask(
     }
   }
 
+  // A share is of the counted cells and the daylight. It's at most 100%, and is 100% just if none
+  // of those cells has any sun.
+  claim if succeeds {
+    every suggestion in result.suggestions {
+      place = suggestion.spot.place
+      share = result.thousandths(suggestion.spot.shade)
+      result.covered == coverage.counted_cells(cells, place).size
+        and 0 <= share <= 1000
+        and (share == 1000) == has_no_sun(place, playground, cells, asked)
+    }
+  }
+
   // The rest follow in order.
   claim if succeeds {
     every later in 1..result.suggestions.size {
@@ -98,6 +120,14 @@ pub fn ask(
   prove bench.is_tested_either_way(playground, cells, question.size, spots[0].place)
   proof map_gives_shade(in_hours, playground, cells, asked)
   proof map_gives_shade(day, playground, cells, samples)
+  prove every spot in spots {
+    covered == coverage.counted_cells(cells, spot.place).size
+      and 0 <= spot.shade <= covered * asked.size
+      and (spot.shade == covered * asked.size) == has_no_sun(spot.place, playground, cells, asked)
+  } by {
+    coverage.counted_cells_are_a_block(cells, spot.place)
+    shade_is_at_most_whole(spot.place, playground, cells, asked)
+  }
 
   suggestions = spots.map(spot => Suggestion {
     spot,
@@ -109,4 +139,10 @@ pub fn ask(
 
 // An amount of shade, in thousandths of what would cover the bench for all of its hours. It's
 // rounded down, so that 1000 means that no cell under it has any sun.
-pub fn Advice.thousandths(self, shade: Int) -> Int { shade * 1000 / (@covered * @daylight) }
+pub fn Advice.thousandths(self, shade: Int) -> Int {
+  spec whole = @covered * @daylight
+  claim if shade >= 0 and whole > 0 { result * whole <= 1000 * shade < (result + 1) * whole }
+  claim if 0 <= shade <= whole { 0 <= result <= 1000 and (result == 1000) == (shade == whole) }
+
+  shade * 1000 / (@covered * @daylight)
+}

@@ -12,3 +12,37 @@ proof fn map_gives_shade(map: SunMap, playground: Plan, cells: Grid, samples: [S
     coverage.shade_is_of_counted_cells(map.shaded, cells, place)
   }
 }
+
+proof fn count_is_whole(samples: [Sample], passes: fn(Sample) -> Bool) {
+  claim (samples.count(passes) == samples.size) == every sample in samples { passes(sample) }
+
+  if samples.size > 0 { count_is_whole(samples[..samples.size - 1], passes) }
+}
+
+proof fn sum_is_at_most_whole(items: [Int], amount: fn(Int) -> Int, most: Int) {
+  require every item in items { 0 <= amount(item) <= most }
+  claim 0 <= items.sum(amount) <= items.size * most
+  claim (items.sum(amount) == items.size * most) == every item in items { amount(item) == most }
+
+  if items.size > 0 { sum_is_at_most_whole(items[..items.size - 1], amount, most) }
+}
+
+proof fn shade_is_at_most_whole(place: Rect, playground: Plan, cells: Grid, samples: [Sample]) {
+  spec counted = coverage.counted_cells(cells, place)
+  spec shade = shade_of(place, playground, cells, samples)
+  claim 0 <= shade <= counted.size * samples.size
+  claim (shade == counted.size * samples.size) == has_no_sun(place, playground, cells, samples)
+
+  prove every cell in counted {
+    (sun_map.shaded_minutes(playground, cells, samples, cell) == samples.size)
+      == every sample in samples { sun_map.is_shaded(playground, cells, sample, cell) }
+  } by {
+    count_is_whole(samples, sample => sun_map.is_shaded(playground, cells, sample, cell))
+  }
+
+  sum_is_at_most_whole(
+    counted,
+    cell => sun_map.shaded_minutes(playground, cells, samples, cell),
+    samples.size,
+  )
+}
