@@ -4,7 +4,7 @@ import ./clock { Hours }
 import ./coverage
 import ./grid { Grid }
 import ./measure { Extent, Rect }
-import ./plan { Plan }
+import ./plan { Obstacle, Plan }
 import ./providers { Provider }
 import ./sun { Sample }
 import ./sun_map { SunMap }
@@ -80,15 +80,29 @@ pub fn ask(
     }
   }
 
-  // A share is of the counted cells and the daylight. It's at most 100%, and is 100% just if none
-  // of those cells has any sun.
+  // A spot's shade is at most the whole that `thousandths` divides by, and is all of that just if
+  // no counted cell has any sun.
   claim if succeeds {
     every suggestion in result.suggestions {
       place = suggestion.spot.place
-      share = result.thousandths(suggestion.spot.shade)
+      whole = result.covered * result.daylight
       result.covered == coverage.counted_cells(cells, place).size
-        and 0 <= share <= 1000
-        and (share == 1000) == has_no_sun(place, playground, cells, asked)
+        and 0 <= suggestion.spot.shade <= whole
+        and (suggestion.spot.shade == whole) == has_no_sun(place, playground, cells, asked)
+    }
+  }
+
+  // What's named is just what shades each spot in those hours.
+  claim if succeeds {
+    every suggestion in result.suggestions {
+      providers.are_right(suggestion.providers, suggestion.spot.place, playground, cells, asked)
+    }
+  }
+
+  // No obstacle's share is more than its spot's.
+  claim if succeeds {
+    every suggestion in result.suggestions {
+      every provider in suggestion.providers { 0 < provider.shade <= suggestion.spot.shade }
     }
   }
 
@@ -133,6 +147,12 @@ pub fn ask(
     spot,
     providers: providers.of(spot.place, playground, cells, wanted),
   })
+
+  prove every suggestion in suggestions {
+    every provider in suggestion.providers { 0 < provider.shade <= suggestion.spot.shade }
+  } by {
+    providers_give_part(suggestion.providers, suggestion.spot.place, playground, cells, asked)
+  }
 
   Advice { question, daylight: wanted.size, covered, suggestions }
 }

@@ -12,6 +12,10 @@ pub data Grid { cell: Length, columns: Count, rows: Count } where columns * rows
 // The cells from `first` up to but not including `end`, which are all in one row.
 pub data Run { first: Size, end: Size } where first <= end
 
+pub spec fn Run.is_in_one_row(self, cells: Grid) -> Bool {
+  @first % cells.columns + @end - @first <= cells.columns
+}
+
 // Returns none if there would be too many cells.
 pub fn Grid.over(ground: Extent, cell: Length) -> Grid? {
   claim if result is some(cells) { cells.cell == cell and cells.spans(ground) }

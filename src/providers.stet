@@ -1,18 +1,79 @@
 // Names the obstacles that shade a spot.
 import ./clock { Minute }
+import ./coverage { counted_cells }
 import ./grid { Grid, Run }
 import ./measure { Rect }
-import ./plan { Plan }
+import ./plan { Bearing, Obstacle, Plan }
 import ./shadow { Light }
 import ./sun { Sample }
+import ./sun_map { is_covered }
+
+part proofs/providers
 
 // `shade` is what the obstacle would give by itself, as a total of cells' shaded minutes. So where
 // shadows overlap, a spot's providers add up to more than its shade. `first` and `last` are the
 // first and last minutes in which it shades any of the spot.
 pub data Provider { name: Text, shade: Int, first: Minute, last: Minute }
 
+// How many of the place's counted cells the obstacle shades in one minute.
+pub spec fn shaded_by(
+  obstacle: Obstacle,
+  north: Bearing,
+  cells: Grid,
+  sample: Sample,
+  place: Rect,
+) -> Int {
+  counted_cells(cells, place).count(cell => sun_map.shades(obstacle, north, cells, sample, cell))
+}
+
+// Whether this has the obstacle's name and shade, and the first and last minutes that it gives any.
+pub spec fn Provider.describes(
+  self,
+  obstacle: Obstacle,
+  north: Bearing,
+  cells: Grid,
+  samples: [Sample],
+  place: Rect,
+) -> Bool {
+  shading = samples.filter(sample => shaded_by(obstacle, north, cells, sample, place) > 0)
+  minutes = shading.map(sample => sample.minute)
+  @name == obstacle.name
+    and @shade == samples.sum(sample => shaded_by(obstacle, north, cells, sample, place))
+    and minutes.has(@first)
+    and minutes.has(@last)
+    and every minute in minutes { @first <= minute <= @last }
+}
+
+// Whether whatever is named gives the place some shade, and whatever gives it any is named.
+pub spec fn are_right(
+  named: [Provider],
+  place: Rect,
+  playground: Plan,
+  cells: Grid,
+  samples: [Sample],
+) -> Bool {
+  opaque
+
+  north = playground.north
+  are_real = every provider in named {
+    provider.shade > 0 and any obstacle in playground.obstacles {
+      provider.describes(obstacle, north, cells, samples, place)
+    }
+  }
+
+  are_real and every obstacle in playground.obstacles {
+    if any sample in samples { shaded_by(obstacle, north, cells, sample, place) > 0 } {
+      any provider in named { provider.describes(obstacle, north, cells, samples, place) }
+    }
+  }
+}
+
 // How many of a run's cells have their middles under `place`, which starts on a corner of a cell.
 fn cells_under(run: Run, cells: Grid, place: Rect) -> Int {
+  proved require cells.holds(place), run.is_in_one_row(cells)
+  claim result == count_in_run(run, cells, place)
+
+  proof run_meets_block(run, cells, place)
   (left, bottom) = (place.left / cells.cell, place.bottom / cells.cell)
   (column, row) = (run.first % cells.columns, run.first / cells.columns)
   if not (bottom <= row < bottom + cells.middles_within(place.depth)) { return 0 }
@@ -22,8 +83,17 @@ fn cells_under(run: Run, cells: Grid, place: Rect) -> Int {
 
 // The same for runs that may overlap, with each cell counted once.
 fn cells_shaded(runs: [Run], cells: Grid, place: Rect) -> Int {
+  proved require cells.holds(place), every run in runs { run.is_in_one_row(cells) }
+  claim result == count_in_runs(runs, cells, place)
+
+  crossing = runs.filter(run => cells_under(run, cells, place) > 0).sorted_by(run => run.first)
+  proof other_runs_add_nothing(runs, crossing, cells, place)
   var count = 0, counted_to: Size = 0
-  for run in runs.filter(run => cells_under(run, cells, place) > 0).sorted_by(run => run.first) {
+  for at, run in crossing {
+    invariant count == count_in_runs(crossing[..at], cells, place)
+    invariant is_furthest_end(counted_to, crossing[..at])
+
+    proof next_run_adds_its_rest(crossing[..at], run, counted_to, cells, place)
     if run.end <= counted_to { continue }
     count += cells_under(Run { first: max(run.first, counted_to), end: run.end }, cells, place)
     counted_to = run.end
@@ -34,12 +104,36 @@ fn cells_shaded(runs: [Run], cells: Grid, place: Rect) -> Int {
 
 // The obstacles that shade some of `place` in some of the samples, with the most shade first.
 pub fn of(place: Rect, playground: Plan, cells: Grid, samples: [Sample]) -> List<Provider> {
+  proved require cells.holds(place)
+  claim are_right(result, place, playground, cells, samples)
+
+  spec north = playground.north
   var providers = List<Provider>()
-  for obstacle in playground.obstacles {
+  for at, obstacle in playground.obstacles {
+    invariant every provider in providers {
+      provider.shade > 0 and any giver in playground.obstacles {
+        provider.describes(giver, north, cells, samples, place)
+      }
+    }
+
+    invariant every giver in playground.obstacles[..at] {
+      if any sample in samples { shaded_by(giver, north, cells, sample, place) > 0 } {
+        any provider in providers { provider.describes(giver, north, cells, samples, place) }
+      }
+    }
+
     var minutes = List<Minute>(), shade = 0
-    for sample in samples {
+    for done, sample in samples {
+      invariant shade == samples[..done].sum(past => shaded_by(obstacle, north, cells, past, place))
+      invariant shade >= minutes.size
+      invariant minutes
+        == samples[..done]
+          .filter(past => shaded_by(obstacle, north, cells, past, place) > 0)
+          .map(past => past.minute)
+
       runs = shadow.shaded_runs(obstacle, Light.from(sample.sun, playground.north), cells)
       count = cells_shaded(runs, cells, place)
+      prove count == shaded_by(obstacle, north, cells, sample, place)
       shade += count
       if count > 0 { minutes.push(sample.minute) }
     }

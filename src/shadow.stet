@@ -123,6 +123,8 @@ fn Sweep.x_span(self, y: F64) -> Span {
 
 // The cells whose middles are in one of an obstacle's shadows. The runs may overlap.
 pub fn shaded_runs(obstacle: Obstacle, light: Light, cells: Grid) -> List<Run> {
+  claim every run in result { run.is_in_one_row(cells) }
+
   var runs = List<Run>()
   for shadow in cast(obstacle, light) {
     y_span = shadow.y_span()

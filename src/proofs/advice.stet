@@ -46,3 +46,52 @@ proof fn shade_is_at_most_whole(place: Rect, playground: Plan, cells: Grid, samp
     samples.size,
   )
 }
+
+proof fn obstacle_gives_part(
+  obstacle: Obstacle,
+  place: Rect,
+  playground: Plan,
+  cells: Grid,
+  samples: [Sample],
+) {
+  require playground.obstacles.has(obstacle)
+
+  spec north = playground.north
+  claim samples.sum(sample => providers.shaded_by(obstacle, north, cells, sample, place))
+    <= shade_of(place, playground, cells, samples)
+
+  counted = coverage.counted_cells(cells, place)
+  sum_by_rows_or_columns(
+    samples,
+    counted,
+    (sample, cell) => Int(sun_map.shades(obstacle, north, cells, sample, cell)),
+    sample => providers.shaded_by(obstacle, north, cells, sample, place),
+    cell => samples.count(sample => sun_map.shades(obstacle, north, cells, sample, cell)),
+  )
+
+  sum_le(
+    counted,
+    cell => samples.count(sample => sun_map.shades(obstacle, north, cells, sample, cell)),
+    cell => sun_map.shaded_minutes(playground, cells, samples, cell),
+  )
+}
+
+proof fn providers_give_part(
+  named: [Provider],
+  place: Rect,
+  playground: Plan,
+  cells: Grid,
+  samples: [Sample],
+) {
+  require providers.are_right(named, place, playground, cells, samples)
+
+  spec whole = shade_of(place, playground, cells, samples)
+  claim every provider in named { 0 < provider.shade <= whole }
+
+  prove every obstacle in playground.obstacles {
+    samples.sum(sample => providers.shaded_by(obstacle, playground.north, cells, sample, place))
+      <= whole
+  } by {
+    obstacle_gives_part(obstacle, place, playground, cells, samples)
+  }
+}
