@@ -11,6 +11,15 @@ import ./report
 import ./sun
 import ./sun_map { SunMap }
 
+// Nothing is saved until its file has been found not to be the plan that was read.
+claim before io.save_or_print(out, _) {
+  out is some(path) and every io.read_text(plan_path, _) returned _ {
+    io.is_same_file(path, plan_path) returned false
+  }
+}
+
+claim never uses files except [io.read_text, io.is_same_file, io.save_or_print]
+
 data Failure { exit_code: u8, message: Text }
 
 fn bad_input(message: Str) -> Failure { Failure { exit_code: 2, message } }
@@ -25,6 +34,14 @@ fn save_picture(path: Path, plan_path: Path, svg: Str) {
 }
 
 fn run(options: Options) {
+  // The advice is for the options' question and cells, the plan that was read, and that plan's day.
+  claim before advice.ask(asked, place, squares, minutes, _) {
+    options.question() == asked
+      and squares.cell == options.cell.millimetres
+      and identical(minutes, sun.daylight(place.latitude, place.date, place.noon))
+      and any plan_file.read(_) returned given { identical(place, given) }
+  }
+
   text = io.read_text(options.plan.path()) catch e { fail bad_input("{e}") }
   playground = plan_file.read(text) catch e { fail bad_input("{options.plan.text()}: {e.message}") }
 

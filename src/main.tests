@@ -301,3 +301,11 @@ test "the sunniest ground is the one that rays find" with scenarios {
       .ends_with("has {samples.size - least} minutes of sun and {least} of shade.\n")
   })
 }
+
+test "no picture is saved if there's no spot to suggest" with scenarios {
+  with_yard(() => {
+    write_file("day.svg", "yesterday's")
+    expect run_command("yard -o day.svg --bench 9x9 --hours 11-15").exit_code == 1
+    expect read_file("day.svg") == "yesterday's"
+  })
+}

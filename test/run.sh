@@ -9,9 +9,19 @@ grep -q '^     Old oak: ' report
 python3 -c 'import xml.etree.ElementTree as tree; tree.parse("day.svg")'
 
 # A link to the plan is still the plan.
-ln -s plan.txt link.svg
+ln -s plan.txt soft.svg
+ln plan.txt hard.svg
 cp plan.txt before.txt
-code=0
-"$PROGRAM" plan.txt --out link.svg 2> error || code=$?
-test "$code" = 2
-cmp plan.txt before.txt
+for link in soft.svg hard.svg; do
+  code=0
+  "$PROGRAM" plan.txt --out "$link" 2> error || code=$?
+  test "$code" = 2
+  cmp plan.txt before.txt
+done
+
+# A report that can't be written ends with 3.
+if [ -c /dev/full ]; then
+  code=0
+  "$PROGRAM" plan.txt > /dev/full 2> error || code=$?
+  test "$code" = 3
+fi
