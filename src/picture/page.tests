@@ -245,3 +245,58 @@ test "the clock's hands, and the sun on its path, agree with the clock's digits"
   expected = eight + (ten - eight) * (now - 480.0) / 120.0
   expect scene.of_class("sun")[0].point().x.is_near(expected, 1.0)
 }
+
+fn picture_with_advice() -> Text {
+  playground = plan_file.read(yard)
+  cells = Grid { cell: 1000, columns: 12, rows: 9 }
+  samples = sun.daylight(playground.latitude, playground.date, playground.noon)
+  question = advice.Question {
+    size: Extent { width: 2000, depth: 1000 },
+    hours: Hours { start: 600, end: 840 },
+    shortlist: Shortlist { count: 2, gap: 0 },
+  }
+
+  day = SunMap.of(playground, cells, samples)
+  draw(playground, cells, samples, advice.ask(question, playground, cells, samples, day))
+}
+
+test "on each panel, the ground is at the back, and then come shade, obstacles and spots" {
+  scene = viewer.parse(picture_with_advice()).scene(none)
+  var layers: List<Text> = scene.shapes.filter_map(shape => match shape.classes.last() else "" {
+    "building" | "treetop" | "trunk" => "obstacles"
+    "grass" | "shadows" | "sunless" | "spot" => shape.classes.last()
+    else => none
+  })
+
+  layers.dedup()
+  expect layers.join(" ") == "grass shadows obstacles spot sunless obstacles spot"
+}
+
+test "the shadows are see-through as one group, so they're no darker where they overlap" {
+  svg = picture_with_advice()
+  expect svg.count("class='shadows'") == 1
+  opacity = reading.style(viewer.parse(svg).scene(none), "shadows", "opacity").to_float()
+  expect opacity is some(part) and 0.2 < part < 0.8
+}
+
+test "the hours that were asked for are underlined, below the midday sun" {
+  scene = viewer.parse(picture_with_advice()).scene(none)
+  [start, end] = scene.of_class("ruler").filter(mark => mark.text is "10:00" | "14:00")
+    else panic("both hours are marked")
+  line = scene.shapes.first_where(shape => shape.get("d") == "M{start.get("x")} 0H{end.get("x")}")
+    else panic("they're underlined")
+  expect scene.of_class("sun")[0].point().y < line.point().y
+}
+
+test "a trunk is drawn as thick as it is" {
+  playground = plan_file.read("{yard} trunk 1")
+  scene = Drawn.of(playground, 4000).picture.scene(none)
+  (panel, trunk) = (reading.shadows_panel(scene, playground.ground), scene.of_class("trunk")[0])
+  expect trunk.covers(panel.pixel(9490, 5000)) and not trunk.covers(panel.pixel(9510, 5000))
+}
+
+test "if the sun doesn't rise, all the ground is in shadow" {
+  scene = Drawn.of(plan_file.read(yard.replace("51.5", "89")), 4000).picture.scene(none)
+  expect scene.of_class("shadows").map(shape => "{shape.get("width")} by {shape.get("height")}")
+    == ["100% by 100%"]
+}

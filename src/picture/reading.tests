@@ -30,6 +30,15 @@ pub fn time_shown(scene: Scene) -> Int {
   parts[0] * 60 + parts[1]
 }
 
+// The value that the style sheet gives to one of a class's properties.
+pub fn style(scene: Scene, class: Str, property: Str) -> Text {
+  sheet = scene.shapes.first_where(shape => shape.tag == "style") else panic("there are styles")
+  rule = sheet.text.lines().first_where(line => line.starts_with(".{class} "))
+    else panic("the class has a rule")
+  rest = rule.cut_text(" {property}: ").1 else panic("the rule has the property")
+  rest.cut(' ').0.trim_suffix(";")
+}
+
 // Reads a colour such as "#1e2454".
 fn channels(colour: Str) -> List<F64> {
   [1, 3, 5].map(at => F64(colour[at..at + 2].parse_digits(16) else panic("it's a colour")))
@@ -72,8 +81,7 @@ fn Legend.minutes(self, colour: Str) -> Int {
 pub data MinuteMap { patches: List<(Shape, Int)> }
 
 pub fn MinuteMap.of(scene: Scene, legend: Legend) -> MinuteMap {
-  style = scene.shapes.first_where(shape => shape.tag == "style") else panic("there are styles")
-  sunless = style.text.cut_text(".sunless \{ fill: ").1 else panic("sunless ground has a colour")
+  sunless = style(scene, "sunless", "fill")
   first =
     scene.shapes.find_where(shape => shape.get("class") == "sunless") else panic("there's a map")
   var patches = List<(Shape, Int)>()

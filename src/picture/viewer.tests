@@ -54,6 +54,7 @@ fn animated_value(animation: Element, seconds: F64) -> Text {
   duration = numbers(animation.get("dur").trim_suffix("s"))[0]
   is_discrete = animation.get("calcMode") == "discrete"
   steps = if is_discrete { values.size } else { values.size - 1 }
+  if animation.get("repeatCount") != "indefinite" { panic("every animation repeats") }
   position = seconds.floor_mod(duration) * F64(steps) / duration
   step = position.floor().to_int() else panic("the duration isn't 0")
   if is_discrete { return values[step] }
@@ -216,7 +217,7 @@ test "the viewer follows transforms, animations and clips" {
     <clipPath id='half'><rect x='-9' width='18' height='9'/></clipPath>
     <g transform='translate(10 0)' clip-path='url(#half)'>
     <ellipse rx='2' ry='1' transform='rotate(90)'>
-    <animate attributeName='rx' values='2;6' dur='2s'/></ellipse></g>
+    <animate attributeName='rx' values='2;6' dur='2s' repeatCount='indefinite'/></ellipse></g>
     """)
 
   (still, later) = (picture.scene(none).shapes[0], picture.scene(1.0).shapes[0])
