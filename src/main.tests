@@ -309,3 +309,42 @@ test "no picture is saved if there's no spot to suggest" with scenarios {
     expect read_file("day.svg") == "yesterday's"
   })
 }
+
+test "the headings give a southern latitude, the midnight sun and the bench's size" with scenarios {
+  with_yard(() => {
+    write_file("plan", "title Base\nlatitude -77.8\ndate 2027-12-21\nground 2x1")
+    expect run_command("plan --bench 2x0.9 --hours 23:59-24").stdout == """
+      Base, 21 December 2027, 77.8° south
+      The sun is up all day (1440 minutes), and reaches 36°.
+      The sunniest ground has 1440 minutes of sun and 0 of shade.
+
+      Shadiest spots for 2 × 0.9 m, from 23:59 to 24:00 (1 minute of daylight):
+      1. 0% shade at x 0 to 2, y 0 to 0.9
+
+      """
+  })
+}
+
+test "options that are left out have the values that README.md gives" with scenarios {
+  with_yard(() => {
+    question = "--bench 1x0.5 --hours 11-15"
+    expect ranking_for(yard, question)
+      == ranking_for(yard, "{question} --spots 5 --apart 2 --cell 0.25")
+  })
+}
+
+test "a title or a name can't send control characters to the terminal" with scenarios {
+  with_yard(() => {
+    write_file("plan", equator.replace("Equator", "\u{1b}[2J").replace("Shed", "\u{1b}[2J"))
+    printed = run_command("plan --cell 1 --bench 1x1 --hours 12-14").stdout
+    expect printed.count("[2J") == 2 and not printed.contains("\u{1b}")
+  })
+}
+
+test "the picture names three obstacles for a spot, and counts the rest" with scenarios {
+  with_yard(() => {
+    sheds = ["A", "B", "C", "D"].map(name => "\nbuilding {name}: at 0,-5 size 2x11 height 2")
+    svg = picture_of(equator + sheds.join(""), "--cell 1 --bench 1x1 --hours 12-14")
+    expect svg.contains(">Shed 53.3%, A 53.3%, B 53.3%, and 2 more<")
+  })
+}

@@ -52,6 +52,11 @@ test "unless it says otherwise, a plan has north at the top and keeps sun time" 
   expect read(heading).north == 0.0 and read(heading).noon == 720
 }
 
+test "a trunk that isn't given is no thicker than the treetop's radius" {
+  sapling = read("{heading}tree Sapling: at 1,1 radius 0.3 height 2").obstacles[0]
+  expect sapling.shape is :tree(tree) and tree.trunk == 300
+}
+
 fn complaint(text: Str) -> Text {
   _ = read(text) catch e { return e.message }
   "no complaint"
