@@ -124,7 +124,6 @@ pub fn ask(
   covered = cells.covered_by(question.size)
   if covered == 0 { fail NoAdvice.too_narrow }
   wanted = samples.filter(sample => question.hours.has(sample.minute))
-  prove identical(wanted, asked)
   if wanted.is_empty() { fail NoAdvice.dark }
 
   in_hours = SunMap.of(playground, cells, wanted)

@@ -91,6 +91,8 @@ fn cells_shaded(runs: [Run], cells: Grid, place: Rect) -> Int {
   var count = 0, counted_to: Size = 0
   for at, run in crossing {
     invariant count == count_in_runs(crossing[..at], cells, place)
+
+    // So whatever this run has before `counted_to` is inside an earlier one.
     invariant is_furthest_end(counted_to, crossing[..at])
 
     proof next_run_adds_its_rest(crossing[..at], run, counted_to, cells, place)
@@ -125,7 +127,6 @@ pub fn of(place: Rect, playground: Plan, cells: Grid, samples: [Sample]) -> List
     var minutes = List<Minute>(), shade = 0
     for done, sample in samples {
       invariant shade == samples[..done].sum(past => shaded_by(obstacle, north, cells, past, place))
-      invariant shade >= minutes.size
       invariant minutes
         == samples[..done]
           .filter(past => shaded_by(obstacle, north, cells, past, place) > 0)

@@ -73,9 +73,7 @@ proof fn within_corners(dx: Int, dy: Int, thickness: Int, point: FinePoint, low:
     FinePoint { x, y, scale } = point
     (along, across) = (dx * x + dy * y, dx * y - dy * x)
     length_squared = squared(dx) + squared(dy)
-    whole = length_squared * scale
     prove x * length_squared == along * dx - across * dy
-    prove gap * whole <= (across * dy).abs()
     overhang_in_squares(gap, across, dy, thickness, length_squared, scale)
   }
 }

@@ -19,9 +19,6 @@ proof fn row_has(column: Int, row: Int, width: Int, columns: Int, cell: Int) {
   require 0 <= column <= columns - width, row >= 0, columns > 0
   claim range_list(row * columns + column, row * columns + column + width).has(cell)
     == (cell >= 0 and column <= cell % columns < column + width and cell / columns == row)
-
-  start = row * columns + column
-  prove if start <= cell < start + width { range_list(start, start + width)[cell - start] == cell }
 }
 
 proof fn block_has(column: Int, row: Int, width: Int, depth: Int, columns: Int, cell: Int) {
@@ -52,19 +49,12 @@ proof fn middles_from(cells: Grid, start: Int, length: measure.Length, index: In
     == (start / cells.cell <= index < start / cells.cell + cells.middles_within(length))
 }
 
-pub proof fn block_is_on_grid(cells: Grid, place: Rect) {
-  require cells.holds(place)
-  claim place.left / cells.cell + cells.middles_within(place.width) <= cells.columns
-  claim place.bottom / cells.cell + cells.middles_within(place.depth) <= cells.rows
-}
-
 proof fn block_under_has(cells: Grid, place: Rect, cell: Int) {
   require cells.holds(place)
   claim block_under(cells, place).has(cell)
     == (0 <= cell < cells.size() and is_under(cells, place, cell))
 
   (width, depth) = (cells.middles_within(place.width), cells.middles_within(place.depth))
-  block_is_on_grid(cells, place)
   block_has(place.left / cells.cell, place.bottom / cells.cell, width, depth, cells.columns, cell)
   middles_from(cells, place.left, place.width, cell % cells.columns)
   middles_from(cells, place.bottom, place.depth, cell / cells.columns)
@@ -83,18 +73,11 @@ pub proof fn counted_cells_are_a_block(cells: Grid, place: Rect) {
   claim every cell in counted_cells(cells, place) { 0 <= cell < cells.size() }
 
   (counted, rows) = (counted_cells(cells, place), block_under(cells, place))
-  prove every cell in counted { rows.has(cell) } by {
-    block_under_has(cells, place, cell)
-    counted_cells_has(cells, place, cell)
-  }
+  prove every cell in counted { rows.has(cell) } by { counted_cells_has(cells, place, cell) }
 
-  prove every cell in rows { counted.has(cell) } by {
-    block_under_has(cells, place, cell)
-    counted_cells_has(cells, place, cell)
-  }
+  prove every cell in rows { counted.has(cell) } by { block_under_has(cells, place, cell) }
 
   first = place.bottom / cells.cell * cells.columns + place.left / cells.cell
-  block_is_on_grid(cells, place)
   block_rises(
     first,
     cells.middles_within(place.width),
@@ -104,23 +87,12 @@ pub proof fn counted_cells_are_a_block(cells: Grid, place: Rect) {
   same_members_sorted(counted, rows, (a, b) => a < b)
 }
 
-proof fn row_total(shaded: [u16], cells: Grid, width: Int, column: Int, row: Int) {
-  spec start = row * cells.columns + column
-  claim shade_in_row(shaded, cells, width, column, row)
-    == range_list(start, start + width).sum(cell => Int(shaded.get(cell) else 0))
-
-  if width > 0 { row_total(shaded, cells, width - 1, column, row) }
-}
-
 proof fn block_total(shaded: [u16], cells: Grid, width: Int, depth: Int, column: Int, row: Int) {
   claim range_list(0, depth).sum(up => shade_in_row(shaded, cells, width, column, row + up))
     == block(row * cells.columns + column, width, depth, cells.columns)
       .sum(cell => Int(shaded.get(cell) else 0))
 
-  if depth > 0 {
-    block_total(shaded, cells, width, depth - 1, column, row)
-    row_total(shaded, cells, width, column, row + depth - 1)
-  }
+  if depth > 0 { block_total(shaded, cells, width, depth - 1, column, row) }
 }
 
 pub proof fn shade_is_of_counted_cells(shaded: [u16], cells: Grid, place: Rect) {

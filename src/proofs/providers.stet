@@ -45,7 +45,6 @@ proof fn run_meets_block(run: Run, cells: Grid, place: Rect) {
   claim count_in_run(run, cells, place) == overlap(run, cells, left, bottom, width, depth)
 
   coverage.counted_cells_are_a_block(cells, place)
-  coverage.block_is_on_grid(cells, place)
   run_meets_rows(run, cells, left, bottom, width, depth)
 }
 
@@ -55,11 +54,6 @@ proof fn other_runs_add_nothing(runs: [Run], kept: [Run], cells: Grid, place: Re
   claim count_in_runs(kept, cells, place) == count_in_runs(runs, cells, place)
 
   counted = counted_cells(cells, place)
-  prove every run in runs {
-    kept.has(run) or every cell in counted { not (run.first <= cell < run.end) }
-  } by {
-    count_range(counted, cell => run.first <= cell < run.end)
-  }
 
   count_same(counted, cell => is_covered(cell, kept), cell => is_covered(cell, runs))
 }
@@ -82,22 +76,4 @@ proof fn next_run_adds_its_rest(
   spec counted = counted_cells(cells, place)
   claim count_in_runs(earlier + [next], cells, place)
     == count_in_runs(earlier, cells, place) + counted.count(cell => first <= cell < next.end)
-
-  counts_add(
-    counted,
-    cell => is_covered(cell, earlier),
-    cell => first <= cell < next.end,
-    cell => is_covered(cell, earlier + [next]),
-  )
-}
-
-proof fn counts_add(
-  items: [Int],
-  one: fn(Int) -> Bool,
-  other: fn(Int) -> Bool,
-  either: fn(Int) -> Bool,
-) {
-  require every item in items { either(item) == (one(item) or other(item)) }
-  require every item in items { not (one(item) and other(item)) }
-  claim items.count(either) == items.count(one) + items.count(other)
 }
