@@ -15,6 +15,8 @@
 5. Shadows point away from the sun, and are as long as its height makes them.
 6. Whatever is named as giving shade really does shade that spot in those hours.
 7. A run never overwrites my plan.
+8. Every grid position that's on the ground and overlaps nothing is tested.
+9. No share is over 100%, and 100% means that no cell whose middle is under the spot has any sun.
 
 ## Other rules
 - The sun is sampled halfway through every minute. A cell is shaded if its middle is, so ground
@@ -26,9 +28,11 @@
   that's less. One that leaves under 2 m blocks all the ground below it.
 - A trunk that isn't given is no thicker than the treetop's radius.
 - A bench may touch an obstacle. It has to be more than half a cell wide and deep.
-- A tie goes to the spot with more shade over the whole day. A spot within `--apart` of a better
-  suggested one, in both x and y, is passed over.
-- Percentages are of the daylight in the chosen hours, and are rounded down.
+- A tie goes to the spot with more shade over the whole day, then to the way round that was given,
+  then to the leftmost, and then to the lowest. A spot within `--apart` of a better suggested one,
+  in both x and y, is passed over.
+- Percentages are of the daylight in the chosen hours, and are rounded down. Shade that would round
+  to nothing is "under 0.1%".
 - The picture has a frame every 5 minutes. Its map has at most 36 snapshots and 37 colours, and
   is drawn from at most 300 cells across. Its list names up to three obstacles for each spot.
 - A viewer that can't animate shows midday's shadows, and the whole day's map.

@@ -58,20 +58,39 @@ The ground is flat and treetops let no light through. Sunrise and sunset are a f
 an almanac's (more near the poles), since the air's bending of light is left out.
 
 ## What's proved, and what's only tested
+The proofs start from the plan as it was read, the sun's position in each minute, and the cells that
+each obstacle's shadow is found to cover. They end at the numbers that the report and the picture
+are made from. A position's shade is the total of the shaded minutes of its *counted cells*, which
+are those whose middles it covers.
+
 Proved:
 - For every cell, sunny and shaded minutes add up to the minutes that were sampled.
-- In each minute, a cell gains one minute of shade if it's among the cells that any shadow was
-  found to cover, however many those are, and otherwise none.
-- A suggested bench is inside the ground, and no point of it, to the millimetre, is inside a
-  building, a wall, a trunk or a low treetop.
-- Of all the grid positions that are found to be free, either way round, none has more shade than
-  the one ranked first, and one is suggested if there are any. A position's shade is the total of
-  the shaded minutes of the cells whose middles it covers.
-- The picture isn't saved until its file has been found not to be the plan.
+- A cell's shaded minutes are just those in which some obstacle's shadow covers it. Each counts
+  once, however many shadows overlap.
+- The tested positions are all those at a corner of the grid, either way round, where the bench is
+  inside the ground and no point of it is inside a building, a wall or a trunk, or under a treetop
+  that leaves less than 2 m of headroom. Every suggestion is one of them.
+- No tested position has more shade in the hours that you asked for than the one ranked first, or
+  as much and a shadier day. The other suggestions follow in order of their shade in those hours.
+- A spot is suggested whenever there's a tested position, the sun is up in those hours, and the
+  bench is more than half a cell wide and deep.
+- A spot's share is rounded down to a thousandth, and is at most 100%. It's 100% just if no counted
+  cell has any sun in those hours.
+- The obstacles that are named for a spot are just those that shade one of its counted cells in
+  those hours. Each has the shade that it would give alone, which is never more than the spot's,
+  and the first and last minutes in which it gives any.
+- Nothing is saved until its file has been found not to be the plan. Another program could still
+  swap the files between the check and the save.
 
 Only tested:
 - The sun's position, against known values.
-- Which cells a shadow covers, and which obstacles are named, against a model that follows rays.
-- That a position that's really free is found to be free, and how low a treetop hangs.
-- Reading the plan, picking out the hours' minutes, the order of ties, the gap between spots, the
-  percentages and other wording of the report, and the picture.
+- Which cells a shadow covers, against a model that follows rays, and the shape of a treetop.
+- Reading the plan and the options, the sunniest ground, which spots come after the first, the gap
+  between them, the order of the names, and the report's text. The whole command's ranking is
+  compared with that of a slow search that uses the rays.
+- The picture. A small SVG viewer in the tests reads frames by the picture's own clock and legend,
+  and compares the shadows, the map, the obstacles and the listed spots with the rays. No test uses
+  a browser, or looks at the shadows between frames.
+
+Checked as it runs: that indexes are in range and sums don't overflow. A run that broke one of
+those would stop with a panic, and it isn't proved that none does.
