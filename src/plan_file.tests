@@ -90,3 +90,9 @@ test "a damaged plan is read or refused, and never crashes the reader" (seed: u3
   for _ in 0..3 { bytes[rng.below(bytes.size)] = " \n:,x-.09e#"[rng.below(11)] }
   _ = complaint(bytes.utf8_lossy())
 }
+
+test "a remark after an obstacle isn't read in place of its measurements" {
+  hall = "building Hall: at 0,2 size 6x3 height 6 # was: at 0,0 size 6x3 height 6"
+  expect complaint("{heading}{hall}")
+    == "line 4: there's a colon after the measurements. Give each obstacle or comment its own line"
+}
