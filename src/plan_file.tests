@@ -1,4 +1,6 @@
 import random
+import ./model
+import ./model_report
 
 const heading = "latitude 51.5\ndate 2027-06-21\nground 30x20\n"
 
@@ -95,4 +97,31 @@ test "a remark after an obstacle isn't read in place of its measurements" {
   hall = "building Hall: at 0,2 size 6x3 height 6 # was: at 0,0 size 6x3 height 6"
   expect complaint("{heading}{hall}")
     == "line 4: there's a colon after the measurements. Give each obstacle or comment its own line"
+}
+
+test "whatever follows an obstacle on its line, it's read as written or refused" (seed: u32) {
+  var rng = random.new(seed)
+  obstacles: List<Obstacle> = [model.random_obstacle(edit rng), model.random_obstacle(edit rng)]
+  text = model_report.plan_text(Plan { ..read(heading), obstacles })
+  (start, some(last_line)) = text.cut_last('\n') else panic("there are several lines")
+  for joint in [" ", "\t", "; ", ": ", " # ", " # was: ", " // ", "\r", "\u{b}", "\u{2028}"] {
+    for rest in [last_line[..], last_line.cut(':').1 else "", "big", "note: big"] {
+      playground = read("{start}{joint}{rest}") catch _ { continue }
+      expect playground.obstacles[0] == obstacles[0]
+    }
+  }
+}
+
+test "however the lines end, a comment or a title doesn't swallow the next" (seed: u32) {
+  var rng = random.new(seed), text = ""
+  for line in whole.lines() {
+    text.add("{line}{["\n", "\r\n", "\r", "\u{2028}"][rng.below(4)]}")
+  }
+
+  expect read(text) == read(whole)
+}
+
+test "a name may have colons, numbers and the words of measurements" {
+  name = each("Oak at 5,5", "Fence: to the east", "Plot 3: oak 2", "Oak: at", "Den: open 9:30")
+  expect read("{heading}tree {name}: at 5,5 radius 2 height 6").obstacles[0].name == name
 }
