@@ -26,6 +26,8 @@
 - A day is the 24 hours around `noon`. `--hours` can't run past midnight.
 - A treetop is a ball, flattened if need be to leave 2 m under it, or half the tree's height if
   that's less. One that leaves under 2 m blocks all the ground below it.
+- A name may have colons, but a line with measurements between two colons is refused. A line ends
+  at LF, CR LF, CR or U+2028.
 - A trunk that isn't given is no thicker than the treetop's radius.
 - A bench may touch an obstacle. It has to be more than half a cell wide and deep.
 - A tie goes to the spot with more shade over the whole day, then to the way round that was given,

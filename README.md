@@ -32,7 +32,8 @@ that each obstacle would give it alone, so where shadows overlap, those add up t
 
 ## Describing a playground
 Lengths are in metres. x runs right and y runs up, from the ground's bottom left corner. Obstacles
-may stand outside the ground, as a neighbour's house does.
+may stand outside the ground, as a neighbour's house does. Each setting, obstacle or comment has a
+line to itself.
 
 ```
 # These three are needed. The latitude is negative south of the equator.

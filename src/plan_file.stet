@@ -72,11 +72,31 @@ fn read_shape(kind: Kind, edit fields: Fields) -> Shape {
   }
 }
 
-// Reads what follows the kind, such as "Old oak: at 5,5 radius 3 height 9".
+// Whether there's a position or a height in it, which every obstacle has.
+fn has_measurements(text: Str) -> Bool {
+  var previous: Str = ""
+  for word in text.words() {
+    if previous is "at" | "from" | "height" and word.bytes.any(byte => byte.is_digit()) {
+      return true
+    }
+
+    previous = word
+  }
+
+  false
+}
+
+// Reads what follows the kind, such as "Old oak: at 5,5 radius 3 height 9". A name may have colons.
 fn read_obstacle(kind: Kind, text: Str) -> Obstacle {
   (name, after_name) = text.cut_last(':')
   if name.is_blank() or after_name is none {
     fail mistake("a {kind.name} needs a name, and then a colon")
+  }
+
+  if name.cut(':').1 is some(after_colon) and has_measurements(after_colon) {
+    fail mistake(
+      "there's a colon after the measurements. Give each obstacle or comment its own line"
+    )
   }
 
   var fields = Fields {}
@@ -108,9 +128,14 @@ fn read_latitude(text: Str) -> sun.Latitude? { sun.Latitude.of(try text.to_float
 fn read_bearing(text: Str) -> Bearing? { Bearing.of(try text.to_float()) }
 fn read_minute(text: Str) -> clock.Minute? { clock.Minute.of(try clock.read_time(text)) }
 
+// An editor also shows a lone CR, or Unicode's line separator, as the end of a line.
+fn with_plain_line_ends(text: Str) -> Text {
+  text.replace("\r\n", "\n").replace("\r", "\n").replace("\u{2028}", "\n")
+}
+
 pub fn read(text: Str) -> Plan {
   var settings = Fields {}, obstacles = List<Obstacle>()
-  for index, line in text.trim_prefix("\u{feff}").lines() {
+  for index, line in with_plain_line_ends(text.trim_prefix("\u{feff}")).lines() {
     read_line(line, edit settings, edit obstacles) catch e {
       fail mistake("line {index + 1}: {e.message}")
     }
