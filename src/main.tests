@@ -348,3 +348,15 @@ test "the picture names three obstacles for a spot, and counts the rest" with sc
     expect svg.contains(">Shed 53.3%, A 53.3%, B 53.3%, and 2 more<")
   })
 }
+
+// The only cell's middle would be 12.5 m out.
+test "ground with no cell's middle on it isn't given the sun of a point beyond it" with scenarios {
+  with_yard(() => {
+    write_file(
+      "plan",
+      "latitude 50\ndate 2027-06-21\nground 4x4\nbuilding Hall: at 0,0 size 4x4 height 5",
+    )
+    expect run_command("plan --cell 25")
+      == refused("the ground is too narrow to hold the middle of a cell. Use a smaller --cell")
+  })
+}

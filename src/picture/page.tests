@@ -300,3 +300,19 @@ test "if the sun doesn't rise, all the ground is in shadow" {
   expect scene.of_class("shadows").map(shape => "{shape.get("width")} by {shape.get("height")}")
     == ["100% by 100%"]
 }
+
+// A fourth row would have its middles inside the wall. In winter the sun never gets behind that.
+test "the sunny side of a boundary wall isn't mapped as shade" {
+  playground = plan_file.read("""
+    latitude 51.5
+    date 2027-12-21
+    ground 4x3.4
+    wall Boundary: from 0,3.6 to 4,3.6 height 2 thickness 0.4
+    """)
+
+  day = Drawn.of(playground, 1000)
+  scene = day.picture.scene(none)
+  beside_wall = reading.map_panel(scene, playground.ground).pixel(2000, 3300)
+  minutes = MinuteMap.of(scene, Legend.of(scene)).at(beside_wall)
+  expect minutes.is_near(F64(day.samples.size), F64(day.band()) / 2.0)
+}
