@@ -20,6 +20,12 @@ pub spec fn Run.is_in_one_row(self, cells: Grid) -> Bool {
 pub fn Grid.over(ground: Extent, cell: Length) -> Grid? {
   claim if result is some(cells) { cells.cell == cell and cells.spans(ground) }
 
+  // No cell's sun is that of a point off the ground.
+  claim if result is some(cells) {
+    (2 * cells.columns - 1) * cell < 2 * ground.width
+      and (2 * cells.rows - 1) * cell < 2 * ground.depth
+  }
+
   columns = ground.width.ceil_div(cell)
   rows = ground.depth.ceil_div(cell)
   if columns * rows > max_cells { return none }

@@ -316,3 +316,29 @@ test "the sunny side of a boundary wall isn't mapped as shade" {
   minutes = MinuteMap.of(scene, Legend.of(scene)).at(beside_wall)
   expect minutes.is_near(F64(day.samples.size), F64(day.band()) / 2.0)
 }
+
+// The sun is in the south all day, so these shade none of the ground.
+test "what's just beyond the ground doesn't darken the map of it, even in a corner" (seed: u32) {
+  var rng = random.new(seed)
+  (width, depth) = (501 + rng.below(4000), 501 + rng.below(4000))
+  behind = measure.Rect { left: -1000, bottom: depth, width: 7000, depth: 2000 }
+  beside = measure.Rect { left: width, bottom: -1000, width: 2000, depth: 7000 }
+  for (north, base) in [(0.0, behind), (90.0, beside)] {
+    playground = Plan {
+      ..plan_file.read("latitude 66\ndate 2027-12-21\nground 1x1"),
+      north,
+      ground: Extent { width, depth },
+      obstacles: [Obstacle { name: "Hall", height: 5000, shape: :building(base) }],
+    }
+
+    day = Drawn.of(playground, 1000)
+    scene = day.picture.scene(none)
+    panel = reading.map_panel(scene, playground.ground)
+    map = MinuteMap.of(scene, Legend.of(scene))
+    for x in [20, width / 2, width - 20] {
+      for y in [20, depth / 2, depth - 20] {
+        expect map.at(panel.pixel(x, y)).is_near(F64(day.samples.size), F64(day.band()) / 2.0)
+      }
+    }
+  }
+}
