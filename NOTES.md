@@ -21,8 +21,8 @@
 ## Other rules
 - The sun is sampled halfway through every minute. A cell is shaded if its middle is, so ground
   inside a building is always shaded.
-- The sunniest ground is sought among the cells whose middles are on the ground. Ground that's no
-  more than half a cell wide or deep has none, so its one row or column is used.
+- The ground's cells are those whose middles are on it, and the map carries their colours out to its
+  edge. Ground that's no more than half a cell wide or deep has none, and is refused.
 - A day is the 24 hours around `noon`. `--hours` can't run past midnight.
 - A treetop is a ball, flattened if need be to leave 2 m under it, or half the tree's height if
   that's less. One that leaves under 2 m blocks all the ground below it.

@@ -65,6 +65,7 @@ are made from. A position's shade is the total of the shaded minutes of its *cou
 are those whose middles it covers.
 
 Proved:
+- The ground's cells are just those whose middles are on it.
 - For every cell, sunny and shaded minutes add up to the minutes that were sampled.
 - A cell's shaded minutes are just those in which some obstacle's shadow covers it. Each counts
   once, however many shadows overlap.

@@ -55,7 +55,7 @@ pub fn ask(
   samples: [Sample],
   day: SunMap,
 ) -> Advice {
-  proved require cells.spans(playground.ground), day.is_of(playground, cells, samples)
+  proved require cells.fits(playground.ground), day.is_of(playground, cells, samples)
   spec asked = during(question.hours, samples)
   claim if succeeds {
     result.question == question and result.daylight == asked.size
@@ -131,6 +131,7 @@ pub fn ask(
   spots = bench.suggest(playground, shade, question.size, question.shortlist)
   if spots.is_empty() { fail NoAdvice.no_room }
   prove bench.is_tested_either_way(playground, cells, question.size, spots[0].place)
+  proof tested_places_are_held(playground, cells, question.size)
   proof map_gives_shade(in_hours, playground, cells, asked)
   proof map_gives_shade(day, playground, cells, samples)
   prove every spot in spots {

@@ -42,7 +42,7 @@ fn plain_shade(minutes: [u16], cells: Grid, place: Rect) -> Int {
 test "the first spot is the best that a plain search finds" (seed: u32) {
   var rng = random.new(seed)
   playground = model.random_plan(edit rng)
-  cells = Grid.over(playground.ground, 500) else panic("the ground is small")
+  cells = Grid.over(playground.ground, 500)
   var minutes = List<u16>()
   for _ in 0..cells.size() { minutes.push(u16(rng.below(240))) }
   size = Extent { width: 100 + 100 * rng.below(25), depth: 100 + 100 * rng.below(12) }

@@ -6,7 +6,7 @@ pub const max_cells = 4_000_000
 
 pub type Count = Int where 1 <= it <= max_cells
 
-// If the ground isn't a whole number of cells, the last row or column hangs over its edge.
+// If the ground isn't a whole number of cells, the grid ends within half a cell of its edge.
 pub data Grid { cell: Length, columns: Count, rows: Count } where columns * rows <= max_cells
 
 // The cells from `first` up to but not including `end`, which are all in one row.
@@ -16,45 +16,52 @@ pub spec fn Run.is_in_one_row(self, cells: Grid) -> Bool {
   @first % cells.columns + @end - @first <= cells.columns
 }
 
-// Returns none if there would be too many cells.
-pub fn Grid.over(ground: Extent, cell: Length) -> Grid? {
-  claim if result is some(cells) { cells.cell == cell and cells.spans(ground) }
+pub type NoGrid = too_coarse | too_fine
+
+pub fn Grid.over(ground: Extent, cell: Length) -> Grid {
+  claim if succeeds { result.cell == cell and result.fits(ground) }
 
   // No cell's sun is that of a point off the ground.
-  claim if result is some(cells) {
-    (2 * cells.columns - 1) * cell < 2 * ground.width
-      and (2 * cells.rows - 1) * cell < 2 * ground.depth
+  claim if succeeds {
+    (2 * result.columns - 1) * cell < 2 * ground.width
+      and (2 * result.rows - 1) * cell < 2 * ground.depth
   }
 
-  columns = ground.width.ceil_div(cell)
-  rows = ground.depth.ceil_div(cell)
-  if columns * rows > max_cells { return none }
+  claim fails NoGrid.too_coarse == (2 * min(ground.width, ground.depth) <= cell)
+
+  columns = middles_within(ground.width, cell)
+  rows = middles_within(ground.depth, cell)
+  if columns == 0 or rows == 0 { fail NoGrid.too_coarse }
+  if columns * rows > max_cells { fail NoGrid.too_fine }
   Grid { cell, columns, rows }
 }
 
 pub fn Grid.size(self) -> Size { @columns * @rows }
 
-pub fn Grid.spans(self, ground: Extent) -> Bool {
-  ground.width <= @columns * @cell and ground.depth <= @rows * @cell
+// Whether it has just the cells whose middles are on the ground.
+pub spec fn Grid.fits(self, ground: Extent) -> Bool {
+  @columns == @middles_within(ground.width) and @rows == @middles_within(ground.depth)
 }
 
-// Whether the place starts on a corner of a cell, and is all on the grid.
+// Whether the place starts on a corner of a cell, and each middle that it covers is on the grid.
 pub spec fn Grid.holds(self, place: Rect) -> Bool {
   place.left % @cell == 0
     and place.bottom % @cell == 0
-    and 0 <= place.left <= @columns * @cell - place.width
-    and 0 <= place.bottom <= @rows * @cell - place.depth
+    and 0 <= place.left / @cell <= @columns - @middles_within(place.width)
+    and 0 <= place.bottom / @cell <= @rows - @middles_within(place.depth)
 }
 
 // The coordinate of the middle of a row or a column.
 pub fn Grid.middle(self, index: Int) -> F64 { (F64(index) + 0.5) * F64(@cell) }
 
 // How many cells have their middles less than this far from the edge of the first.
-pub fn Grid.middles_within(self, length: Length) -> Size {
-  claim every index: Size { (index < result) == ((2 * index + 1) * @cell < 2 * length) }
+fn middles_within(length: Length, cell: Length) -> Size {
+  claim every index: Size { (index < result) == ((2 * index + 1) * cell < 2 * length) }
 
-  (2 * length + @cell - 1) / (2 * @cell)
+  (2 * length + cell - 1) / (2 * cell)
 }
+
+pub fn Grid.middles_within(self, length: Length) -> Size { middles_within(length, @cell) }
 
 // How many cells' middles are covered by something of this size that starts on a corner of a cell.
 pub fn Grid.covered_by(self, size: Extent) -> Int {
@@ -69,10 +76,11 @@ pub fn Grid.between(self, low: F64, high: F64, count: Count) -> (Size, Size) {
   (first, end)
 }
 
-test "a grid covers the whole ground" {
-  grid = Grid.over(Extent { width: 1000, depth: 600 }, 250)
-  expect grid == Grid { cell: 250, columns: 4, rows: 3 }
-  expect Grid.over(Extent { width: 2001, depth: 2000 }, 1) is none
+test "a grid has the cells whose middles are on the ground" {
+  grid = Grid.over(Extent { width: each(876, 1000, 1125), depth: 600 }, 250)
+  expect grid == Grid { cell: 250, columns: 4, rows: 2 }
+  expect Grid.over(Extent { width: 2001, depth: 2000 }, 1) fails :too_fine
+  expect Grid.over(Extent { width: 1000, depth: 125 }, 250) fails :too_coarse
 }
 
 test "a cell is in a range if its middle is" {

@@ -45,9 +45,12 @@ fn run(options: Options) {
   text = io.read_text(options.plan.path()) catch e { fail bad_input("{e}") }
   playground = plan_file.read(text) catch e { fail bad_input("{options.plan.text()}: {e.message}") }
 
-  cells = Grid.over(playground.ground, options.cell.millimetres) else fail bad_input(
-    "the ground has over {grid.max_cells.with_commas()} cells. Use a larger --cell"
-  )
+  cells = Grid.over(playground.ground, options.cell.millimetres) catch e {
+    fail bad_input(match e {
+      :too_fine => "the ground has over {grid.max_cells.with_commas()} cells. Use a larger --cell"
+      :too_coarse => "the ground is too narrow to hold the middle of a cell. Use a smaller --cell"
+    })
+  }
 
   samples = sun.daylight(playground.latitude, playground.date, playground.noon)
   day = SunMap.of(playground, cells, samples)
@@ -63,7 +66,7 @@ fn run(options: Options) {
   }
 
   var summary = report.heading(playground) + report.daylight(samples)
-  summary.add(report.sunniest_ground(day, cells, playground.ground))
+  summary.add(report.sunniest_ground(day))
   if answer is some(found) { summary.add(report.ranking(found)) }
   io.write_stdout(summary) catch e { fail lost_output("{e}") }
 }

@@ -272,7 +272,7 @@ test "a little shade isn't called 0%, and a little sun isn't called 100%" with s
   })
 }
 
-// The last cells' middles are 4.125 m out.
+// One more row or column would have its middles 4.125 m out.
 test "the sunniest ground isn't beyond the ground's edge" with scenarios {
   with_yard(() => {
     size = each("4.1x4", "4x4.1")
@@ -358,5 +358,13 @@ test "ground with no cell's middle on it isn't given the sun of a point beyond i
     )
     expect run_command("plan --cell 25")
       == refused("the ground is too narrow to hold the middle of a cell. Use a smaller --cell")
+  })
+}
+
+test "the longest and narrowest ground gives a picture with real numbers in it" with scenarios {
+  with_yard(() => {
+    thin = yard.replace("12x10", each("10000x0.126", "0.126x10000"))
+    svg = picture_of(thin, "--bench 0.126x0.126 --hours 11-12").lower_ascii()
+    expect not svg.contains("nan") and not svg.replace("indefinite", "").contains("inf")
   })
 }

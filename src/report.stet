@@ -3,8 +3,7 @@ import printf
 import time
 import ./advice { Advice }
 import ./clock { time_text }
-import ./grid { Grid }
-import ./measure { Extent, Rect, metres_text }
+import ./measure { Rect, metres_text }
 import ./plan { Plan }
 import ./sun { Sample }
 import ./sun_map { SunMap }
@@ -36,17 +35,8 @@ pub fn daylight(samples: [Sample]) -> Text {
   "The sun is up {span} ({samples.size} minutes), and reaches {highest.to_fixed(0)}°.\n"
 }
 
-// The last row or column may have its middles off the ground, and is then left out unless it's the
-// only one.
-pub fn sunniest_ground(day: SunMap, cells: Grid, ground: Extent) -> Text {
-  var best = 0
-  for row in 0..max(1, cells.middles_within(ground.depth)) {
-    for column in 0..max(1, cells.middles_within(ground.width)) {
-      cell = row * cells.columns + column
-      if day.sunny[cell] > day.sunny[best] { best = cell }
-    }
-  }
-
+pub fn sunniest_ground(day: SunMap) -> Text {
+  best = day.sunny.find_max_by(minutes => minutes) else panic("a grid has a cell")
   "The sunniest ground has {day.sunny[best]} minutes of sun and {day.shaded[best]} of shade.\n"
 }
 

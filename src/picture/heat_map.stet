@@ -2,6 +2,7 @@
 // over the one before.
 import markup
 import /src/grid { Grid }
+import /src/measure { Extent }
 import /src/plan { Plan }
 import /src/sun { Sample }
 import /src/sun_map { SunMap }
@@ -39,9 +40,11 @@ const most_drawn = 300
 
 fn stride(cells: Grid) -> Int { max(cells.columns, cells.rows).ceil_div(most_drawn) }
 
-fn sunny_field(map: SunMap, cells: Grid) -> Field {
+// It covers all the ground. Any that's beyond the last row or column has the minutes of that one.
+fn sunny_field(map: SunMap, cells: Grid, ground: Extent) -> Field {
   step = stride(cells)
-  (columns, rows) = (cells.columns.ceil_div(step), cells.rows.ceil_div(step))
+  spacing = step * cells.cell
+  (columns, rows) = (ground.width.ceil_div(spacing), ground.depth.ceil_div(spacing))
   values = List.filled_by(columns * rows, at => {
     column = min(at % columns * step + step / 2, cells.columns - 1)
     row = min(at / columns * step + step / 2, cells.rows - 1)
@@ -64,7 +67,7 @@ fn path_data(field: Field, level: F64, cells: Grid, panel: View) -> Text {
 
 // Each cell takes the colour of the nearest multiple of a band.
 fn snapshot(map: SunMap, cells: Grid, panel: View, day: Timeline) -> List<Html> {
-  field = sunny_field(map, cells)
+  field = sunny_field(map, cells, panel.ground)
   band = band_minutes(day.daylight)
   var shapes: List<Html> = [panel.ground_polygon("sunless")]
   for minutes in band..=Int(map.daylight) + band / 2 by band {

@@ -1,4 +1,3 @@
-import /src/measure { Extent }
 import /src/plan_file
 
 expect colour(0, 900) == "#1e2454" and colour(900, 900) == "#fff7c4"

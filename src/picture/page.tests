@@ -29,15 +29,18 @@ test "a shadow is drawn where it falls" {
 
 test "any measurements at all give a picture with real numbers in it" (
   place: (sun.Latitude, time.Date, clock.Minute, plan.Bearing),
-  ground: Extent,
+  extent: Extent,
   obstacle: Obstacle,
   hours: Hours,
 ) {
   (latitude, date, noon, north) = place
   obstacles: List<Obstacle> = [Obstacle { ..obstacle, name: "Thing" }]
+  cell = max(extent.width, extent.depth).ceil_div(3)
+
+  // Ground that's any narrower is refused.
+  ground = Extent { width: max(extent.width, cell / 2 + 1), depth: max(extent.depth, cell / 2 + 1) }
   playground = Plan { title: "", latitude, date, noon, north, ground, obstacles }
-  cell = max(ground.width, ground.depth).ceil_div(3)
-  cells = Grid.over(ground, cell) else panic("there are nine cells at most")
+  cells = Grid.over(ground, cell)
   samples = sun.daylight(latitude, date, noon)
   size = Extent { width: cell, depth: cell }
   question = advice.Question { size, hours, shortlist: Shortlist { count: 2, gap: 0 } }
@@ -56,7 +59,7 @@ data Drawn { playground: Plan, samples: List<Sample>, picture: Element }
 
 fn Drawn.of(playground: Plan, cell: measure.Length) -> Drawn {
   samples = sun.daylight(playground.latitude, playground.date, playground.noon)
-  cells = Grid.over(playground.ground, cell) else panic("the ground is small")
+  cells = Grid.over(playground.ground, cell)
   Drawn { playground, picture: viewer.parse(draw(playground, cells, samples, none)), samples }
 }
 

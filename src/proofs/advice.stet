@@ -1,6 +1,14 @@
 // Lemmas on a place's shade.
 part of advice
 
+// What's on the ground covers only middles that are on the ground, and the grid has all of those.
+proof fn tested_places_are_held(playground: Plan, cells: Grid, size: Extent) {
+  require cells.fits(playground.ground)
+  claim every place: Rect {
+    if bench.is_tested_either_way(playground, cells, size, place) { cells.holds(place) }
+  }
+}
+
 proof fn map_gives_shade(map: SunMap, playground: Plan, cells: Grid, samples: [Sample]) {
   require map.is_of(playground, cells, samples)
   claim every place: Rect {
