@@ -25,3 +25,8 @@ if [ -c /dev/full ]; then
   "$PROGRAM" plan.txt > /dev/full 2> error || code=$?
   test "$code" = 3
 fi
+
+# A picture that's sent down a pipe is all that's in the pipe.
+"$PROGRAM" plan.txt --out /dev/stdout 2> report | cat > piped.svg
+python3 -c 'import xml.etree.ElementTree as tree; tree.parse("piped.svg")'
+grep -q '984 minutes' report
