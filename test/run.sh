@@ -30,3 +30,18 @@ fi
 "$PROGRAM" plan.txt --out /dev/stdout 2> report | cat > piped.svg
 python3 -c 'import xml.etree.ElementTree as tree; tree.parse("piped.svg")'
 grep -q '984 minutes' report
+
+# Wherever the picture and the report are sent, both arrive whole.
+"$PROGRAM" plan.txt --out plain.svg > plain.txt
+ln -s /dev/stdout output.svg
+for out in /dev/stdout /dev/fd/1 output.svg sent.svg other.svg; do
+  "$PROGRAM" plan.txt --out "$out" > sent.svg 2> report
+  if [ "$out" = other.svg ]; then
+    cmp other.svg plain.svg
+    cmp sent.svg plain.txt
+    test ! -s report
+  else
+    cmp sent.svg plain.svg
+    cmp report plain.txt
+  fi
+done
