@@ -24,7 +24,7 @@ that each obstacle would give it alone, so where shadows overlap, those add up t
 
 | Option | |
 |-|-|
-| `--out FILE` | Saves the animated SVG. |
+| `--out FILE` | Saves the animated SVG. With `/dev/stdout` it's printed, and the report goes to standard error. |
 | `--bench SIZE` with `--hours FROM-TO` | Ranks spots for something of that size, tried both ways round at every corner of the grid. |
 | `--spots N` | How many spots to suggest (5). |
 | `--apart METRES` | The least gap between suggested spots (2). |

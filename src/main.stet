@@ -33,6 +33,11 @@ fn save_picture(path: Path, plan_path: Path, svg: Str) {
   io.save_or_print(path, add => add(svg)) catch e { fail lost_output("{e}") }
 }
 
+// A system that can't tell mustn't stop a picture from being saved.
+fn is_standard_output(path: Path) -> Bool {
+  io.is_same_file(path, "/dev/stdout") catch _ { false }
+}
+
 fn run(options: Options) {
   // The advice is for the options' question and cells, the plan that was read, and that plan's day.
   claim before advice.ask(asked, place, squares, minutes, _) {
@@ -61,6 +66,8 @@ fn run(options: Options) {
     }
   }
 
+  // This is asked first, since saving replaces the file.
+  prints_picture = options.out is some(file) and is_standard_output(file.path())
   if options.out is some(file) {
     save_picture(file.path(), options.plan.path(), page.draw(playground, cells, samples, answer))
   }
@@ -68,6 +75,7 @@ fn run(options: Options) {
   var summary = report.heading(playground) + report.daylight(samples)
   summary.add(report.sunniest_ground(day))
   if answer is some(found) { summary.add(report.ranking(found)) }
+  if prints_picture { return io.print_error(summary.trim_end()) }
   io.write_stdout(summary) catch e { fail lost_output("{e}") }
 }
 
