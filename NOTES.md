@@ -39,6 +39,6 @@
   is drawn from at most 300 cells across. Its list names up to three obstacles for each spot.
 - A viewer that can't animate shows midday's shadows, and the whole day's map.
 - Measurements are whole millimetres, up to 10 km. A grid has at most 4,000,000 cells, which take
-  about 1 GB and 15 seconds.
+  about 1 GB, and 10 seconds with 20 obstacles. More obstacles and more `--spots` take longer.
 - The exit code is 1 if no spot can be suggested (no picture is saved then), 2 for a mistake in the
   plan or the options, and 3 if output can't be written.

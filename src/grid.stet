@@ -16,6 +16,10 @@ pub spec fn Run.is_in_one_row(self, cells: Grid) -> Bool {
   @first % cells.columns + @end - @first <= cells.columns
 }
 
+pub spec fn is_covered(cell: Int, runs: [Run]) -> Bool {
+  any run in runs { run.first <= cell < run.end }
+}
+
 pub type NoGrid = too_coarse | too_fine
 
 pub fn Grid.over(ground: Extent, cell: Length) -> Grid {

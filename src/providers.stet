@@ -1,12 +1,12 @@
 // Names the obstacles that shade a spot.
 import ./clock { Minute }
 import ./coverage { counted_cells }
-import ./grid { Grid, Run }
+import ./grid { Grid, Run, is_covered }
 import ./measure { Rect }
 import ./plan { Bearing, Obstacle, Plan }
 import ./shadow { Light }
 import ./sun { Sample }
-import ./sun_map { is_covered }
+import ./sun_map
 
 part proofs/providers
 
@@ -110,6 +110,11 @@ pub fn of(place: Rect, playground: Plan, cells: Grid, samples: [Sample]) -> List
   claim are_right(result, place, playground, cells, samples)
 
   spec north = playground.north
+  lights = samples.map(sample => Light.from(sample.sun, playground.north))
+
+  // A shadow may cross the whole ground, so only the place's own rows are looked at.
+  bottom = place.bottom / cells.cell
+  top = bottom + cells.middles_within(place.depth)
   var providers = List<Provider>()
   for at, obstacle in playground.obstacles {
     invariant every provider in providers {
@@ -132,8 +137,9 @@ pub fn of(place: Rect, playground: Plan, cells: Grid, samples: [Sample]) -> List
           .filter(past => shaded_by(obstacle, north, cells, past, place) > 0)
           .map(past => past.minute)
 
-      runs = shadow.shaded_runs(obstacle, Light.from(sample.sun, playground.north), cells)
+      runs = shadow.shaded_runs(obstacle, lights[done], cells, bottom, top)
       count = cells_shaded(runs, cells, place)
+      proof own_rows_are_enough(runs, obstacle, north, cells, sample, place)
       prove count == shaded_by(obstacle, north, cells, sample, place)
       shade += count
       if count > 0 { minutes.push(sample.minute) }

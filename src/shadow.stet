@@ -1,5 +1,5 @@
 // The shadows that obstacles cast on flat ground, and the cells that they cover.
-import ./grid { Grid, Run }
+import ./grid { Grid, Run, is_covered }
 import ./measure { Rect }
 import ./plan { Bearing, Obstacle, Tree, Wall }
 import ./sun
@@ -121,27 +121,80 @@ fn Sweep.x_span(self, y: F64) -> Span {
   span
 }
 
-// The cells whose middles are in one of an obstacle's shadows. The runs may overlap.
-pub fn shaded_runs(obstacle: Obstacle, light: Light, cells: Grid) -> List<Run> {
+// The range of rows whose middles the shadow crosses.
+fn Shadow.rows(self, cells: Grid) -> (Size, Size) {
+  claim result.1 <= cells.rows
+
+  span = @y_span()
+  cells.between(span.low, span.high, cells.rows)
+}
+
+// The range of columns whose middles it covers in one of those rows.
+fn Shadow.columns(self, cells: Grid, row: Int) -> (Size, Size) {
+  claim result.1 <= cells.columns
+
+  span = match self {
+    :sweep(sweep) => sweep.x_span(cells.middle(row))
+    :oval(oval) => oval.x_span(cells.middle(row))
+  }
+
+  cells.between(span.low, span.high, cells.columns)
+}
+
+spec fn Shadow.covers(self, cells: Grid, cell: Int) -> Bool {
+  (column, row) = (cell % cells.columns, cell / cells.columns)
+  cell >= 0
+    and @rows(cells).0 <= row < @rows(cells).1
+    and @columns(cells, row).0 <= column < @columns(cells, row).1
+}
+
+fn Shadow.runs(self, cells: Grid, bottom: Int, top: Int) -> List<Run> {
   claim every run in result { run.is_in_one_row(cells) }
+  claim every cell: Int {
+    is_covered(cell, result) == (bottom <= cell / cells.columns < top and @covers(cells, cell))
+  }
 
+  (first_row, end_row) = @rows(cells)
   var runs = List<Run>()
-  for shadow in cast(obstacle, light) {
-    y_span = shadow.y_span()
-    (first_row, end_row) = cells.between(y_span.low, y_span.high, cells.rows)
-    for row in first_row..end_row {
-      x_span = match shadow {
-        :sweep(sweep) => sweep.x_span(cells.middle(row))
-        :oval(oval) => oval.x_span(cells.middle(row))
-      }
+  for row in max(first_row, bottom)..min(end_row, top) {
+    invariant every cell: Int {
+      is_covered(cell, runs) == (bottom <= cell / cells.columns < row and @covers(cells, cell))
+    }
 
-      (first, end) = cells.between(x_span.low, x_span.high, cells.columns)
-      row_start = row * cells.columns
-      if first < end {
-        runs.push(Run { first: row_start + first, end: row_start + end })
-      }
+    (first, end) = @columns(cells, row)
+    row_start = row * cells.columns
+    prove every cell: Int {
+      (row_start + first <= cell < row_start + end)
+        == (cell / cells.columns == row and @covers(cells, cell))
+    }
+
+    if first < end {
+      runs.push(Run { first: row_start + first, end: row_start + end })
     }
   }
 
   runs
+}
+
+// Whether the cell's middle is in one of the obstacle's shadows. The geometry is only tested.
+pub spec fn falls_on(obstacle: Obstacle, light: Light, cells: Grid, cell: Int) -> Bool {
+  any shadow in cast(obstacle, light) { shadow.covers(cells, cell) }
+}
+
+// The cells that an obstacle shades, in the rows from `bottom` up to but not including `top`. The
+// runs may overlap.
+pub fn shaded_runs(
+  obstacle: Obstacle,
+  light: Light,
+  cells: Grid,
+  bottom: Int,
+  top: Int,
+) -> List<Run> {
+  claim every run in result { run.is_in_one_row(cells) }
+  claim every cell: Int {
+    is_covered(cell, result)
+      == (bottom <= cell / cells.columns < top and falls_on(obstacle, light, cells, cell))
+  }
+
+  cast(obstacle, light).flat_map(shadow => shadow.runs(cells, bottom, top))
 }

@@ -6,7 +6,7 @@ const metre_grid = Grid { cell: 1000, columns: 5, rows: 5 }
 
 // The grid as rows of text from the top, with # for shade.
 fn sketch(obstacle: Obstacle, light: Light) -> List<Text> {
-  runs = shaded_runs(obstacle, light, metre_grid)
+  runs = shaded_runs(obstacle, light, metre_grid, 0, 5)
   marks =
     List.filled_by(25, at => if runs.any(run => run.first <= at < run.end) { "#" } else { "." })
   marks.chunks(5).map(row => row.join("")).reversed()
@@ -34,7 +34,7 @@ test "a cell is shaded just if a ray from it to the sun meets the obstacle" (
   if samples.is_empty() { return }
   cells = Grid { cell: 500, columns: 17, rows: 15 }
   for sample in [samples[0], samples[rng.below(samples.size)], samples[samples.size / 2]] {
-    runs = shaded_runs(obstacle, Light.from(sample.sun, north), cells)
+    runs = shaded_runs(obstacle, Light.from(sample.sun, north), cells, 0, 15)
     for at in 0..17 * 15 {
       (x, y) = (F64(at % 17 * 500 + 250), F64(at / 17 * 500 + 250))
       ray = model.ray_to_sun(x, y, sample.sun, north)

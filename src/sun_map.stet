@@ -1,5 +1,5 @@
 // Counts each cell's sunny and shaded minutes.
-import ./grid { Grid, Run }
+import ./grid { Grid, Run, is_covered }
 import ./plan { Bearing, Obstacle, Plan }
 import ./shadow { Light }
 import ./sun { Sample }
@@ -19,11 +19,7 @@ pub fn SunMap.new(size: Size) -> SunMap {
   SunMap { daylight: 0, sunny: List.filled(size, u16(0)), shaded: List.filled(size, u16(0)) }
 }
 
-pub spec fn is_covered(cell: Int, runs: [Run]) -> Bool {
-  any run in runs { run.first <= cell < run.end }
-}
-
-// What the claims mean by an obstacle's shade. Which cells `shaded_runs` finds is only tested.
+// What the claims mean by an obstacle's shade.
 pub spec fn shades(
   obstacle: Obstacle,
   north: Bearing,
@@ -31,9 +27,7 @@ pub spec fn shades(
   sample: Sample,
   cell: Int,
 ) -> Bool {
-  light = Light.from(sample.sun, north)
-  shadow.shaded_runs(obstacle, light, cells) returns _
-    and is_covered(cell, shadow.shaded_runs(obstacle, light, cells))
+  shadow.falls_on(obstacle, Light.from(sample.sun, north), cells, cell)
 }
 
 pub spec fn is_shaded(playground: Plan, cells: Grid, sample: Sample, cell: Int) -> Bool {
@@ -96,7 +90,9 @@ pub fn SunMap.add(edit self, playground: Plan, cells: Grid, samples: [Sample]) {
 
     light = Light.from(sample.sun, playground.north)
     @add_minute(
-      playground.obstacles.flat_map(obstacle => shadow.shaded_runs(obstacle, light, cells))
+      playground.obstacles.flat_map(
+        obstacle => shadow.shaded_runs(obstacle, light, cells, 0, cells.rows)
+      )
     )
   }
 }

@@ -77,3 +77,37 @@ proof fn next_run_adds_its_rest(
   claim count_in_runs(earlier + [next], cells, place)
     == count_in_runs(earlier, cells, place) + counted.count(cell => first <= cell < next.end)
 }
+
+// The runs need only be right in the rows that the place's counted cells are in.
+proof fn own_rows_are_enough(
+  runs: [Run],
+  obstacle: Obstacle,
+  north: Bearing,
+  cells: Grid,
+  sample: Sample,
+  place: Rect,
+) {
+  require cells.holds(place)
+
+  spec bottom = place.bottom / cells.cell
+  spec top = bottom + cells.middles_within(place.depth)
+
+  require every cell: Int {
+    if bottom <= cell / cells.columns < top {
+      is_covered(cell, runs) == sun_map.shades(obstacle, north, cells, sample, cell)
+    }
+  }
+
+  claim count_in_runs(runs, cells, place) == shaded_by(obstacle, north, cells, sample, place)
+
+  counted = counted_cells(cells, place)
+  prove every cell in counted { bottom <= cell / cells.columns < top } by {
+    coverage.counted_cell_is_in_rows(cells, place, cell)
+  }
+
+  count_same(
+    counted,
+    cell => is_covered(cell, runs),
+    cell => sun_map.shades(obstacle, north, cells, sample, cell),
+  )
+}
