@@ -368,3 +368,12 @@ test "the longest and narrowest ground gives a picture with real numbers in it" 
     expect not svg.contains("nan") and not svg.replace("indefinite", "").contains("inf")
   })
 }
+
+test "long names don't push a spot's shares off the picture" with scenarios {
+  with_yard(() => {
+    names = ["The long garage on Elm Road", "The old brick store behind the kitchens"]
+    sheds = names.map(name => "\nbuilding {name}: at 0,-5 size 2x11 height 2")
+    svg = picture_of(equator + sheds.join(""), "--cell 1 --bench 1x1 --hours 12-14")
+    expect svg.contains(">Shed 53.3%, The long garage on Elm Road 53.3%, and 1 more<")
+  })
+}
