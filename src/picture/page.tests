@@ -249,12 +249,15 @@ test "the clock's hands, and the sun on its path, agree with the clock's digits"
   expect scene.of_class("sun")[0].point().x.is_near(expected, 1.0)
 }
 
-fn picture_with_advice() -> Text {
-  playground = plan_file.read(yard)
-  cells = Grid { cell: 1000, columns: 12, rows: 9 }
+fn picture_with_advice(
+  text: Str = yard,
+  size: Extent = Extent { width: 2000, depth: 1000 },
+) -> Text {
+  playground = plan_file.read(text)
+  cells = Grid.over(playground.ground, 1000)
   samples = sun.daylight(playground.latitude, playground.date, playground.noon)
   question = advice.Question {
-    size: Extent { width: 2000, depth: 1000 },
+    size,
     hours: Hours { start: 600, end: 840 },
     shortlist: Shortlist { count: 2, gap: 0 },
   }
@@ -344,4 +347,37 @@ test "what's just beyond the ground doesn't darken the map of it, even in a corn
       }
     }
   }
+}
+
+fn random_name(edit rng: random.Rng) -> Text {
+  word = ["garden ", "GARDEN ", "遊び場", "Plot 12 "][rng.below(4)]
+  word.repeat(1 + rng.below([3, 20][rng.below(2)])).trim()
+}
+
+test "whatever the names, the title stops short of the clock and the list of the page's edge" (
+  seed: u32,
+) {
+  var rng = random.new(seed)
+  count = 1 + rng.below(5)
+  var text = "title {random_name(edit rng)}\nlatitude 66\ndate 2027-12-21\nground 1x1\n"
+  for _ in 0..count {
+    text.add("building {random_name(edit rng)}: at 0,-1 size 0.6x1 height 2\n")
+  }
+
+  picture = viewer.parse(picture_with_advice(text, Extent { width: 1000, depth: 1000 }))
+  scene = picture.scene(none)
+
+  title = scene.of_class("title")[0]
+  face = scene.shapes.first_where(shape => shape.tag == "circle") else panic("there's a clock")
+  expect title.point().x + reading.text_width(title.text, title.number("font-size"), is_bold: true)
+    <= face.point().x - face.number("r")
+
+  // Each obstacle is either named or counted.
+  [_, row] = scene.shapes.filter(shape => shape.tag == "text" and shape.text.has('%'))
+    else panic("a spot has its share and its names")
+  left_out = count - row.text.count("%")
+  expect left_out < count and (left_out == 0 or row.text.ends_with(", and {left_out} more"))
+  page_edge = picture.children[0].attributes["viewBox"].words().list()[2].to_float()
+    else panic("it's a number")
+  expect row.point().x + reading.text_width(row.text, 14.0) <= page_edge
 }

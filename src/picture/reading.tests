@@ -103,3 +103,19 @@ pub fn MinuteMap.at(self, point: Pixel) -> F64 {
 
   shown
 }
+
+// In pixels, by the average widths of letters in DejaVu Sans, the widest font that's common.
+pub fn text_width(text: Str, font_size: F64, is_bold: Bool = false) -> F64 {
+  var width = 0.0
+  for letter in text.chars {
+    width += match letter {
+      ' ' | '.' | ',' => 0.32
+      'a'..='z' => 0.56
+      '0'..='9' => 0.64
+      'A'..='Z' => 0.68
+      else => 1.0
+    }
+  }
+
+  width * font_size * if is_bold { 1.12 } else { 1.0 }
+}
