@@ -36,7 +36,8 @@
 - Percentages are of the daylight in the chosen hours, and are rounded down. Shade that would round
   to nothing is "under 0.1%".
 - The picture has a frame every 5 minutes. Its map has at most 36 snapshots and 37 colours, and
-  is drawn from at most 300 cells across. Its list names up to three obstacles for each spot.
+  is drawn from at most 300 cells across. Its list names up to three obstacles for each spot, or as
+  many as fit, and cuts a name short after 36 letters.
 - A viewer that can't animate shows midday's shadows, and the whole day's map.
 - Measurements are whole millimetres, up to 10 km. A grid has at most 4,000,000 cells, which take
   about 1 GB, and 10 seconds with 20 obstacles. More obstacles and more `--spots` take longer.

@@ -65,7 +65,8 @@ fn map_panel(
 
 fn heading(playground: Plan, samples: [Sample]) -> Html {
   // A long title is made smaller, to stay clear of the clock.
-  title_size = min(28, 950 / max(playground.title.char_count(), 1))
+  bold_width = 1.15 * view.text_width(playground.title)
+  title_size = (panel_width / bold_width).to_int_clamped(0, 28)
   """
     <text class='title' x='{edge}' y='50' font-size='{title_size}'>{playground.title}</text>
     <text class='quiet' x='{edge}' y='76'>{report.date_and_latitude(playground)}</text>

@@ -1,6 +1,8 @@
 // Draws the suggested spots on the plan, and lists them below it.
 import markup
+import unicode
 import /src/advice { Advice, Suggestion }
+import /src/providers { Provider }
 import /src/report
 import /src/shadow
 import ./view { View, px }
@@ -8,9 +10,13 @@ import ./view { View, px }
 // In pixels.
 const row_height = 30.0
 const bar_width = 160.0
+const font_size = 14.0
 
 // No more fit on a row. The printed report names them all.
 const most_named = 3
+
+// A longer name is cut short, so that one always fits with its share.
+const longest_name = 36
 
 fn badge(rank: Int, x: F64, y: F64) -> Html {
   """
@@ -32,13 +38,25 @@ pub fn markers(answer: Advice, panel: View) -> Html {
   "{shapes}{badges.reversed()}"
 }
 
+// Names the first `count`, and counts the rest.
+fn naming(all: [Provider], count: Size, answer: Advice) -> Text {
+  var parts = all[..count].map(provider => {
+    "{unicode.truncate(provider.name, longest_name)} {report.share_text(answer, provider.shade)}"
+  })
+
+  if all.size > count { parts.push("and {all.size - count} more") }
+  parts.join(", ")
+}
+
 fn providers_text(suggestion: Suggestion, answer: Advice) -> Text {
   all = suggestion.providers
   if all.is_empty() { return "Nothing shades it" }
-  var parts = all.first_items(most_named)
-    .map(provider => "{provider.name} {report.share_text(answer, provider.shade)}")
-  if all.size > most_named { parts.push("and {all.size - most_named} more") }
-  parts.join(", ")
+  for count in reverse 2..=min(all.size, most_named) {
+    text = naming(all, count, answer)
+    if view.text_width(text) * font_size <= view.panel_width { return text }
+  }
+
+  naming(all, 1, answer)
 }
 
 pub fn list_height(answer: Advice) -> F64 { row_height * F64(answer.suggestions.size + 1) }
