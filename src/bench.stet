@@ -85,10 +85,6 @@ fn survey_column(playground: Plan, shade: Shade, size: Extent, column: Size) -> 
   all_day = coverage.up_column(shade.all_day, shade.cells, size, column, rows)
   var spots = List<Spot>()
   for row in 0..rows {
-    invariant every spot in spots {
-      is_tested(playground, shade.cells, size, spot.place) and is_measured(shade, spot)
-    }
-
     invariant every other: Rect {
       if is_tested(playground, shade.cells, size, other)
           and other.left == column * cell

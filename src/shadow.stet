@@ -163,11 +163,6 @@ fn Shadow.runs(self, cells: Grid, bottom: Int, top: Int) -> List<Run> {
 
     (first, end) = @columns(cells, row)
     row_start = row * cells.columns
-    prove every cell: Int {
-      (row_start + first <= cell < row_start + end)
-        == (cell / cells.columns == row and @covers(cells, cell))
-    }
-
     if first < end {
       runs.push(Run { first: row_start + first, end: row_start + end })
     }

@@ -16,15 +16,8 @@ proof fn map_gives_shade(map: SunMap, playground: Plan, cells: Grid, samples: [S
       bench.shade_at(map.shaded, cells, place) == shade_of(place, playground, cells, samples)
     }
   } by {
-    coverage.counted_cells_are_a_block(cells, place)
     coverage.shade_is_of_counted_cells(map.shaded, cells, place)
   }
-}
-
-proof fn count_is_whole(samples: [Sample], passes: fn(Sample) -> Bool) {
-  claim (samples.count(passes) == samples.size) == every sample in samples { passes(sample) }
-
-  if samples.size > 0 { count_is_whole(samples[..samples.size - 1], passes) }
 }
 
 proof fn sum_is_at_most_whole(items: [Int], amount: fn(Int) -> Int, most: Int) {
@@ -44,8 +37,6 @@ proof fn shade_is_at_most_whole(place: Rect, playground: Plan, cells: Grid, samp
   prove every cell in counted {
     (sun_map.shaded_minutes(playground, cells, samples, cell) == samples.size)
       == every sample in samples { sun_map.is_shaded(playground, cells, sample, cell) }
-  } by {
-    count_is_whole(samples, sample => sun_map.is_shaded(playground, cells, sample, cell))
   }
 
   sum_is_at_most_whole(

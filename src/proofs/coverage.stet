@@ -67,16 +67,6 @@ proof fn counted_cells_has(cells: Grid, place: Rect, cell: Int) {
   prove if 0 <= cell < cells.size() { range_list(0, cells.size())[cell] == cell }
 }
 
-pub proof fn counted_cell_is_in_rows(cells: Grid, place: Rect, cell: Int) {
-  require cells.holds(place), counted_cells(cells, place).has(cell)
-
-  spec bottom = place.bottom / cells.cell
-  claim bottom <= cell / cells.columns < bottom + cells.middles_within(place.depth)
-
-  counted_cells_has(cells, place, cell)
-  middles_from(cells, place.bottom, place.depth, cell / cells.columns)
-}
-
 pub proof fn counted_cells_are_a_block(cells: Grid, place: Rect) {
   require cells.holds(place)
   claim counted_cells(cells, place) == block_under(cells, place)

@@ -101,13 +101,5 @@ proof fn own_rows_are_enough(
   claim count_in_runs(runs, cells, place) == shaded_by(obstacle, north, cells, sample, place)
 
   counted = counted_cells(cells, place)
-  prove every cell in counted { bottom <= cell / cells.columns < top } by {
-    coverage.counted_cell_is_in_rows(cells, place, cell)
-  }
-
-  count_same(
-    counted,
-    cell => is_covered(cell, runs),
-    cell => sun_map.shades(obstacle, north, cells, sample, cell),
-  )
+  prove every cell in counted { bottom <= cell / cells.columns < top }
 }
