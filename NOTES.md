@@ -6,6 +6,10 @@
 - **Is night shade?** We say no. Only daylight is counted, as sunny or as shaded.
 - **Is a tree an obstacle?** Its trunk is, and so is a treetop that hangs too low to walk under.
   A bench may stand under any other treetop.
+- **Are cells' middles a fine enough measure of a bench?** We say yes. But with 0.25 m cells, a
+  bench that's 0.6 m deep is judged by two rows, and its far 0.225 m is never looked at. Behind a
+  0.8 m wall it can be "100% shade", where `--cell 0.01` gives 70%. A smaller default would be slower.
+- **May two obstacles have one name?** We say yes, though the report can't then tell them apart.
 
 ## Rules that must always hold
 1. For every ground cell, sunny and shaded minutes add up to the day's sampled daylight.
@@ -20,7 +24,8 @@
 
 ## Other rules
 - The sun is sampled halfway through every minute. A cell is shaded if its middle is, so ground
-  inside a building is always shaded.
+  inside a building is always shaded. A trunk shades only the half of its foot that's away from the
+  sun.
 - The ground's cells are those whose middles are on it, and the map carries their colours out to its
   edge. Ground that's no more than half a cell wide or deep has none, and is refused.
 - A day is the 24 hours around `noon`. `--hours` can't run past midnight.
@@ -35,9 +40,10 @@
   in both x and y, is passed over.
 - Percentages are of the daylight in the chosen hours, and are rounded down. Shade that would round
   to nothing is "under 0.1%".
-- The picture has a frame every 5 minutes. Its map has at most 36 snapshots and 37 colours, and
-  is drawn from at most 300 cells across. Its list names up to three obstacles for each spot, or as
-  many as fit, and cuts a name short after 36 letters.
+- The picture has a frame every 5 minutes, and shadows slide straight from one to the next. Its list
+  names up to three obstacles for each spot, or as many as fit, and cuts a name to 36 letters.
+- The map has at most 36 snapshots and 37 colours, and is drawn from at most 300 cells across. It
+  blends between cells' middles, so the dark inside a building shows up to a cell outside it.
 - A viewer that can't animate shows midday's shadows, and the whole day's map.
 - Measurements are whole millimetres, up to 10 km. A grid has at most 4,000,000 cells, which take
   about 1 GB, and 10 seconds with 20 obstacles. More obstacles and more `--spots` take longer.

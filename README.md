@@ -58,6 +58,9 @@ tree Old oak: at 19,14 radius 4.5 height 11 trunk 0.8
 The ground is flat and treetops let no light through. Sunrise and sunset are a few minutes inside
 an almanac's (more near the poles), since the air's bending of light is left out.
 
+Shade is measured at the middles of cells, so a narrow bench's edge can be in the sun even at 100%.
+Check a spot with a smaller `--cell`, such as 0.05, before you build on it.
+
 ## What's proved, and what's only tested
 The proofs start from the plan as it was read, the sun's position in each minute, and the cells that
 each obstacle's shadow is found to cover. They end at the numbers that the report and the picture
