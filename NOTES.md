@@ -8,7 +8,7 @@
   A bench may stand under any other treetop.
 - **Are cells' middles a fine enough measure of a bench?** We say yes. But with 0.25 m cells, a
   bench that's 0.6 m deep is judged by two rows, and its far 0.225 m is never looked at. Behind a
-  0.8 m wall it can be "100% shade", where `--cell 0.01` gives 70%. A smaller default would be slower.
+  0.8 m wall it can be "100% shade", where `--cell 0.01` gives 70%. A smaller default is slower.
 - **May two obstacles have one name?** We say yes, though the report can't then tell them apart.
 
 ## Rules that must always hold
