@@ -377,3 +377,36 @@ test "long names don't push a spot's shares off the picture" with scenarios {
     expect svg.contains(">Shed 53.3%, The long garage on Elm Road 53.3%, and 1 more<")
   })
 }
+
+const fenced = """
+  title Yard
+  latitude 40
+  date 2027-06-21
+  noon 12:00
+  north 0
+  ground 4x2
+  wall Fence: from 0,-0.1 to 4,-0.1 height 1.8 thickness 0.2
+  """
+
+fn fenced_report(size: Str, share: Str, place: Str) -> Text {
+  """
+    Yard, 21 June 2027, 40° north
+    The sun is up from 04:35 to 19:25 (890 minutes), and reaches 73°.
+    The sunniest ground has 890 minutes of sun and 0 of shade.
+
+    Shadiest spots for {size} m, from 11:00 to 14:00 (180 minutes of daylight):
+    1. {share} shade at {place}
+         Fence: {share}, within 11:00 to 14:00
+
+    """
+}
+
+test "a bench with its front in the sun isn't called 100% shade" with scenarios {
+  with_yard(() => {
+    write_file("plan", fenced)
+    expect run_command("plan --bench 1.8x0.6 --hours 11-14 --spots 1")
+      == CommandResult { stdout: fenced_report("1.8 × 0.6", "85.6%", "x 1.1 to 2.9, y 0 to 0.6") }
+    expect run_command("plan --bench 1.5x1 --hours 11-14 --spots 1")
+      == CommandResult { stdout: fenced_report("1.5 × 1", "49.3%", "x 1.2 to 2.7, y 0 to 1") }
+  })
+}
