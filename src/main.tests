@@ -410,3 +410,50 @@ test "a bench with its front in the sun isn't called 100% shade" with scenarios 
       == CommandResult { stdout: fenced_report("1.5 × 1", "49.3%", "x 1.2 to 2.7, y 0 to 1") }
   })
 }
+
+// The bench fills the ground, so there's one spot. The fence is so long that its shadow's edge runs
+// straight along the bench, and rays from each millimetre across it find its true share.
+test "behind any fence, a share is within 10 points of the shade on the whole bench" (seed: u32)
+    with scenarios {
+  var rng = random.new(seed)
+  depth = 500 + rng.below(2500)
+  (latitude, height) = (35 + rng.below(20), 500 + rng.below(3000))
+  text = """
+    latitude {latitude}
+    date 2027-06-21
+    ground 3x{metres(depth)}
+    wall Fence: from -500,-0.1 to 500,-0.1 height {metres(height)}
+    """
+
+  playground = plan_file.read(text)
+  midday = sun.daylight(playground.latitude, playground.date, playground.noon)
+    .filter(sample => 720 <= sample.minute < 725)
+  var shade = 0
+  for y in 1..=depth { shade += model.shaded_minutes(playground, midday, 1500, y) }
+
+  with_yard(() => {
+    ranking = ranking_for(text, "--bench 3x{metres(depth)} --hours 12-12:05")
+    share = ranking.lines()[1].trim_prefix("1. ").cut('%').0.to_float() else panic("it's a number")
+    expect share.is_near(100.0 * F64(shade) / F64(depth * midday.size), 10.0)
+  })
+}
+
+// Some of these grounds are too narrow for a 0.25 m cell.
+test "with no --cell, the whole run is as if the one that suits the bench had been given" (
+  seed: u32,
+) with scenarios {
+  var rng = random.new(seed)
+  side = [999, 1000, 2499, 2500, 1 + rng.below(125), 1 + rng.below(3000)][rng.below(6)]
+  longer = side + rng.below(500)
+  (width, depth) = if rng.below(2) == 0 { (side, longer) } else { (longer, side) }
+  ground = Extent { width: width + rng.below(1000), depth: depth + rng.below(1 + depth) }
+  playground = Plan { ..model.random_plan(edit rng), ground }
+  cell = model_report.chosen_cell(ground, Extent { width, depth })
+  question = "--bench {metres(width)}x{metres(depth)} --hours 11-13"
+  with_yard(() => {
+    write_file("plan", model_report.plan_text(playground))
+    expect run_command("plan -o chosen.svg {question}")
+      == run_command("plan -o given.svg {question} --cell {metres(cell)}")
+    expect read_file("chosen.svg") == read_file("given.svg")
+  })
+}

@@ -2,7 +2,7 @@
 // it uses only the sun's position and `clearance.is_clear`.
 import ./advice { Question }
 import ./clearance
-import ./measure { Rect }
+import ./measure { Extent, Rect }
 import ./model
 import ./plan { Obstacle, Plan }
 import ./sun { Sample }
@@ -31,6 +31,20 @@ pub fn plan_text(playground: Plan) -> Text {
     ground {metres(playground.ground.width)}x{metres(playground.ground.depth)}
     {playground.obstacles.map(obstacle_line).join("\n")}
     """
+}
+
+// The side of a cell for this bench, if there's no --cell.
+pub fn chosen_cell(ground: Extent, size: Extent) -> Int {
+  var cell = 250
+  for finer in [100, 50] {
+    var columns = 0, rows = 0
+    for _ in finer / 2..ground.width by finer { columns += 1 }
+    for _ in finer / 2..ground.depth by finer { rows += 1 }
+    if min(size.width, size.depth) >= 10 * cell or columns * rows > 1_000_000 { break }
+    cell = finer
+  }
+
+  cell
 }
 
 // A question about a plan whose cells have this side, which is even.
