@@ -6,9 +6,6 @@
 - **Is night shade?** We say no. Only daylight is counted, as sunny or as shaded.
 - **Is a tree an obstacle?** Its trunk is, and so is a treetop that hangs too low to walk under.
   A bench may stand under any other treetop.
-- **Are cells' middles a fine enough measure of a bench?** We say yes. But with 0.25 m cells, a
-  bench that's 0.6 m deep is judged by two rows, and its far 0.225 m is never looked at. Behind a
-  0.8 m wall it can be "100% shade", where `--cell 0.01` gives 70%. A smaller default is slower.
 - **May two obstacles have one name?** We say yes, though the report can't then tell them apart.
 
 ## Rules that must always hold
@@ -21,6 +18,7 @@
 7. A run never overwrites my plan.
 8. Every grid position that's on the ground and overlaps nothing is tested.
 9. No share is over 100%, and 100% means that no cell whose middle is under the spot has any sun.
+10. A `--cell` that I give is always obeyed. Rules 3 and 4 also hold of one that's chosen for me.
 
 ## Other rules
 - The sun is sampled halfway through every minute. A cell is shaded if its middle is, so ground

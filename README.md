@@ -28,7 +28,11 @@ that each obstacle would give it alone, so where shadows overlap, those add up t
 | `--bench SIZE` with `--hours FROM-TO` | Ranks spots for something of that size, tried both ways round at every corner of the grid. |
 | `--spots N` | How many spots to suggest (5). |
 | `--apart METRES` | The least gap between suggested spots (2). |
-| `--cell METRES` | The side of a ground cell (0.25). |
+| `--cell METRES` | The side of a ground cell (0.25, or with `--bench`, 0.25, 0.1 or 0.05 to suit it). |
+
+With `--bench` and no `--cell`, the cell steps down from 0.25 m to 0.1 and then to 0.05, for as long
+as the bench's shorter side is under 10 cells long. No step is taken that would give the ground over
+1,000,000 cells. The picture uses the same cells.
 
 ## Describing a playground
 Lengths are in metres. x runs right and y runs up, from the ground's bottom left corner. Obstacles
@@ -58,8 +62,11 @@ tree Old oak: at 19,14 radius 4.5 height 11 trunk 0.8
 The ground is flat and treetops let no light through. Sunrise and sunset are a few minutes inside
 an almanac's (more near the poles), since the air's bending of light is left out.
 
-Shade is measured at the middles of cells, so a narrow bench's edge can be in the sun even at 100%.
-Check a spot with a smaller `--cell`, such as 0.05, before you build on it.
+Shade is measured at the middles of cells, so a bench's edges can be in the sun even at 100%. What
+goes unmeasured is a strip half a cell wide along its left and bottom edges, one up to a whole cell
+wide along its right and top edges, and any streak of sun that passes between middles. With 10 cells
+or more across, two opposite strips come to at most a seventh of the bench, and neither is as much
+as a tenth. A 1.8 × 0.6 m bench on 0.05 m cells has 2.5 cm unmeasured all round.
 
 ## What's proved, and what's only tested
 The proofs start from the plan as it was read, the sun's position in each minute, and the cells that

@@ -59,7 +59,7 @@ pub spec fn Grid.holds(self, place: Rect) -> Bool {
 pub fn Grid.middle(self, index: Int) -> F64 { (F64(index) + 0.5) * F64(@cell) }
 
 // How many cells have their middles less than this far from the edge of the first.
-fn middles_within(length: Length, cell: Length) -> Size {
+pub fn middles_within(length: Length, cell: Length) -> Size {
   claim every index: Size { (index < result) == ((2 * index + 1) * cell < 2 * length) }
 
   (2 * length + cell - 1) / (2 * cell)

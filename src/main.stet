@@ -42,7 +42,7 @@ fn run(options: Options) {
   // The advice is for the options' question and cells, the plan that was read, and that plan's day.
   claim before advice.ask(asked, place, squares, minutes, _) {
     options.question() == asked
-      and squares.cell == options.cell.millimetres
+      and squares.cell == options.cell_for(place.ground)
       and identical(minutes, sun.daylight(place.latitude, place.date, place.noon))
       and any plan_file.read(_) returned given { identical(place, given) }
   }
@@ -50,7 +50,7 @@ fn run(options: Options) {
   text = io.read_text(options.plan.path()) catch e { fail bad_input("{e}") }
   playground = plan_file.read(text) catch e { fail bad_input("{options.plan.text()}: {e.message}") }
 
-  cells = Grid.over(playground.ground, options.cell.millimetres) catch e {
+  cells = Grid.over(playground.ground, options.cell_for(playground.ground)) catch e {
     fail bad_input(match e {
       :too_fine => "the ground has over {grid.max_cells.with_commas()} cells. Use a larger --cell"
       :too_coarse => "the ground is too narrow to hold the middle of a cell. Use a smaller --cell"

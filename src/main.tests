@@ -174,7 +174,7 @@ test "the picture marks the best spot on both panels, and says what shades it" w
 test "a building on the side away from the sun isn't said to give shade" with scenarios {
   with_yard(() => {
     terrace = "latitude 50\ndate 2027-03-20\nground 2x1\nbuilding Hall: at 0,0.6 size 2x5 height 5"
-    expect ranking_for(terrace, "--bench 2x0.6 --hours 11-13")
+    expect ranking_for(terrace, "--cell 0.25 --bench 2x0.6 --hours 11-13")
       .ends_with("daylight):\n1. 0% shade at x 0 to 2, y 0 to 0.6\n")
   })
 }
@@ -329,7 +329,9 @@ test "options that are left out have the values that README.md gives" with scena
   with_yard(() => {
     question = "--bench 1x0.5 --hours 11-15"
     expect ranking_for(yard, question)
-      == ranking_for(yard, "{question} --spots 5 --apart 2 --cell 0.25")
+      == ranking_for(yard, "{question} --spots 5 --apart 2 --cell 0.05")
+    expect picture_of(yard) == picture_of(yard, "--cell 0.25")
+    expect run_command("--help").stdout.contains("0.25 by default, or 0.1 or 0.05 to suit a bench")
   })
 }
 
@@ -364,7 +366,7 @@ test "ground with no cell's middle on it isn't given the sun of a point beyond i
 test "the longest and narrowest ground gives a picture with real numbers in it" with scenarios {
   with_yard(() => {
     thin = yard.replace("12x10", each("10000x0.126", "0.126x10000"))
-    svg = picture_of(thin, "--bench 0.126x0.126 --hours 11-12").lower_ascii()
+    svg = picture_of(thin, "--cell 0.25 --bench 0.126x0.126 --hours 11-12").lower_ascii()
     expect not svg.contains("nan") and not svg.replace("indefinite", "").contains("inf")
   })
 }

@@ -2,8 +2,9 @@
 import cli
 import ./advice { Question }
 import ./bench { Shortlist }
+import ./cell_size
 import ./clock { Hours }
-import ./measure { Extent, metres_text }
+import ./measure { Extent, Length, metres_text }
 
 pub type Distance = Int where 0 <= it <= measure.max_length
 
@@ -30,10 +31,11 @@ pub data Options {
   hours: Hours?,  // when it should be shaded, such as 11-15 or 10:30-14:00
   spots: SpotCount = 5,  // how many spots to suggest
   apart: Metres = Metres { millimetres: 2000 },  // the least gap between suggested spots
-  cell: Metres = Metres { millimetres: 250 },  // the side of a ground cell
+  // the side of a ground cell (0.25 by default, or 0.1 or 0.05 to suit a bench)
+  cell: Metres?,
 }
   where (bench is none) == (hours is none), "--bench and --hours go together",
-    cell.millimetres > 0, "--cell can't be 0"
+    cell?.millimetres != 0, "--cell can't be 0"
 
 pub Options is cli.Cli {
   plan as "PLAN"
@@ -42,6 +44,15 @@ pub Options is cli.Cli {
   hours as "--hours FROM-TO"
   apart as "--apart METRES"
   cell as "--cell METRES"
+}
+
+pub fn Options.cell_for(self, ground: Extent) -> Length {
+  claim if @cell is some(given) { result == given.millimetres }
+  claim if @cell is none and @bench is none { result == 250 }
+  claim if @cell is none and @bench is some(size) { result == cell_size.to_suit(size, ground) }
+
+  if @cell is some(given) { return given.millimetres }
+  if @bench is some(size) { cell_size.to_suit(size, ground) } else { cell_size.usual }
 }
 
 pub fn Options.question(self) -> Question? {
