@@ -413,6 +413,20 @@ test "a bench with its front in the sun isn't called 100% shade" with scenarios 
   })
 }
 
+fn rough_line(cell: Str) -> Text {
+  "These shares are rough: the bench is under 10 cells of {cell} m across."
+    + " A smaller --cell gives finer ones.\n"
+}
+
+test "a --cell that's too coarse for the bench is obeyed, with a warning" with scenarios {
+  with_yard(() => {
+    write_file("plan", fenced)
+    report = fenced_report("1.8 × 0.6", "100%", "x 1 to 2.8, y 0 to 0.6")
+    expect run_command("plan --bench 1.8x0.6 --hours 11-14 --spots 1 --cell 0.25")
+      == CommandResult { stdout: report + rough_line("0.25") }
+  })
+}
+
 // The bench fills the ground, so there's one spot. The fence is so long that its shadow's edge runs
 // straight along the bench, and rays from each millimetre across it find its true share.
 test "behind any fence, a share is within 10 points of the shade on the whole bench" (seed: u32)
