@@ -5,7 +5,7 @@ import ./bench { Shortlist }
 import ./clock { Hours }
 import ./measure { Extent }
 import ./model
-import ./model_report { Search, clock_time, metres }
+import ./model_report { Search, clock_time, metres, rough_warning }
 import ./picture/reading
 import ./picture/viewer
 import ./plan { Plan }
@@ -413,17 +413,12 @@ test "a bench with its front in the sun isn't called 100% shade" with scenarios 
   })
 }
 
-fn rough_line(cell: Str) -> Text {
-  "These shares are rough: the bench is under 10 cells of {cell} m across."
-    + " A smaller --cell gives finer ones.\n"
-}
-
 test "a --cell that's too coarse for the bench is obeyed, with a warning" with scenarios {
   with_yard(() => {
     write_file("plan", fenced)
     report = fenced_report("1.8 × 0.6", "100%", "x 1 to 2.8, y 0 to 0.6")
     expect run_command("plan --bench 1.8x0.6 --hours 11-14 --spots 1 --cell 0.25")
-      == CommandResult { stdout: report + rough_line("0.25") }
+      == CommandResult { stdout: "{report}{rough_warning(250)}\n" }
   })
 }
 
@@ -472,4 +467,37 @@ test "with no --cell, the whole run is as if the one that suits the bench had be
       == run_command("plan -o given.svg {question} --cell {metres(cell)}")
     expect read_file("chosen.svg") == read_file("given.svg")
   })
+}
+
+test "the report and the picture warn just if the bench is under 10 cells across" (seed: u32)
+    with scenarios {
+  var rng = random.new(seed)
+  for is_given in [true, false] {
+    cell = if is_given { 1 + rng.below(400) } else { 50 }
+    for side in [10 * cell - 1, 10 * cell, cell + rng.below(18 * cell)] {
+      longer = side + rng.below(10 * cell)
+      size = if rng.below(2) == 0 {
+        Extent { width: side, depth: longer }
+      } else {
+        Extent { width: longer, depth: side }
+      }
+
+      option = if is_given { "--cell {metres(cell)}" } else { "" }
+      warnings: List<Text> = if side < 10 * cell { [rough_warning(cell)] } else { [] }
+      with_yard(() => {
+        write_file("plan", "latitude 66\ndate 2027-12-21\nground {size}")
+        printed =
+          run_command("plan -o day.svg --bench {size} --hours 11-13 {option}").stdout.lines()
+        expect printed[5].starts_with("1. 0% shade")
+          and printed[6..].join("|") == warnings.join("|")
+
+        picture = viewer.parse(read_file("day.svg") else panic("it was saved"))
+        shown = picture.scene(none).shapes.filter(shape => shape.text.contains("rough"))
+        expect shown.map(shape => shape.text) == warnings
+        page_height = picture.children[0].attributes["viewBox"].words().list()[3].to_float()
+          else panic("it's a number")
+        expect shown.all(shape => shape.point().y + 14.0 <= page_height)
+      })
+    }
+  }
 }

@@ -124,6 +124,11 @@ pub fn place_text(place: Rect) -> Text {
   "x {metres(place.left)} to {metres(right)}, y {metres(place.bottom)} to {metres(top)}"
 }
 
+pub fn rough_warning(cell: Int) -> Text {
+  "These shares are rough: the bench is under 10 cells of {metres(cell)} m across."
+    + " A smaller --cell gives finer ones."
+}
+
 // The lines below the ranking's heading.
 pub fn Search.ranking(self) -> List<Text> {
   var lines = List<Text>()
@@ -135,6 +140,10 @@ pub fn Search.ranking(self) -> List<Text> {
       span = "{clock_time(minutes[0])} to {clock_time(minutes[minutes.size - 1] + 1)}"
       lines.push("     {obstacle.name}: {@share(place, [obstacle])}, within {span}")
     }
+  }
+
+  if min(@question.size.width, @question.size.depth) < 10 * @cell {
+    lines.push(rough_warning(@cell))
   }
 
   lines
