@@ -68,6 +68,9 @@ wide along its right and top edges, and any streak of sun that passes between mi
 or more across, two opposite strips come to at most a seventh of the bench, and neither is as much
 as a tenth. A 1.8 × 0.6 m bench on 0.05 m cells has 2.5 cm unmeasured all round.
 
+With under 10 cells across, whoever chose them, much more can be missed. The report and the
+picture's list then end by saying that the shares are rough. Try a smaller `--cell` before you build.
+
 ## What's proved, and what's only tested
 The proofs start from the plan as it was read, the sun's position in each minute, and the cells that
 each obstacle's shadow is found to cover. They end at the numbers that the report and the picture

@@ -1,9 +1,10 @@
 // Answers the question of where a bench should go.
 import ./bench { Shade, Shortlist, Spot }
+import ./cell_size
 import ./clock { Hours }
 import ./coverage
 import ./grid { Grid }
-import ./measure { Extent, Rect }
+import ./measure { Extent, Length, Rect }
 import ./plan { Obstacle, Plan }
 import ./providers { Provider }
 import ./sun { Sample }
@@ -17,6 +18,7 @@ pub data Suggestion { spot: Spot, providers: List<Provider> }
 pub data Advice {
   question: Question,
   daylight: Size,  // How many minutes the sun is up in the question's hours.
+  cell: Length,    // The side of the cells that the shade was measured on.
   covered: Int,    // How many cells the bench covers.
   suggestions: List<Suggestion>,
 }
@@ -58,7 +60,15 @@ pub fn ask(
   proved require cells.fits(playground.ground), day.is_of(playground, cells, samples)
   spec asked = during(question.hours, samples)
   claim if succeeds {
-    result.question == question and result.daylight == asked.size
+    result.question == question and result.daylight == asked.size and result.cell == cells.cell
+  }
+
+  // Shares that aren't rough rest on at least 10 cells each way.
+  claim if succeeds and not result.is_rough() {
+    every suggestion in result.suggestions {
+      cells.middles_within(suggestion.spot.place.width) >= 10
+        and cells.middles_within(suggestion.spot.place.depth) >= 10
+    }
   }
 
   // Each suggestion is a tested position, and its shade is that of the hours that were asked for.
@@ -154,8 +164,10 @@ pub fn ask(
     providers_give_part(suggestion.providers, suggestion.spot.place, playground, cells, asked)
   }
 
-  Advice { question, daylight: wanted.size, covered, suggestions }
+  Advice { question, daylight: wanted.size, cell: cells.cell, covered, suggestions }
 }
+
+pub fn Advice.is_rough(self) -> Bool { cell_size.is_too_coarse(@cell, @question.size) }
 
 // An amount of shade, in thousandths of what would cover the bench for all of its hours. It's
 // rounded down, so that 1000 means that no cell under it has any sun.

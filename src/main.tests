@@ -79,6 +79,7 @@ test "a ranking that can be worked out by hand" with scenarios {
       1. 53.3% shade at x 2 to 3, y 0 to 1
            Shed: 53.3%, within 12:56 to 14:00
       2. 0% shade at x 3 to 4, y 0 to 1
+      {rough_warning(1000)}
 
       """
   })
@@ -92,6 +93,7 @@ test "a second shadow in the same place adds no shade, and hours are by the cloc
       1. 53.3% shade at x 2 to 3, y 0 to 1
            Shed: 53.3%, within 13:56 to 15:00
            Fence: 53.3%, within 13:56 to 15:00
+      {rough_warning(1000)}
 
       """
   })
@@ -99,8 +101,9 @@ test "a second shadow in the same place adds no shade, and hours are by the cloc
 
 test "night isn't counted as shade" with scenarios {
   with_yard(() => {
-    expect ranking_for(equator, "--cell 1 --bench 1x1 --hours 0-7")
-      .ends_with("(60 minutes of daylight):\n1. 0% shade at x 2 to 3, y 0 to 1\n")
+    expect ranking_for(equator, "--cell 1 --bench 1x1 --hours 0-7").ends_with(
+      "(60 minutes of daylight):\n1. 0% shade at x 2 to 3, y 0 to 1\n{rough_warning(1000)}\n"
+    )
   })
 }
 
@@ -175,7 +178,7 @@ test "a building on the side away from the sun isn't said to give shade" with sc
   with_yard(() => {
     terrace = "latitude 50\ndate 2027-03-20\nground 2x1\nbuilding Hall: at 0,0.6 size 2x5 height 5"
     expect ranking_for(terrace, "--cell 0.25 --bench 2x0.6 --hours 11-13")
-      .ends_with("daylight):\n1. 0% shade at x 0 to 2, y 0 to 0.6\n")
+      .ends_with("daylight):\n1. 0% shade at x 0 to 2, y 0 to 0.6\n{rough_warning(250)}\n")
   })
 }
 

@@ -2,6 +2,7 @@
 import printf
 import time
 import ./advice { Advice }
+import ./cell_size
 import ./clock { time_text }
 import ./measure { Rect, metres_text }
 import ./plan { Plan }
@@ -57,7 +58,14 @@ pub fn question_text(question: advice.Question) -> Text {
   "Shadiest spots for {size}, from {hours}"
 }
 
+pub fn rough_warning(cell: measure.Length) -> Text {
+  "These shares are rough: the bench is under {cell_size.enough_across} cells"
+    + " of {metres_text(cell)} m across. A smaller --cell gives finer ones."
+}
+
 pub fn ranking(answer: Advice) -> Text {
+  claim if answer.is_rough() { result.ends_with("{rough_warning(answer.cell)}\n") }
+
   var text = "\n{question_text(answer.question)} ({answer.daylight.with_noun("minute", "minutes")} of daylight):\n"
   for at, suggestion in answer.suggestions {
     spot = suggestion.spot
@@ -69,5 +77,6 @@ pub fn ranking(answer: Advice) -> Text {
     }
   }
 
+  if answer.is_rough() { text.add("{rough_warning(answer.cell)}\n") }
   text
 }

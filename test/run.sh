@@ -53,6 +53,10 @@ fi
 python3 -c 'import xml.etree.ElementTree as tree; tree.parse("piped.svg")'
 grep -q '984 minutes' report
 
+# The warning goes wherever the report does.
+"$PROGRAM" plan.txt --out /dev/stdout --bench 1x1 --hours 11-17 --cell 1 2> report > piped.svg
+tail -n 1 report | grep -q '^These shares are rough: .* finer ones\.$'
+
 # Wherever the picture and the report are sent, both arrive whole.
 "$PROGRAM" plan.txt --out plain.svg > plain.txt
 ln -s /dev/stdout output.svg

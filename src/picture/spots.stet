@@ -59,7 +59,10 @@ fn providers_text(suggestion: Suggestion, answer: Advice) -> Text {
   naming(all, 1, answer)
 }
 
-pub fn list_height(answer: Advice) -> F64 { row_height * F64(answer.suggestions.size + 1) }
+// The caption, each spot and any warning have a row.
+pub fn list_height(answer: Advice) -> F64 {
+  row_height * F64(1 + answer.suggestions.size + Int(answer.is_rough()))
+}
 
 pub fn list(answer: Advice) -> Html {
   var rows = List<Html>()
@@ -74,6 +77,11 @@ pub fn list(answer: Advice) -> Html {
       <text class='quiet' x='320'>{report.place_text(spot.place)}</text>
       <text x='614'>{providers_text(suggestion, answer)}</text></g>
       """)
+  }
+
+  if answer.is_rough() {
+    y = row_height * F64(rows.size + 1)
+    rows.push("<text y='{y}' font-weight='700'>{report.rough_warning(answer.cell)}</text>")
   }
 
   "<text class='caption'>{report.question_text(answer.question)}</text>{rows}"
