@@ -504,3 +504,32 @@ test "the report and the picture warn just if the bench is under 10 cells across
     }
   }
 }
+
+test "two trees of one name are told apart by their lines" with scenarios {
+  with_yard(() => {
+    oaks = """
+      title Yard
+      latitude 51.5
+      date 2027-06-21
+      noon 12:00
+      north 0
+      ground 12x8
+      tree Oak: at 3,3 radius 2.5 height 7 trunk 0.4
+      tree Oak: at 9,3 radius 2 height 7 trunk 0.4
+      tree Elm: at 6,-1 radius 2 height 12 trunk 0.4
+      """
+
+    expect ranking_for(oaks, "--bench 2.5x2.5 --hours 9-16 --spots 2") == """
+      Shadiest spots for 2.5 × 2.5 m, from 09:00 to 16:00 (420 minutes of daylight):
+      1. 93.4% shade at x 5 to 7.5, y 3.5 to 6
+           Oak (line 7): 46%, within 11:41 to 16:00
+           Oak (line 8): 31.3%, within 09:00 to 12:17
+           Elm: 19.1%, within 10:56 to 13:16
+      2. 56.2% shade at x 0.5 to 3, y 3.5 to 6
+           Oak (line 7): 55%, within 09:00 to 14:11
+           Elm: 16.8%, within 09:24 to 11:36
+           Oak (line 8): 1.2%, within 09:00 to 09:30
+
+      """
+  })
+}
