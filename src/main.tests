@@ -197,7 +197,9 @@ fn random_search(seed: Int) -> Search {
   size = Extent { width: 500 + 100 * rng.below(20), depth: 500 + 100 * rng.below(10) }
   shortlist = Shortlist { count: 1 + rng.below(5), gap: 200 * rng.below(10) }
   question = advice.Question { size, hours, shortlist }
-  Search { playground: Plan { ..playground, noon }, cell: 800, question }
+  var obstacles = playground.obstacles
+  for edit obstacle in obstacles { obstacle.name = ["Oak", "oak", "Elm"][rng.below(3)] }
+  Search { playground: Plan { ..playground, noon, obstacles }, cell: 800, question }
 }
 
 fn arguments_for(search: Search) -> Text {
@@ -235,8 +237,10 @@ test "the picture marks and lists the same spots, with the same shares" with sce
 
     for at, place in places {
       share = search.share(place, search.playground.obstacles)
-      var named =
-        search.providers(place).map(giver => "{giver.name} {search.share(place, [giver])}")
+      var named = search.providers(place).map(giver => {
+        "{model_report.name_of(giver, search.playground)} {search.share(place, [giver])}"
+      })
+
       if named.size == 4 { named[3] = "and 1 more" }
       if named.is_empty() { named.push("Nothing shades it") }
       expect scene.texts()

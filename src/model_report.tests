@@ -33,6 +33,13 @@ pub fn plan_text(playground: Plan) -> Text {
     """
 }
 
+// What an obstacle is called. `plan_text` puts the first on line 6.
+pub fn name_of(obstacle: Obstacle, playground: Plan) -> Text {
+  if playground.obstacles.count(other => other.name == obstacle.name) == 1 { return obstacle.name }
+  index = playground.obstacles.find(obstacle) else panic("it's in the plan")
+  "{obstacle.name} (line {6 + index})"
+}
+
 // The side of a cell for this bench, if there's no --cell.
 pub fn chosen_cell(ground: Extent, size: Extent) -> Int {
   var cell = 250
@@ -138,7 +145,8 @@ pub fn Search.ranking(self) -> List<Text> {
       shading = @wanted().filter(sample => @shade(place, [obstacle], [sample]) > 0)
       minutes = shading.map(sample => sample.minute).sorted()
       span = "{clock_time(minutes[0])} to {clock_time(minutes[minutes.size - 1] + 1)}"
-      lines.push("     {obstacle.name}: {@share(place, [obstacle])}, within {span}")
+      name = name_of(obstacle, @playground)
+      lines.push("     {name}: {@share(place, [obstacle])}, within {span}")
     }
   }
 

@@ -354,14 +354,44 @@ fn random_name(edit rng: random.Rng) -> Text {
   word.repeat(1 + rng.below([3, 20][rng.below(2)])).trim()
 }
 
+// The huts stand anywhere across the panel, even in its margins, and only the first shades the
+// spot.
+test "a shared name shows its line in full, in its label and in the list" (seed: u32) {
+  var rng = random.new(seed), text = "latitude 66\ndate 2027-12-21\nground 1x1\n"
+  name = random_name(edit rng)
+  var lines = List<Int>()
+  for y in ["-1", "1"] {
+    text.add(["", "# A comment\r\n", "\n".repeat(1000)][rng.below(3)])
+    lines.push(text.count("\n") + 1)
+    x = if y == "-1" { 0.0 } else { [-0.54, 0.54, rng.float() - 0.5][rng.below(3)] }
+    text.add("building {name}: at {x.to_fixed(2)},{y} size 1x0.01 height 2\n")
+  }
+
+  scene = viewer.parse(picture_with_advice(text, Extent { width: 1000, depth: 1000 })).scene(none)
+  labels = scene.of_class("name")
+  expect labels.map(label => label.text) == lines.map(line => "{name} (line {line})")
+  for at, label in labels {
+    end = label.point().x + reading.text_width(label.text, 11.0) / 2.0
+    start = end - reading.text_width("(line {lines[at]})", 11.0)
+    panel = label.clips[0]
+    expect panel.point().x <= start and end <= panel.point().x + panel.number("width")
+  }
+
+  row = scene.texts().last_where(shown => shown.has('%')) else panic("the spot has names")
+  (kept, some(_)) = row.cut_text(" (line {lines[0]}) ") else panic("the name has its line")
+  expect kept == name or (kept.ends_with("…") and name.starts_with(kept.trim_suffix("…")))
+}
+
 test "whatever the names, the title stops short of the clock and the list of the page's edge" (
   seed: u32,
 ) {
   var rng = random.new(seed)
   count = 1 + rng.below(5)
   var text = "title {random_name(edit rng)}\nlatitude 66\ndate 2027-12-21\nground 1x1\n"
+  shared_name = random_name(edit rng)
   for _ in 0..count {
-    text.add("building {random_name(edit rng)}: at 0,-1 size 0.6x1 height 2\n")
+    name = if rng.below(2) == 0 { shared_name } else { random_name(edit rng) }
+    text.add("building {name}: at 0,-1 size 0.6x1 height 2\n")
   }
 
   picture = viewer.parse(picture_with_advice(text, Extent { width: 1000, depth: 1000 }))

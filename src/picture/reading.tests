@@ -110,6 +110,7 @@ pub fn text_width(text: Str, font_size: F64, is_bold: Bool = false) -> F64 {
   for letter in text.chars {
     width += match letter {
       ' ' | '.' | ',' => 0.32
+      '(' | ')' => 0.39
       'a'..='z' => 0.56
       '0'..='9' => 0.64
       'A'..='Z' => 0.68
