@@ -6,7 +6,6 @@
 - **Is night shade?** We say no. Only daylight is counted, as sunny or as shaded.
 - **Is a tree an obstacle?** Its trunk is, and so is a treetop that hangs too low to walk under.
   A bench may stand under any other treetop.
-- **May two obstacles have one name?** We say yes, though the report can't then tell them apart.
 
 ## Rules that must always hold
 1. For every ground cell, sunny and shaded minutes add up to the day's sampled daylight.
@@ -41,6 +40,8 @@
   to nothing is "under 0.1%".
 - The picture has a frame every 5 minutes, and shadows slide straight from one to the next. Its list
   names up to three obstacles for each spot, or as many as fit, and cuts a name to 36 letters.
+- A shared name's `(line 7)` comes after those 36. Its label slides in from the panel's side, so that
+  the line shows. Names that differ only in capitals aren't shared.
 - The map has at most 36 snapshots and 37 colours, and is drawn from at most 300 cells across. It
   blends between cells' middles, so the dark inside a building shows up to a cell outside it.
 - A viewer that can't animate shows midday's shadows, and the whole day's map.

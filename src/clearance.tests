@@ -6,7 +6,7 @@ fn square(left: measure.Coordinate, bottom: measure.Coordinate, side: Length) ->
 }
 
 fn standing(shape: plan.Shape, height: Length = 8000) -> Obstacle {
-  Obstacle { name: "Thing", height, shape }
+  Obstacle { name: plan.Name { written: "Thing" }, height, shape }
 }
 
 const origin = Point { x: 0, y: 0 }

@@ -198,7 +198,7 @@ fn random_search(seed: Int) -> Search {
   shortlist = Shortlist { count: 1 + rng.below(5), gap: 200 * rng.below(10) }
   question = advice.Question { size, hours, shortlist }
   var obstacles = playground.obstacles
-  for edit obstacle in obstacles { obstacle.name = ["Oak", "oak", "Elm"][rng.below(3)] }
+  for edit obstacle in obstacles { obstacle.name.written = ["Oak", "oak", "Elm"][rng.below(3)] }
   Search { playground: Plan { ..playground, noon, obstacles }, cell: 800, question }
 }
 

@@ -82,14 +82,17 @@ pub fn random_obstacle(edit rng: random.Rng, unit: Int = 1) -> Obstacle {
     else => :building(Rect { left: at.x, bottom: at.y, width, depth })
   }
 
-  Obstacle { name: "Thing", height: 3 * height, shape }
+  Obstacle { name: plan.Name { written: "Thing" }, height: 3 * height, shape }
 }
 
 // Up to four obstacles on about 8 by 7 metres, anywhere on Earth and on any day.
 pub fn random_plan(edit rng: random.Rng) -> Plan {
   var obstacles = List<Obstacle>()
   for number in 0..rng.below(5) {
-    obstacles.push(Obstacle { ..random_obstacle(edit rng), name: "Thing {number}" })
+    obstacles.push(Obstacle {
+      ..random_obstacle(edit rng),
+      name: plan.Name { written: "Thing {number}" },
+    })
   }
 
   Plan {

@@ -11,7 +11,7 @@ pub fn metres(millimetres: Int) -> F64 { F64(millimetres) / 1000.0 }
 pub fn clock_time(minute: Int) -> Text { "{(minute / 60).zero_pad(2)}:{(minute % 60).zero_pad(2)}" }
 
 fn obstacle_line(obstacle: Obstacle) -> Text {
-  start = "{obstacle.name}: height {metres(obstacle.height)}"
+  start = "{obstacle.name.written}: height {metres(obstacle.height)}"
   match obstacle.shape {
     :building(base) => "building {start} at {metres(base.left)},{metres(base.bottom)}"
       + " size {metres(base.width)}x{metres(base.depth)}"
@@ -35,9 +35,10 @@ pub fn plan_text(playground: Plan) -> Text {
 
 // What an obstacle is called. `plan_text` puts the first on line 6.
 pub fn name_of(obstacle: Obstacle, playground: Plan) -> Text {
-  if playground.obstacles.count(other => other.name == obstacle.name) == 1 { return obstacle.name }
+  name = obstacle.name.written
+  if playground.obstacles.count(other => other.name.written == name) == 1 { return name }
   index = playground.obstacles.find(obstacle) else panic("it's in the plan")
-  "{obstacle.name} (line {6 + index})"
+  "{name} (line {6 + index})"
 }
 
 // The side of a cell for this bench, if there's no --cell.

@@ -17,7 +17,16 @@ pub data Plan {
   obstacles: List<Obstacle>,
 }
 
-pub data Obstacle { name: Text, height: Length, shape: Shape }
+// If several obstacles have the same name, each also has its line in the plan.
+pub data Name { written: Text, line: Int? = none }
+
+pub Name is Shown {
+  fn text(self) -> Text {
+    if @line is some(line) { "{@written} (line {line})" } else { @written }
+  }
+}
+
+pub data Obstacle { name: Name, height: Length, shape: Shape }
 pub type Shape = building(Rect) | wall(Wall) | tree(Tree)
 
 // The line from `start` to `end` runs along the middle of the wall.

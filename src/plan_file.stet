@@ -2,7 +2,7 @@
 import time
 import ./clock
 import ./measure { Extent, Length, Point, Rect }
-import ./plan { Bearing, Obstacle, Plan, Shape, Tree, Wall }
+import ./plan { Bearing, Name, Obstacle, Plan, Shape, Tree, Wall }
 import ./sun
 
 const default_wall_thickness = 200
@@ -87,7 +87,7 @@ fn has_measurements(text: Str) -> Bool {
 }
 
 // Reads what follows the kind, such as "Old oak: at 5,5 radius 3 height 9". A name may have colons.
-fn read_obstacle(kind: Kind, text: Str) -> Obstacle {
+fn read_obstacle(kind: Kind, text: Str, line_number: Int) -> Obstacle {
   (name, after_name) = text.cut_last(':')
   if name.is_blank() or after_name is none {
     fail mistake("a {kind.name} needs a name, and then a colon")
@@ -108,16 +108,16 @@ fn read_obstacle(kind: Kind, text: Str) -> Obstacle {
   shape = read_shape(kind, edit fields)
   height = fields.length("height")
   if fields.unread.keys() is [extra, ..] { fail mistake("a {kind.name} has no \"{extra}\"") }
-  Obstacle { name: name.trim(), height, shape }
+  Obstacle { name: Name { written: name.trim(), line: line_number }, height, shape }
 }
 
 type Setting = title | latitude | date | noon | north | ground
 
-fn read_line(line: Str, edit settings: Fields, edit obstacles: List<Obstacle>) {
+fn read_line(line: Str, number: Int, edit settings: Fields, edit obstacles: List<Obstacle>) {
   [word, ..] = line.words().list() else return
   if word.starts_with("#") { return }
   rest = line.trim().trim_prefix(word).trim()
-  if Kind.from_name(word) is some(kind) { return obstacles.push(read_obstacle(kind, rest)) }
+  if Kind.from_name(word) is some(kind) { return obstacles.push(read_obstacle(kind, rest, number)) }
   if Setting.from_name(word) is not none { return settings.add(word, rest) }
 
   known = Setting.all.map(setting => setting.name) + Kind.all.map(kind => kind.name)
@@ -133,13 +133,25 @@ fn with_plain_line_ends(text: Str) -> Text {
   text.replace("\r\n", "\n").replace("\r", "\n").replace("\u{2028}", "\n")
 }
 
+// Only a name that's shared needs its line.
+fn drop_needless_lines(edit obstacles: List<Obstacle>) {
+  var uses = Map<Text, Int>()
+  for obstacle in obstacles { uses.increment(obstacle.name.written) }
+  for edit obstacle in obstacles {
+    if uses[obstacle.name.written] == 1 { obstacle.name.line = none }
+  }
+}
+
 pub fn read(text: Str) -> Plan {
   var settings = Fields {}, obstacles = List<Obstacle>()
   for index, line in with_plain_line_ends(text.trim_prefix("\u{feff}")).lines() {
-    read_line(line, edit settings, edit obstacles) catch e {
-      fail mistake("line {index + 1}: {e.message}")
+    number = index + 1
+    read_line(line, number, edit settings, edit obstacles) catch e {
+      fail mistake("line {number}: {e.message}")
     }
   }
+
+  drop_needless_lines(edit obstacles)
 
   Plan {
     title: settings.unread.swap_remove("title") else "Shadows across the playground",

@@ -28,12 +28,12 @@ test "a plan with every kind of line" {
     ground: Extent { width: 30_000, depth: 20_500 },
     obstacles: [
       Obstacle {
-        name: "Hall #2: east",
+        name: Name { written: "Hall #2: east" },
         height: 7000,
         shape: :building(Rect { left: -1000, bottom: 2000, width: 10_000, depth: 6000 }),
       },
       Obstacle {
-        name: "Fence",
+        name: Name { written: "Fence" },
         height: 1800,
         shape: :wall(Wall {
           start: Point { x: 0, y: 0 },
@@ -42,7 +42,7 @@ test "a plan with every kind of line" {
         }),
       },
       Obstacle {
-        name: "Oak",
+        name: Name { written: "Oak" },
         height: 9000,
         shape: :tree(Tree { centre: Point { x: 15_000, y: 10_000 }, radius: 3500, trunk: 400 }),
       },
@@ -107,7 +107,8 @@ test "whatever follows an obstacle on its line, it's read as written or refused"
   for joint in [" ", "\t", "; ", ": ", " # ", " # was: ", " // ", "\r", "\u{b}", "\u{2028}"] {
     for rest in [last_line[..], last_line.cut(':').1 else "", "big", "note: big"] {
       playground = read("{start}{joint}{rest}") catch _ { continue }
-      expect playground.obstacles[0] == obstacles[0]
+      first = playground.obstacles[0]
+      expect Obstacle { ..first, name: Name { written: first.name.written } } == obstacles[0]
     }
   }
 }
@@ -123,5 +124,5 @@ test "however the lines end, a comment or a title doesn't swallow the next" (see
 
 test "a name may have colons, numbers and the words of measurements" {
   name = each("Oak at 5,5", "Fence: to the east", "Plot 3: oak 2", "Oak: at", "Den: open 9:30")
-  expect read("{heading}tree {name}: at 5,5 radius 2 height 6").obstacles[0].name == name
+  expect read("{heading}tree {name}: at 5,5 radius 2 height 6").obstacles[0].name.text() == name
 }

@@ -3,7 +3,7 @@ import ./clock { Minute }
 import ./coverage { counted_cells }
 import ./grid { Grid, Run, is_covered }
 import ./measure { Rect }
-import ./plan { Bearing, Obstacle, Plan }
+import ./plan { Bearing, Name, Obstacle, Plan }
 import ./shadow { Light }
 import ./sun { Sample }
 import ./sun_map
@@ -13,7 +13,7 @@ part proofs/providers
 // `shade` is what the obstacle would give by itself, as a total of cells' shaded minutes. So where
 // shadows overlap, a spot's providers add up to more than its shade. `first` and `last` are the
 // first and last minutes in which it shades any of the spot.
-pub data Provider { name: Text, shade: Int, first: Minute, last: Minute }
+pub data Provider { name: Name, shade: Int, first: Minute, last: Minute }
 
 // How many of the place's counted cells the obstacle shades in one minute.
 pub spec fn shaded_by(

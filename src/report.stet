@@ -71,7 +71,7 @@ pub fn ranking(answer: Advice) -> Text {
     spot = suggestion.spot
     text.add("{at + 1}. {share_text(answer, spot.shade)} shade at {place_text(spot.place)}\n")
     for provider in suggestion.providers {
-      name = printf.replace_control_chars(provider.name)
+      name = printf.replace_control_chars(provider.name.text())
       span = span_text(provider.first, provider.last)
       text.add("     {name}: {share_text(answer, provider.shade)}, within {span}\n")
     }

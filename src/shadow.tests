@@ -14,7 +14,7 @@ fn sketch(obstacle: Obstacle, light: Light) -> List<Text> {
 
 test "with the sun 45 degrees up in the south, a shadow runs north as far as the hut is high" {
   base = Rect { left: 1000, bottom: 1000, width: 1000, depth: 1000 }
-  hut = Obstacle { name: "Hut", height: 2000, shape: :building(base) }
+  hut = Obstacle { name: plan.Name { written: "Hut" }, height: 2000, shape: :building(base) }
   south = sun.Direction { east: 0.0, north: -(0.5.sqrt()), up: 0.5.sqrt() }
   expect sketch(hut, Light.from(south, 0.0)) == [".....", ".#...", ".#...", ".#...", "....."]
 

@@ -34,7 +34,7 @@ test "any measurements at all give a picture with real numbers in it" (
   hours: Hours,
 ) {
   (latitude, date, noon, north) = place
-  obstacles: List<Obstacle> = [Obstacle { ..obstacle, name: "Thing" }]
+  obstacles: List<Obstacle> = [Obstacle { ..obstacle, name: plan.Name { written: "Thing" } }]
   cell = max(extent.width, extent.depth).ceil_div(3)
 
   // Ground that's any narrower is refused.
@@ -334,7 +334,9 @@ test "what's just beyond the ground doesn't darken the map of it, even in a corn
       ..plan_file.read("latitude 66\ndate 2027-12-21\nground 1x1"),
       north,
       ground: Extent { width, depth },
-      obstacles: [Obstacle { name: "Hall", height: 5000, shape: :building(base) }],
+      obstacles: [
+        Obstacle { name: plan.Name { written: "Hall" }, height: 5000, shape: :building(base) },
+      ],
     }
 
     day = Drawn.of(playground, 1000)

@@ -2,7 +2,7 @@
 import markup
 import unicode
 import /src/measure { Extent }
-import /src/plan { Obstacle, Plan }
+import /src/plan { Name, Obstacle, Plan }
 import /src/shadow
 import /src/vector { Vector }
 import ./timeline { numbers_text }
@@ -10,6 +10,7 @@ import ./timeline { numbers_text }
 // In pixels. The ground is fitted inside a margin, where things just outside it can be seen.
 pub const panel_width = 590.0
 const margin = 30.0
+const label_font_size = 11.0
 
 // `scale` is in pixels per millimetre.
 pub data View { ground: Extent, scale: F64 }
@@ -77,6 +78,14 @@ pub fn View.obstacles(self, playground: Plan) -> List<Html> {
   playground.obstacles.sorted_by(obstacle => obstacle.height).map(obstacle => @obstacle(obstacle))
 }
 
+// The panel's side could cut the line off a name, so such a label slides in until its end shows.
+fn label_x(name: Name, middle: F64) -> F64 {
+  half = text_width(name.text()) * label_font_size / 2.0
+  is_in_sight = -half < middle < panel_width + half
+  if name.line is none or not is_in_sight { return middle }
+  min(max(middle, half), panel_width - half)
+}
+
 // A name goes in the middle of a building or a wall, and just below a tree's trunk.
 pub fn View.label(self, obstacle: Obstacle) -> Html {
   (middle, drop) = match obstacle.shape {
@@ -89,7 +98,8 @@ pub fn View.label(self, obstacle: Obstacle) -> Html {
   }
 
   at = @pixel(middle)
-  "<text class='name' x='{px(at.x)}' y='{px(at.y + drop)}'>{obstacle.name}</text>"
+  x = label_x(obstacle.name, at.x)
+  "<text class='name' x='{px(x)}' y='{px(at.y + drop)}'>{obstacle.name.text()}</text>"
 }
 
 // Marks metres along the bottom and the left of the ground, at most ten times on each.
