@@ -537,3 +537,37 @@ test "two trees of one name are told apart by their lines" with scenarios {
       """
   })
 }
+
+test "a position may have spaces after its comma, but needs its Y" with scenarios {
+  with_yard(() => {
+    spaced = """
+      title Yard
+      latitude 51.5
+      date 2027-06-21
+      noon 12:00
+      north 0
+      ground 8x7
+      tree Oak: at 5, 3 radius 2.5 height 7 trunk 0.4
+      wall Fence: from 1, 0.5 to 7,  1 height 1.8 thickness 0.2
+      """
+
+    write_file("plan", spaced)
+    expect run_command("plan --bench 2.5x2.5 --hours 11-14 --spots 1") == CommandResult {
+      stdout: """
+        {yard_summary}
+        Shadiest spots for 2.5 × 2.5 m, from 11:00 to 14:00 (180 minutes of daylight):
+        1. 96.5% shade at x 4.25 to 6.75, y 3.75 to 6.25
+             Oak: 96.5%, within 11:00 to 14:00
+
+        """,
+    }
+
+    write_file(
+      "plan",
+      "latitude 51.5\ndate 2027-06-21\nground 8x7\ntree Oak: at 5, radius 2 height 6",
+    )
+    expect run_command("plan") == refused(
+      "plan: line 4: at should be X,Y in metres from -10000 to 10000, such as 12,3.5, not \"5,\""
+    )
+  })
+}
