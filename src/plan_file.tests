@@ -126,3 +126,43 @@ test "a name may have colons, numbers and the words of measurements" {
   name = each("Oak at 5,5", "Fence: to the east", "Plot 3: oak 2", "Oak: at", "Den: open 9:30")
   expect read("{heading}tree {name}: at 5,5 radius 2 height 6").obstacles[0].name.text() == name
 }
+
+// An obstacle's line, with its measurements in any order.
+fn random_line(edit rng: random.Rng) -> Text {
+  text =
+    model_report.plan_text(Plan { ..read(heading), obstacles: [model.random_obstacle(edit rng)] })
+  (start, some(measurements)) = (text.cut_last('\n').1 else "").cut(':') else panic("it has a name")
+  var pairs = measurements.words().list().chunks(2).map(pair => pair.join(" "))
+  rng.shuffle(edit pairs)
+  "{start}: {pairs.join(" ")}"
+}
+
+test "spaces after a position's comma never move an obstacle" (seed: u32) {
+  var rng = random.new(seed)
+  line = random_line(edit rng)
+  var spaced = ""
+  for letter in line.chars {
+    spaced.push_char(letter)
+    if letter == ',' { spaced.add(["", " ", "   ", "\t"][rng.below(4)]) }
+  }
+
+  expect read("{heading}{spaced}") == read("{heading}{line}")
+}
+
+test "a position with no Y, or a wrong one, is refused by asking for X,Y" (seed: u32) {
+  var rng = random.new(seed)
+  line = random_line(edit rng)
+  halves = if rng.below(2) == 0 { line.cut(',') } else { line.cut_last(',') }
+  (before, some(after)) = halves else panic("it has a position")
+  rest = after.cut(' ').1 else ""
+  for wrong in ["", " ", " y", " 3m", " 20000", " 3,", " 3, 4", " , 3"] {
+    expect complaint("{heading}{before},{wrong} {rest}").contains(" should be X,Y ")
+  }
+}
+
+test "a space after a comma is kept in a name, and refused in a length" {
+  oak = read("{heading}tree Oak at 5, 3: at 1, -0.5 radius 2 height 6").obstacles[0]
+  expect oak == read("{heading}tree Oak at 5, 3: at 1,-0.5 radius 2 height 6").obstacles[0]
+  expect oak.name.text() == "Oak at 5, 3"
+  expect read("{heading}tree Oak: at 5, 3 radius 2, 5 height 6") fails Mistake { .. }
+}
