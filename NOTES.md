@@ -19,6 +19,7 @@
 9. No share is over 100%, and 100% means that no cell whose middle is under the spot has any sun.
 10. A `--cell` that I give is always obeyed. Rules 3 and 4 also hold of one that's chosen for me.
 11. A share that rests on fewer than 10 cells across the bench never comes without its warning.
+12. A space after a position's comma never moves an obstacle.
 
 ## Other rules
 - The sun is sampled halfway through every minute. A cell is shaded if its middle is, so ground

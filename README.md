@@ -37,8 +37,8 @@ as the bench's shorter side is under 10 cells long. No step is taken that would 
 ## Describing a playground
 Lengths are in metres. x runs right and y runs up, from the ground's bottom left corner. Obstacles
 may stand outside the ground, as a neighbour's house does. Each setting, obstacle or comment has a
-line to itself. Obstacles that have exactly the same name are shown with their lines in the plan, as
-in `Oak (line 7)`.
+line to itself. A position may have spaces after its comma, as in `at 5, 3`. Obstacles that have
+exactly the same name are shown with their lines in the plan, as in `Oak (line 7)`.
 
 ```
 # These three are needed. The latitude is negative south of the equator.

@@ -14,6 +14,10 @@ pub data Mistake { message: Text }
 
 fn mistake(message: Str) -> Mistake { Mistake { message } }
 
+fn wrong_value(name: Str, wanted: Str, text: Str) -> Mistake {
+  mistake("{name} should be {wanted}, not \"{text}\"")
+}
+
 // Named values, such as "height 7". Each is removed as it's read, so what's left was misspelled.
 type Fields { unread: Map<Text, Text> = Map() }
 
@@ -24,7 +28,7 @@ fn Fields.add(edit self, name: Str, value: Str) {
 
 fn Fields.optional<T: Plain>(edit self, name: Str, wanted: Str, read: fn(Str) -> T?) -> T? {
   text = try @unread.swap_remove(name)
-  read(text) else fail mistake("{name} should be {wanted}, not \"{text}\"")
+  read(text) else fail wrong_value(name, wanted, text)
 }
 
 fn Fields.required<T: Plain>(edit self, name: Str, wanted: Str, read: fn(Str) -> T?) -> T {
@@ -39,9 +43,9 @@ fn Fields.length_or(edit self, name: Str, usual: Length) -> Length {
   @optional(name, a_length, measure.read_length) else usual
 }
 
-fn Fields.point(edit self, name: Str) -> Point {
-  @required(name, "X,Y in metres from -10000 to 10000, such as 12,3.5", measure.read_point)
-}
+const a_point = "X,Y in metres from -10000 to 10000, such as 12,3.5"
+
+fn Fields.point(edit self, name: Str) -> Point { @required(name, a_point, measure.read_point) }
 
 fn Fields.extent(edit self, name: Str) -> Extent {
   @required(name, "WIDTHxDEPTH in metres up to 10000, such as 30x20", measure.read_extent)
@@ -86,6 +90,29 @@ fn has_measurements(text: Str) -> Bool {
   false
 }
 
+// Joins a position's "5," to the word after it, unless that could name the next measurement. One
+// with no Y is refused at once, since the words after it may not pair up.
+fn join_position(name: Str, start: Str, next: Str?) -> Text {
+  position = if next is some(y) and not y[0].is_letter() { start + y } else { start }
+  if position.ends_with(",") { fail wrong_value(name, a_point, position) }
+  position
+}
+
+// Reads measurements, such as "at 5, 3 height 9".
+fn read_fields(text: Str) -> Fields {
+  var fields = Fields {}, words = text.words()
+  while words.next() is some(name) {
+    value = words.next() else fail mistake("\"{name}\" has no value after it")
+    if name is "at" | "from" | "to" and value.ends_with(",") {
+      fields.add(name, join_position(name, value, words.next()))
+    } else {
+      fields.add(name, value)
+    }
+  }
+
+  fields
+}
+
 // Reads what follows the kind, such as "Old oak: at 5,5 radius 3 height 9". A name may have colons.
 fn read_obstacle(kind: Kind, text: Str, line_number: Int) -> Obstacle {
   (name, after_name) = text.cut_last(':')
@@ -99,12 +126,7 @@ fn read_obstacle(kind: Kind, text: Str, line_number: Int) -> Obstacle {
     )
   }
 
-  var fields = Fields {}
-  for pair in (after_name else "").words().list().chunks(2) {
-    [field, value] = pair else fail mistake("\"{pair[0]}\" has no value after it")
-    fields.add(field, value)
-  }
-
+  var fields = read_fields(after_name else "")
   shape = read_shape(kind, edit fields)
   height = fields.length("height")
   if fields.unread.keys() is [extra, ..] { fail mistake("a {kind.name} has no \"{extra}\"") }
