@@ -1,11 +1,7 @@
 # Notes
 
 ## Open questions about the spec
-- **Which clock?** The spec gives a latitude and no longitude or time zone, so times are sun time,
-  with the sun highest at 12:00. A plan may say when that is on the local clock.
-- **Is night shade?** We say no. Only daylight is counted, as sunny or as shaded.
-- **Is a tree an obstacle?** Its trunk is, and so is a treetop that hangs too low to walk under.
-  A bench may stand under any other treetop.
+None.
 
 ## Rules that must always hold
 1. For every ground cell, sunny and shaded minutes add up to the day's sampled daylight.
@@ -22,6 +18,8 @@
 12. A space after a position's comma never moves an obstacle.
 
 ## Other rules
+- Times are sun time, with the sun highest at 12:00, unless the plan gives `noon`.
+- Night isn't shade. Only daylight is counted, as sunny or as shaded.
 - The sun is sampled halfway through every minute. A cell is shaded if its middle is, so ground
   inside a building is always shaded. A trunk shades only the half of its foot that's away from the
   sun.
@@ -29,7 +27,7 @@
   edge. Ground that's no more than half a cell wide or deep has none, and is refused.
 - A day is the 24 hours around `noon`. `--hours` can't run past midnight.
 - A treetop is a ball, flattened if need be to leave 2 m under it, or half the tree's height if
-  that's less. One that leaves under 2 m blocks all the ground below it.
+  that's less. A bench may stand under one that leaves 2 m. Any lower blocks all the ground below it.
 - A name may have colons, but a line with measurements between two colons is refused. A line ends
   at LF, CR LF, CR or U+2028.
 - A trunk that isn't given is no thicker than the treetop's radius.
@@ -48,5 +46,6 @@
 - A viewer that can't animate shows midday's shadows, and the whole day's map.
 - Measurements are whole millimetres, up to 10 km. A grid has at most 4,000,000 cells, which take
   about 1 GB, and 10 seconds with 20 obstacles. More obstacles and more `--spots` take longer.
+  The most cells that are chosen for a bench take about 250 MB, and 4 seconds with 44 obstacles.
 - The exit code is 1 if no spot can be suggested (no picture is saved then), 2 for a mistake in the
   plan or the options, and 3 if output can't be written.
