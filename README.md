@@ -80,6 +80,9 @@ are those whose middles it covers.
 
 Proved:
 - The ground's cells are just those whose middles are on it.
+- A bench is ranked on the `--cell` that you give, or else on the one that the steps above lead to.
+  All that follows holds either way. With no `--cell`, a bench that's at least 0.5 m each way, on
+  ground of up to 50 × 50 m, always gets 10 cells across.
 - For every cell, sunny and shaded minutes add up to the minutes that were sampled.
 - A cell's shaded minutes are just those in which some obstacle's shadow covers it. Each counts
   once, however many shadows overlap.
@@ -92,6 +95,8 @@ Proved:
   bench is more than half a cell wide and deep.
 - A spot's share is rounded down to a thousandth, and is at most 100%. It's 100% just if no counted
   cell has any sun in those hours.
+- Shares are marked as rough just if the bench is under 10 cells across, and the ranking's text then
+  ends with a warning. Its wording, its printing and the picture's copy of it are only tested.
 - The obstacles that are named for a spot are just those that shade one of its counted cells in
   those hours. Each has the shade that it would give alone, which is never more than the spot's,
   and the first and last minutes in which it gives any.
@@ -102,8 +107,10 @@ Only tested:
 - The sun's position, against known values.
 - Which cells a shadow covers, against a model that follows rays, and the shape of a treetop.
 - Reading the plan and the options, the sunniest ground, which spots come after the first, the gap
-  between them, the order of the names, and the report's text. The whole command's ranking is
-  compared with that of a slow search that uses the rays.
+  between them, the order of the names, the lines that go with shared names, and the report's text.
+  The whole command's ranking is compared with that of a slow search that uses the rays.
+- How near a share is to the shade on the whole bench. Behind a long fence, one that isn't called
+  rough is within 10 percentage points.
 - The picture. A small SVG viewer in the tests reads frames by the picture's own clock and legend,
   and compares the shadows, the map, the obstacles and the listed spots with the rays. No test uses
   a browser, or looks at the shadows between frames.
