@@ -16,6 +16,10 @@ None.
 10. A `--cell` that I give is always obeyed. Rules 3 and 4 also hold of one that's chosen for me.
 11. A share that rests on fewer than 10 cells across the bench never comes without its warning.
 12. A space after a position's comma never moves an obstacle.
+13. A spot's shade on each judged date is just what a plan with that date would count for it, and the
+    season's is their sum.
+14. No tested position has more shade over the season than the first.
+15. No judged date gives a spot a lower share than its "Least".
 
 ## Other rules
 - Times are sun time, with the sun highest at 12:00, unless the plan gives `noon`.
@@ -32,20 +36,29 @@ None.
   at LF, CR LF, CR or U+2028.
 - A trunk that isn't given is no thicker than the treetop's radius.
 - A bench may touch an obstacle. It has to be more than half a cell wide and deep.
-- A tie goes to the spot with more shade over the whole day, then to the way round that was given,
-  then to the leftmost, and then to the lowest. A spot within `--apart` of a better suggested one,
-  in both x and y, is passed over.
+- A tie goes to the spot with more shade over the whole day (totalled over a season's dates, even
+  dark ones), then to the way round that was given, then to the leftmost, and then to the lowest.
+  A spot within `--apart` of a better suggested one, in both x and y, is passed over.
 - Percentages are of the daylight in the chosen hours, and are rounded down. Shade that would round
   to nothing is "under 0.1%".
+- A season's judged dates run from FROM in steps of `--every`, and end with TO. It has at most 366
+  days. Every minute of daylight in the hours weighs the same, in a month as in the season.
+- "Least" compares shares before rounding, and is the earliest of equals. A dark date is never the
+  least, and a month with only dark dates is left out. It's exit 1 only if all the dates are dark.
+- Every count of minutes has its comma, as in 1,296, even in the map's legend.
 - The picture has a frame every 5 minutes, and shadows slide straight from one to the next. Its list
   names up to three obstacles for each spot, or as many as fit, and cuts a name to 36 letters.
-- A shared name's `(line 7)` comes after those 36. Its label slides in from the panel's side, so that
-  the line shows. Names that differ only in capitals aren't shared.
+- A shared name's `(line 7)` comes after those 36. Names that differ only in capitals aren't shared.
+- An obstacle that shows in the shadows' panel has its label wholly inside it, cut as in the list.
+  Labels aren't kept apart from each other.
+- With a season, the shadows and the map are of the plan's date. The list has the season's shares,
+  and each spot's least and a chart of its share, with a gap for dark dates.
 - The map has at most 36 snapshots and 37 colours, and is drawn from at most 300 cells across. It
   blends between cells' middles, so the dark inside a building shows up to a cell outside it.
 - A viewer that can't animate shows midday's shadows, and the whole day's map.
 - Measurements are whole millimetres, up to 10 km. A grid has at most 4,000,000 cells, which take
   about 1 GB, and 10 seconds with 20 obstacles. More obstacles and more `--spots` take longer.
   The most cells that are chosen for a bench take about 250 MB, and 4 seconds with 44 obstacles.
+- A season may take as long as a run for each date would, but at most twice one run's memory.
 - The exit code is 1 if no spot can be suggested (no picture is saved then), 2 for a mistake in the
   plan or the options, and 3 if output can't be written.
