@@ -304,8 +304,9 @@ test "the sunniest ground is the one that rays find" with scenarios {
 
   with_yard(() => {
     write_file("plan", model_report.plan_text(playground))
+    (sunny, shaded) = ((samples.size - least).with_commas(), least.with_commas())
     expect run_command("plan --cell 1").stdout
-      .ends_with("has {samples.size - least} minutes of sun and {least} of shade.\n")
+      .ends_with("has {sunny} minutes of sun and {shaded} of shade.\n")
   })
 }
 
@@ -322,8 +323,8 @@ test "the headings give a southern latitude, the midnight sun and the bench's si
     write_file("plan", "title Base\nlatitude -77.8\ndate 2027-12-21\nground 2x1")
     expect run_command("plan --bench 2x0.9 --hours 23:59-24").stdout == """
       Base, 21 December 2027, 77.8° south
-      The sun is up all day (1440 minutes), and reaches 36°.
-      The sunniest ground has 1440 minutes of sun and 0 of shade.
+      The sun is up all day (1,440 minutes), and reaches 36°.
+      The sunniest ground has 1,440 minutes of sun and 0 of shade.
 
       Shadiest spots for 2 × 0.9 m, from 23:59 to 24:00 (1 minute of daylight):
       1. 0% shade at x 0 to 2, y 0 to 0.9
@@ -569,5 +570,16 @@ test "a position may have spaces after its comma, but needs its Y" with scenario
     expect run_command("plan") == refused(
       "plan: line 4: at should be X,Y in metres from -10000 to 10000, such as 12,3.5, not \"5,\""
     )
+  })
+}
+
+test "every count of minutes has its comma, in the report and in the picture" with scenarios {
+  with_yard(() => {
+    indoors = "latitude 65.5\ndate 2027-06-21\nground 2x2\nbuilding Hall: at 0,0 size 2x2 height 5"
+    texts = viewer.parse(picture_of(indoors)).scene(none).texts()
+    daylight = "The sun is up from 01:12 to 22:48 (1,296 minutes), and reaches 48°."
+    expect texts.has(daylight) and texts.join("|").contains("|960|1,080|1,200|")
+    expect run_command("plan").stdout
+      .ends_with("{daylight}\nThe sunniest ground has 0 minutes of sun and 1,296 of shade.\n")
   })
 }

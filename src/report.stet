@@ -33,12 +33,13 @@ pub fn daylight(samples: [Sample]) -> Text {
   }
 
   highest = samples[samples.size / 2].sun.elevation()
-  "The sun is up {span} ({samples.size} minutes), and reaches {highest.to_fixed(0)}°.\n"
+  "The sun is up {span} ({samples.size.with_commas()} minutes), and reaches {highest.to_fixed(0)}°.\n"
 }
 
 pub fn sunniest_ground(day: SunMap) -> Text {
   best = day.sunny.find_max_by(minutes => minutes) else panic("a grid has a cell")
-  "The sunniest ground has {day.sunny[best]} minutes of sun and {day.shaded[best]} of shade.\n"
+  (sunny, shaded) = (Int(day.sunny[best]).with_commas(), Int(day.shaded[best]).with_commas())
+  "The sunniest ground has {sunny} minutes of sun and {shaded} of shade.\n"
 }
 
 pub fn share_text(answer: Advice, shade: Int) -> Text {

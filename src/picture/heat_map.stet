@@ -125,7 +125,7 @@ pub fn legend(daylight: Int) -> Html {
     x = px(left + width * F64(minutes) / F64(daylight))
     marks.push("""
       <line x1='{x}' x2='{x}' y1='12' y2='16' stroke='#666c7a'/>
-      <text class='ruler' x='{x}' y='28' text-anchor='middle'>{minutes}</text>
+      <text class='ruler' x='{x}' y='28' text-anchor='middle'>{minutes.with_commas()}</text>
       """)
   }
 
