@@ -7,6 +7,7 @@ import /src/report
 import /src/sun { Sample }
 import ./dial
 import ./heat_map
+import ./label
 import ./moving_shadows
 import ./spots
 import ./timeline { Timeline }
@@ -40,7 +41,7 @@ fn shadows_panel(playground: Plan, panel: View, day: Timeline?) -> Html {
     "<rect class='shadows' width='100%' height='100%'/>"
   }
 
-  labels = playground.obstacles.map(obstacle => panel.label(obstacle))
+  labels = playground.obstacles.map(obstacle => label.draw(obstacle, panel))
   """
     {panel.ground_polygon("grass")}{shadows}{panel.obstacles(playground)}
     {labels}{panel.rulers()}{view.compass(playground.north)}

@@ -1,5 +1,6 @@
 import random
 import time
+import unicode
 import /src/bench { Shortlist }
 import /src/clock { Hours }
 import /src/measure { Extent }
@@ -357,7 +358,7 @@ fn random_name(edit rng: random.Rng) -> Text {
 }
 
 // The huts stand anywhere across the panel, even in its margins, and only the first shades the
-// spot.
+// spot. Only the second is in sight, so only its label is cut.
 test "a shared name shows its line in full, in its label and in the list" (seed: u32) {
   var rng = random.new(seed), text = "latitude 66\ndate 2027-12-21\nground 1x1\n"
   name = random_name(edit rng)
@@ -371,7 +372,8 @@ test "a shared name shows its line in full, in its label and in the list" (seed:
 
   scene = viewer.parse(picture_with_advice(text, Extent { width: 1000, depth: 1000 })).scene(none)
   labels = scene.of_class("name")
-  expect labels.map(label => label.text) == lines.map(line => "{name} (line {line})")
+  expect labels.map(label => label.text)
+    == ["{name} (line {lines[0]})", "{unicode.truncate(name, 36)} (line {lines[1]})"]
   for at, label in labels {
     end = label.point().x + reading.text_width(label.text, 11.0) / 2.0
     start = end - reading.text_width("(line {lines[at]})", 11.0)

@@ -1,11 +1,10 @@
 // Draws the suggested spots on the plan, and lists them below it.
 import markup
-import unicode
 import /src/advice { Advice, Suggestion }
-import /src/plan { Name }
 import /src/providers { Provider }
 import /src/report
 import /src/shadow
+import ./label
 import ./view { View, px }
 
 // In pixels.
@@ -15,9 +14,6 @@ const font_size = 14.0
 
 // No more fit on a row. The printed report names them all.
 const most_named = 3
-
-// A longer name is cut short, so that one always fits with its line and its share.
-const longest_name = 36
 
 fn badge(rank: Int, x: F64, y: F64) -> Html {
   """
@@ -42,8 +38,7 @@ pub fn markers(answer: Advice, panel: View) -> Html {
 // Names the first `count`, and counts the rest.
 fn naming(all: [Provider], count: Size, answer: Advice) -> Text {
   var parts = all[..count].map(provider => {
-    name = Name { ..provider.name, written: unicode.truncate(provider.name.written, longest_name) }
-    "{name} {report.share_text(answer, provider.shade)}"
+    "{label.shortened(provider.name)} {report.share_text(answer, provider.shade)}"
   })
 
   if all.size > count { parts.push("and {all.size - count} more") }

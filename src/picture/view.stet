@@ -2,7 +2,7 @@
 import markup
 import unicode
 import /src/measure { Extent }
-import /src/plan { Name, Obstacle, Plan }
+import /src/plan { Obstacle, Plan }
 import /src/shadow
 import /src/vector { Vector }
 import ./timeline { numbers_text }
@@ -10,7 +10,9 @@ import ./timeline { numbers_text }
 // In pixels. The ground is fitted inside a margin, where things just outside it can be seen.
 pub const panel_width = 590.0
 const margin = 30.0
-const label_font_size = 11.0
+
+// The side of the square in the top right corner that has the compass.
+pub const compass_size = 34.0
 
 // `scale` is in pixels per millimetre.
 pub data View { ground: Extent, scale: F64 }
@@ -78,30 +80,6 @@ pub fn View.obstacles(self, playground: Plan) -> List<Html> {
   playground.obstacles.sorted_by(obstacle => obstacle.height).map(obstacle => @obstacle(obstacle))
 }
 
-// The panel's side could cut the line off a name, so such a label slides in until its end shows.
-fn label_x(name: Name, middle: F64) -> F64 {
-  half = text_width(name.text()) * label_font_size / 2.0
-  is_in_sight = -half < middle < panel_width + half
-  if name.line is none or not is_in_sight { return middle }
-  min(max(middle, half), panel_width - half)
-}
-
-// A name goes in the middle of a building or a wall, and just below a tree's trunk.
-pub fn View.label(self, obstacle: Obstacle) -> Html {
-  (middle, drop) = match obstacle.shape {
-    :building(base) => {
-      corners = shadow.rect_outline(base)
-      (corners[0].plus(corners[2]).times(0.5), 4.0)
-    }
-    :wall(wall) => (Vector.of(wall.start).plus(Vector.of(wall.end)).times(0.5), 4.0)
-    :tree(tree) => (Vector.of(tree.centre), F64(tree.trunk) / 2.0 * @scale + 13.0)
-  }
-
-  at = @pixel(middle)
-  x = label_x(obstacle.name, at.x)
-  "<text class='name' x='{px(x)}' y='{px(at.y + drop)}'>{obstacle.name.text()}</text>"
-}
-
 // Marks metres along the bottom and the left of the ground, at most ten times on each.
 pub fn View.rulers(self) -> List<Html> {
   var step = 1000
@@ -129,7 +107,7 @@ pub fn View.rulers(self) -> List<Html> {
 
 pub fn compass(north: plan.Bearing) -> Html {
   """
-    <g transform='translate({panel_width - 17.0} 17) rotate({north})'>
+    <g transform='translate({panel_width - compass_size / 2.0} {compass_size / 2.0}) rotate({north})'>
     <circle r='14' fill='#fff'/><path d='M0-13L5-3H-5Z' fill='#c8452f'/>
     <text class='ruler' y='9' text-anchor='middle'>N</text></g>
     """
