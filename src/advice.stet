@@ -6,7 +6,7 @@ import ./coverage
 import ./grid { Grid }
 import ./measure { Extent, Length, Rect }
 import ./plan { Obstacle, Plan }
-import ./providers { Provider }
+import ./providers { Provider, Tally }
 import ./sun { Sample }
 import ./sun_map { SunMap }
 
@@ -153,9 +153,10 @@ pub fn ask(
     shade_is_at_most_whole(spot.place, playground, cells, asked)
   }
 
-  suggestions = spots.map(spot => Suggestion {
-    spot,
-    providers: providers.of(spot.place, playground, cells, wanted),
+  suggestions = spots.map(spot => {
+    var tally = Tally.new(spot.place, playground)
+    tally.add(playground, cells, wanted)
+    Suggestion { spot, providers: tally.named(playground) }
   })
 
   prove every suggestion in suggestions {

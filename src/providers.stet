@@ -104,48 +104,102 @@ fn cells_shaded(runs: [Run], cells: Grid, place: Rect) -> Int {
   count
 }
 
-// The obstacles that shade some of `place` in some of the samples, with the most shade first.
-pub fn of(place: Rect, playground: Plan, cells: Grid, samples: [Sample]) -> List<Provider> {
-  proved require cells.holds(place)
-  claim are_right(result, place, playground, cells, samples)
+// What one obstacle has given a place so far, as in a Provider.
+data Given { shade: Int, first: Minute, last: Minute }
 
-  spec north = playground.north
-  lights = samples.map(sample => Light.from(sample.sun, playground.north))
+// It's none just if the obstacle shades the place in none of the samples.
+spec fn is_given(
+  so_far: Given?,
+  obstacle: Obstacle,
+  north: Bearing,
+  cells: Grid,
+  samples: [Sample],
+  place: Rect,
+) -> Bool {
+  opaque
+
+  shading = samples.filter(sample => shaded_by(obstacle, north, cells, sample, place) > 0)
+  minutes = shading.map(sample => sample.minute)
+  shade = samples.sum(sample => shaded_by(obstacle, north, cells, sample, place))
+  given = so_far else return minutes.is_empty() and shade == 0
+  given.shade == shade
+    and shade > 0
+    and minutes.has(given.first)
+    and minutes.has(given.last)
+    and every minute in minutes { given.first <= minute <= given.last }
+}
+
+fn with_minute(so_far: Given?, minute: Minute, shade: Int) -> Given? {
+  if shade == 0 { return so_far }
+  given = so_far else return Given { shade, first: minute, last: minute }
+  Given {
+    shade: given.shade + shade,
+    first: min(given.first, minute),
+    last: max(given.last, minute),
+  }
+}
+
+// What each of the plan's obstacles has given a place. It's fed a day at a time, since a season's
+// samples would take too much memory.
+pub type Tally {
+  pub readonly place: Rect,
+  given: List<Given?>,
+  pub readonly counted: ProofOnly<List<Sample>> = proof_only([]),
+}
+
+pub spec fn Tally.is_of(self, playground: Plan, cells: Grid) -> Bool {
+  cells.holds(@place) and @given.size == playground.obstacles.size and every at in 0..@given.size {
+    is_given(@given[at], playground.obstacles[at], playground.north, cells, @counted, @place)
+  }
+}
+
+pub fn Tally.new(place: Rect, playground: Plan) -> Tally {
+  claim result.place == place and result.counted.is_empty()
+  claim every cells: Grid {
+    if cells.holds(place) { result.is_of(playground, cells) }
+  }
+
+  Tally { place, given: List.filled(playground.obstacles.size, none) }
+}
+
+fn Tally.add_minute(edit self, playground: Plan, cells: Grid, sample: Sample) {
+  proved require @is_of(playground, cells)
+  claim @is_of(playground, cells) and @place == old @place
+  claim identical(@counted, old @counted + [sample])
+
+  light = Light.from(sample.sun, playground.north)
 
   // A shadow may cross the whole ground, so only the place's own rows are looked at.
-  bottom = place.bottom / cells.cell
-  top = bottom + cells.middles_within(place.depth)
+  bottom = @place.bottom / cells.cell
+  top = bottom + cells.middles_within(@place.depth)
+  for at, obstacle in playground.obstacles {
+    runs = shadow.shaded_runs(obstacle, light, cells, bottom, top)
+    count = cells_shaded(runs, cells, @place)
+    proof own_rows_are_enough(runs, obstacle, playground.north, cells, sample, @place)
+    @given[at] = with_minute(@given[at], sample.minute, count)
+  }
+
+  @counted = proof_only(@counted + [sample])
+}
+
+// Counts more minutes.
+pub fn Tally.add(edit self, playground: Plan, cells: Grid, samples: [Sample]) {
+  proved require @is_of(playground, cells)
+  claim @is_of(playground, cells) and @place == old @place
+  claim identical(@counted, old @counted + samples)
+
+  for sample in samples { @add_minute(playground, cells, sample) }
+}
+
+// The obstacles that have shaded some of the place, with the most shade first.
+pub fn Tally.named(self, playground: Plan) -> List<Provider> {
+  claim every cells: Grid {
+    if @is_of(playground, cells) { are_right(result, @place, playground, cells, @counted) }
+  }
+
   var providers = List<Provider>()
   for at, obstacle in playground.obstacles {
-    invariant every provider in providers {
-      provider.shade > 0 and any giver in playground.obstacles {
-        provider.describes(giver, north, cells, samples, place)
-      }
-    }
-
-    invariant every giver in playground.obstacles[..at] {
-      if any sample in samples { shaded_by(giver, north, cells, sample, place) > 0 } {
-        any provider in providers { provider.describes(giver, north, cells, samples, place) }
-      }
-    }
-
-    var minutes = List<Minute>(), shade = 0
-    for done, sample in samples {
-      invariant shade == samples[..done].sum(past => shaded_by(obstacle, north, cells, past, place))
-      invariant minutes
-        == samples[..done]
-          .filter(past => shaded_by(obstacle, north, cells, past, place) > 0)
-          .map(past => past.minute)
-
-      runs = shadow.shaded_runs(obstacle, lights[done], cells, bottom, top)
-      count = cells_shaded(runs, cells, place)
-      proof own_rows_are_enough(runs, obstacle, north, cells, sample, place)
-      prove count == shaded_by(obstacle, north, cells, sample, place)
-      shade += count
-      if count > 0 { minutes.push(sample.minute) }
-    }
-
-    (some(first), some(last)) = (minutes.min(), minutes.max()) else continue
+    Given { shade, first, last } = @given[at] else continue
     providers.push(Provider { name: obstacle.name, shade, first, last })
   }
 

@@ -12,7 +12,12 @@ test "the providers are just the obstacles that rays from the spot meet" {
   playground = model.random_plan(edit rng)
   samples = sun.daylight(playground.latitude, playground.date, playground.noon)
   place = Rect { left: 3000, bottom: 2000, width: 1700, depth: 1200 }
-  found = of(place, playground, Grid { cell: 1000, columns: 9, rows: 8 }, samples)
+  var tally = Tally.new(place, playground)
+  for some_hours in samples.chunks(300) {
+    tally.add(playground, Grid { cell: 1000, columns: 9, rows: 8 }, some_hours)
+  }
+
+  found = tally.named(playground)
   expect found.map(provider => -provider.shade).is_sorted()
   for obstacle in playground.obstacles {
     alone = Plan { ..playground, obstacles: [obstacle] }
