@@ -1,4 +1,5 @@
 // Answers the question of where a bench should go.
+import time { Date }
 import ./bench { Shade, Shortlist, Spot }
 import ./cell_size
 import ./clock { Hours }
@@ -7,17 +8,18 @@ import ./grid { Grid }
 import ./measure { Extent, Length, Rect }
 import ./plan { Obstacle, Plan }
 import ./providers { Provider, Tally }
+import ./season { Season }
 import ./sun { Sample }
 import ./sun_map { SunMap }
 
 part proofs/advice
 
-pub data Question { size: Extent, hours: Hours, shortlist: Shortlist }
+pub data Question { size: Extent, hours: Hours, shortlist: Shortlist, season: Season? = none }
 pub data Suggestion { spot: Spot, providers: List<Provider> }
 
 pub data Advice {
   question: Question,
-  daylight: Size,  // How many minutes the sun is up in the question's hours.
+  daylight: Size,  // How many minutes the sun is up in the question's hours, on all its dates.
   cell: Length,    // The side of the cells that the shade was measured on.
   covered: Int,    // How many cells the bench covers.
   suggestions: List<Suggestion>,
@@ -27,6 +29,16 @@ pub table NoAdvice | message: Str {
   dark             | "the sun is down for all of those hours"
   too_narrow       | "the bench is too narrow to cover the middle of a cell. Use a smaller --cell"
   no_room          | "there's no room for a bench of that size"
+}
+
+// With no season, the plan's own date is the only one that's judged.
+fn Question.dates(self, playground: Plan) -> List<Date> {
+  if @season is some(judged) { judged.dates() } else { [playground.date] }
+}
+
+// Every minute of daylight on these dates.
+spec fn daylight_on(playground: Plan, dates: [Date]) -> [Sample] {
+  dates.flat_map(date => playground.daylight(date))
 }
 
 spec fn during(hours: Hours, samples: [Sample]) -> [Sample] {
@@ -49,15 +61,61 @@ spec fn has_no_sun(place: Rect, playground: Plan, cells: Grid, samples: [Sample]
   }
 }
 
-// `samples` and `day` are for the whole day.
-pub fn ask(
+fn wanted(hours: Hours, samples: [Sample]) -> List<Sample> {
+  samples.filter(sample => hours.has(sample.minute))
+}
+
+fn add_shade(edit totals: [u32], map: SunMap) {
+  for cell, minutes in map.shaded { totals[cell] += minutes }
+}
+
+// Only one date's samples and map are held at a time.
+fn best_spots(
   question: Question,
   playground: Plan,
   cells: Grid,
-  samples: [Sample],
+  dates: [Date],
   day: SunMap,
-) -> Advice {
-  proved require cells.fits(playground.ground), day.is_of(playground, cells, samples)
+) -> List<Spot> {
+  var in_hours = List.filled(cells.size(), u32(0)), all_day = List.filled(cells.size(), u32(0))
+  for date in dates {
+    samples = playground.daylight(date)
+    add_shade(edit in_hours, SunMap.of(playground, cells, wanted(question.hours, samples)))
+    if date == playground.date {
+      add_shade(edit all_day, day)
+    } else {
+      add_shade(edit all_day, SunMap.of(playground, cells, samples))
+    }
+  }
+
+  bench.suggest(playground, Shade { cells, in_hours, all_day }, question.size, question.shortlist)
+}
+
+// Finds what shades each spot.
+fn explain(
+  spots: [Spot],
+  hours: Hours,
+  playground: Plan,
+  cells: Grid,
+  dates: [Date],
+) -> List<Suggestion> {
+  var tallies = spots.map(spot => Tally.new(spot.place, playground))
+  for date in dates {
+    samples = wanted(hours, playground.daylight(date))
+    for edit tally in tallies { tally.add(playground, cells, samples) }
+  }
+
+  List.filled_by(spots.size, at => Suggestion {
+    spot: spots[at],
+    providers: tallies[at].named(playground),
+  })
+}
+
+// `day` is for the whole of the plan's own date.
+pub fn ask(question: Question, playground: Plan, cells: Grid, day: SunMap) -> Advice {
+  proved require cells.fits(playground.ground)
+  proved require day.is_of(playground, cells, playground.daylight(playground.date))
+  spec samples = daylight_on(playground, question.dates(playground))
   spec asked = during(question.hours, samples)
   claim if succeeds {
     result.question == question and result.daylight == asked.size and result.cell == cells.cell
@@ -133,17 +191,14 @@ pub fn ask(
 
   covered = cells.covered_by(question.size)
   if covered == 0 { fail NoAdvice.too_narrow }
-  wanted = samples.filter(sample => question.hours.has(sample.minute))
-  if wanted.is_empty() { fail NoAdvice.dark }
+  dates = question.dates(playground)
+  daylight = dates.sum(date => wanted(question.hours, playground.daylight(date)).size)
+  if daylight == 0 { fail NoAdvice.dark }
 
-  in_hours = SunMap.of(playground, cells, wanted)
-  shade = Shade { cells, in_hours: in_hours.shaded, all_day: day.shaded }
-  spots = bench.suggest(playground, shade, question.size, question.shortlist)
+  spots = best_spots(question, playground, cells, dates, day)
   if spots.is_empty() { fail NoAdvice.no_room }
   prove bench.is_tested_either_way(playground, cells, question.size, spots[0].place)
   proof tested_places_are_held(playground, cells, question.size)
-  proof map_gives_shade(in_hours, playground, cells, asked)
-  proof map_gives_shade(day, playground, cells, samples)
   prove every spot in spots {
     covered == coverage.counted_cells(cells, spot.place).size
       and 0 <= spot.shade <= covered * asked.size
@@ -153,19 +208,14 @@ pub fn ask(
     shade_is_at_most_whole(spot.place, playground, cells, asked)
   }
 
-  suggestions = spots.map(spot => {
-    var tally = Tally.new(spot.place, playground)
-    tally.add(playground, cells, wanted)
-    Suggestion { spot, providers: tally.named(playground) }
-  })
-
+  suggestions = explain(spots, question.hours, playground, cells, dates)
   prove every suggestion in suggestions {
     every provider in suggestion.providers { 0 < provider.shade <= suggestion.spot.shade }
   } by {
     providers_give_part(suggestion.providers, suggestion.spot.place, playground, cells, asked)
   }
 
-  Advice { question, daylight: wanted.size, cell: cells.cell, covered, suggestions }
+  Advice { question, daylight, cell: cells.cell, covered, suggestions }
 }
 
 pub fn Advice.is_rough(self) -> Bool { cell_size.is_too_coarse(@cell, @question.size) }

@@ -5,8 +5,8 @@ import ./grid { Grid }
 import ./measure { Extent, Rect }
 import ./plan { Plan }
 
-// Each cell's shaded minutes, in the hours that matter and in the whole day.
-pub data Shade { cells: Grid, in_hours: [u16], all_day: [u16] }
+// Each cell's shaded minutes, in the hours that matter and in the whole day, on all the dates.
+pub data Shade { cells: Grid, in_hours: [u32], all_day: [u32] }
 
 // `shade` is for the hours that matter. Both are totals of cells' shaded minutes.
 pub data Spot { place: Rect, shade: Int, all_day: Int }
@@ -42,7 +42,7 @@ pub spec fn is_tested_either_way(playground: Plan, cells: Grid, size: Extent, pl
   is_tested(playground, cells, size, place) or is_tested(playground, cells, turned, place)
 }
 
-pub spec fn shade_at(minutes: [u16], cells: Grid, place: Rect) -> Int {
+pub spec fn shade_at(minutes: [u32], cells: Grid, place: Rect) -> Int {
   size = Extent { width: place.width, depth: place.depth }
   coverage.shade_on(minutes, cells, size, place.left / cells.cell, place.bottom / cells.cell)
 }

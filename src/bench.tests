@@ -29,7 +29,7 @@ test "a bench is turned if it only fits that way, and isn't suggested if it does
 }
 
 // Asks of every cell whether the bench is over its middle.
-fn plain_shade(minutes: [u16], cells: Grid, place: Rect) -> Int {
+fn plain_shade(minutes: [u32], cells: Grid, place: Rect) -> Int {
   var total = 0
   for at, shaded in minutes {
     (x, y) = (at % cells.columns * 500 + 250, at / cells.columns * 500 + 250)
@@ -43,8 +43,8 @@ test "the first spot is the best that a plain search finds" (seed: u32) {
   var rng = random.new(seed)
   playground = model.random_plan(edit rng)
   cells = Grid.over(playground.ground, 500)
-  var minutes = List<u16>()
-  for _ in 0..cells.size() { minutes.push(u16(rng.below(240))) }
+  var minutes = List<u32>()
+  for _ in 0..cells.size() { minutes.push(u32(rng.below(240))) }
   size = Extent { width: 100 + 100 * rng.below(25), depth: 100 + 100 * rng.below(12) }
 
   var best: Int? = none

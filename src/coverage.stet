@@ -20,19 +20,19 @@ pub spec fn counted_cells(cells: Grid, place: Rect) -> [Int] {
   range_list(0, cells.columns * cells.rows).filter(cell => is_under(cells, place, cell))
 }
 
-spec fn shade_in_row(shaded: [u16], cells: Grid, width: Int, column: Int, row: Int) -> Int {
+spec fn shade_in_row(shaded: [u32], cells: Grid, width: Int, column: Int, row: Int) -> Int {
   range_list(0, width).sum(across => Int(shaded.get(row * cells.columns + column + across) else 0))
 }
 
 // A position's shade, row by row. `shade_is_of_counted_cells` ties this to `counted_cells`.
-pub spec fn shade_on(shaded: [u16], cells: Grid, size: Extent, column: Int, row: Int) -> Int {
+pub spec fn shade_on(shaded: [u32], cells: Grid, size: Extent, column: Int, row: Int) -> Int {
   range_list(0, cells.middles_within(size.depth)).sum(up => {
     shade_in_row(shaded, cells, cells.middles_within(size.width), column, row + up)
   })
 }
 
 // The shade on a strip that's `width` cells wide and one deep.
-fn strip(shaded: [u16], cells: Grid, width: Size, column: Size, row: Size) -> Int {
+fn strip(shaded: [u32], cells: Grid, width: Size, column: Size, row: Size) -> Int {
   claim result == shade_in_row(shaded, cells, width, column, row)
 
   var total = 0
@@ -43,7 +43,7 @@ fn strip(shaded: [u16], cells: Grid, width: Size, column: Size, row: Size) -> In
 
 // Returns the shade at each of the lowest `rows` positions in a column. They share their strips, so
 // each takes time for the rectangle's width plus its depth, and not for its area.
-pub fn up_column(shaded: [u16], cells: Grid, size: Extent, column: Size, rows: Size) -> List<Int> {
+pub fn up_column(shaded: [u32], cells: Grid, size: Extent, column: Size, rows: Size) -> List<Int> {
   claim result.size == rows
   claim every row in 0..rows { result[row] == shade_on(shaded, cells, size, column, row) }
 
@@ -67,7 +67,7 @@ pub fn up_column(shaded: [u16], cells: Grid, size: Extent, column: Size, rows: S
 
 test "a cell counts if its middle is covered" {
   cells = Grid { cell: 10, columns: 3, rows: 2 }
-  shaded: List<u16> = [1, 2, 3, 4, 5, 6]
+  shaded: List<u32> = [1, 2, 3, 4, 5, 6]
   expect up_column(shaded, cells, Extent { width: 10, depth: 10 }, 2, 2) == [3, 6]
   expect up_column(shaded, cells, Extent { width: 16, depth: 15 }, 1, 1) == [2 + 3]
   expect up_column(shaded, cells, Extent { width: 16, depth: 16 }, 1, 1) == [2 + 3 + 5 + 6]

@@ -8,7 +8,6 @@ import ./options { Options }
 import ./picture/page
 import ./plan_file
 import ./report
-import ./sun
 import ./sun_map { SunMap }
 
 // Nothing is saved until its file has been found not to be the plan that was read.
@@ -39,11 +38,10 @@ fn is_standard_output(path: Path) -> Bool {
 }
 
 fn run(options: Options) {
-  // The advice is for the options' question and cells, the plan that was read, and that plan's day.
-  claim before advice.ask(asked, place, squares, minutes, _) {
+  // The advice is for the options' question and cells, and the plan that was read.
+  claim before advice.ask(asked, place, squares, _) {
     options.question() == asked
       and squares.cell == options.cell_for(place.ground)
-      and identical(minutes, sun.daylight(place.latitude, place.date, place.noon))
       and any plan_file.read(_) returned given { identical(place, given) }
   }
 
@@ -57,11 +55,11 @@ fn run(options: Options) {
     })
   }
 
-  samples = sun.daylight(playground.latitude, playground.date, playground.noon)
+  samples = playground.daylight(playground.date)
   day = SunMap.of(playground, cells, samples)
   var answer: Advice? = none
   if options.question() is some(question) {
-    answer = advice.ask(question, playground, cells, samples, day) catch e {
+    answer = advice.ask(question, playground, cells, day) catch e {
       fail Failure { exit_code: 1, message: e.message }
     }
   }

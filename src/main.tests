@@ -1,5 +1,6 @@
 // These tests run the real main on a simulated machine.
 import random
+import time { Date }
 import server/scenarios { CommandResult, read_file, run_command, write_file }
 import ./bench { Shortlist }
 import ./clock { Hours }
@@ -9,6 +10,8 @@ import ./model_report { Search, clock_time, metres, rough_warning }
 import ./picture/reading
 import ./picture/viewer
 import ./plan { Plan }
+import ./season { Season, Span }
+import ./sun
 
 const yard = """
   title Yard
@@ -203,14 +206,30 @@ fn random_search(seed: Int) -> Search {
 }
 
 fn arguments_for(search: Search) -> Text {
-  advice.Question { size, hours, shortlist } = search.question
+  advice.Question { size, hours, shortlist, season } = search.question
   "--cell {metres(search.cell)} --bench {metres(size.width)}x{metres(size.depth)}"
     + " --hours {clock_time(hours.start)}-{clock_time(hours.end)}"
     + " --spots {shortlist.count} --apart {metres(shortlist.gap)}"
+    + if season is some(judged) { " --season {judged.span} --every {judged.step}" } else { "" }
+}
+
+// It has up to five dates, and sometimes begins with the plan's own.
+fn random_season_search(seed: Int) -> Search {
+  var search = random_search(seed), rng = random.new(u64(1000 + seed))
+  start = search.playground.date.day_number() + [0, rng.below(400) - 200][rng.below(2)]
+  length = rng.below([1, 40, 366, 366][rng.below(4)])
+  span = Span { first: Date.from_day_number(start), last: Date.from_day_number(start + length) }
+  search.question.season = Season { span, step: 1 + length / 4 + rng.below(1 + length / 4) }
+  search
 }
 
 test "the ranking is the one that rays and a plain search give" with scenarios {
-  search = random_search(each(0..40))
+  search = if each(false, true) {
+    random_season_search(each(0..24))
+  } else {
+    random_search(each(0..40))
+  }
+
   with_yard(() => {
     write_file("plan", model_report.plan_text(search.playground))
     outcome = run_command("plan {arguments_for(search)}")
@@ -581,5 +600,44 @@ test "every count of minutes has its comma, in the report and in the picture" wi
     expect texts.has(daylight) and texts.join("|").contains("|960|1,080|1,200|")
     expect run_command("plan").stdout
       .ends_with("{daylight}\nThe sunniest ground has 0 minutes of sun and 1,296 of shade.\n")
+  })
+}
+
+test "a season that's wrong, or has no bench, is refused by its option's name" with scenarios {
+  with_yard(() => {
+    (question, may) = ("--bench 2x1 --hours 11-14", "--season 2027-05-01..2027-05-31")
+    for (arguments, option) in [
+      ("{question} --season 2027-06-10..2028-06-10", "--season"),
+      ("{question} --season 2027-06-10..2027-06-09", "--season"),
+      ("{question} --season 2027-06-10..2027-06-31", "--season"),
+      (may, "--season"),
+      ("{may} --hours 11-14", "--season"),
+      ("{question} {may} --every 0", "--every"),
+      ("{question} {may} --every 1.5", "--every"),
+      ("{question} --every 7", "--every"),
+      ("--hours 11-14 --every 7", "--every"),
+    ] {
+      outcome = run_command("yard {arguments}")
+      expect outcome.exit_code == 2 and outcome.stdout == "" and outcome.stderr.contains(option)
+    }
+  })
+}
+
+const arctic = """
+  title Yard
+  latitude 69.6
+  date 2027-06-21
+  noon 12:00
+  north 0
+  ground 6x5
+  building Hut: at 1,0 size 2x1.5 height 0.9
+  """
+
+test "a season whose dates are all dark ends with 1, though the plan's date isn't" with scenarios {
+  with_yard(() => {
+    write_file("plan", arctic)
+    winter = "--season 2027-12-01..2028-01-10"
+    expect run_command("plan --bench 2.5x2.5 --hours 10-14 --spots 1 {winter}")
+      == CommandResult { exit_code: 1, stderr: "shadows: the sun is down for all of those hours\n" }
   })
 }

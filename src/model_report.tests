@@ -1,5 +1,7 @@
 // A slow model of the report, from rays and a search of every position. Of the program's own code
 // it uses only the sun's position and `clearance.is_clear`.
+import time { Date }
+import zone
 import ./advice { Question }
 import ./clearance
 import ./measure { Extent, Rect }
@@ -58,8 +60,18 @@ pub fn chosen_cell(ground: Extent, size: Extent) -> Int {
 // A question about a plan whose cells have this side, which is even.
 pub data Search { playground: Plan, cell: Int, question: Question }
 
+pub fn Search.dates(self) -> List<Date> {
+  season = @question.season else return [@playground.date]
+  var dates = List<Date>()
+  for at, date in season.span.first.through(season.span.last) {
+    if at % season.step == 0 or date == season.span.last { dates.push(date) }
+  }
+
+  dates
+}
+
 fn Search.day(self) -> List<Sample> {
-  sun.daylight(@playground.latitude, @playground.date, @playground.noon)
+  @dates().flat_map(date => sun.daylight(@playground.latitude, date, @playground.noon))
 }
 
 pub fn Search.wanted(self) -> List<Sample> {
@@ -137,9 +149,18 @@ pub fn rough_warning(cell: Int) -> Text {
     + " A smaller --cell gives finer ones."
 }
 
+pub fn date_text(date: Date) -> Text { zone.format("%-d %B %Y", date.start_of_day()) }
+
+pub fn Search.season_line(self) -> Text {
+  dates = @dates()
+  count = if dates.size == 1 { "1 date" } else { "{dates.size} dates" }
+  "Season: {date_text(dates[0])} to {date_text(dates[dates.size - 1])}, on {count}."
+}
+
 // The lines below the ranking's heading.
 pub fn Search.ranking(self) -> List<Text> {
   var lines = List<Text>()
+  if @question.season is not none { lines.push(@season_line()) }
   for at, place in @best_places() {
     lines.push("{at + 1}. {@share(place, @playground.obstacles)} shade at {place_text(place)}")
     for obstacle in @providers(place) {

@@ -17,6 +17,11 @@ pub data Plan {
   obstacles: List<Obstacle>,
 }
 
+// The plan's noon holds on every date.
+pub fn Plan.daylight(self, date: time.Date) -> List<sun.Sample> {
+  sun.daylight(@latitude, date, @noon)
+}
+
 // If several obstacles have the same name, each also has its line in the plan.
 pub data Name { written: Text, line: Int? = none }
 

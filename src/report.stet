@@ -6,6 +6,7 @@ import ./cell_size
 import ./clock { time_text }
 import ./measure { Rect, metres_text }
 import ./plan { Plan }
+import ./season { Season }
 import ./sun { Sample }
 import ./sun_map { SunMap }
 
@@ -14,10 +15,13 @@ fn span_text(first: clock.Minute, last: clock.Minute) -> Text {
   "{time_text(first)} to {time_text(last + 1)}"
 }
 
+fn date_text(date: time.Date) -> Text {
+  "{date.day} {time.month_names[date.month - 1]} {date.year}"
+}
+
 pub fn date_and_latitude(playground: Plan) -> Text {
-  date = playground.date
   side = if playground.latitude < 0.0 { "south" } else { "north" }
-  "{date.day} {time.month_names[date.month - 1]} {date.year}, {playground.latitude.abs()}° {side}"
+  "{date_text(playground.date)}, {playground.latitude.abs()}° {side}"
 }
 
 pub fn heading(playground: Plan) -> Text {
@@ -59,6 +63,11 @@ pub fn question_text(question: advice.Question) -> Text {
   "Shadiest spots for {size}, from {hours}"
 }
 
+pub fn season_text(judged: Season) -> Text {
+  span = "{date_text(judged.span.first)} to {date_text(judged.span.last)}"
+  "Season: {span}, on {judged.dates().size.with_noun("date")}."
+}
+
 pub fn rough_warning(cell: measure.Length) -> Text {
   "These shares are rough: the bench is under {cell_size.enough_across} cells"
     + " of {metres_text(cell)} m across. A smaller --cell gives finer ones."
@@ -68,6 +77,7 @@ pub fn ranking(answer: Advice) -> Text {
   claim if answer.is_rough() { result.ends_with("{rough_warning(answer.cell)}\n") }
 
   var text = "\n{question_text(answer.question)} ({answer.daylight.with_noun("minute", "minutes")} of daylight):\n"
+  if answer.question.season is some(judged) { text.add("{season_text(judged)}\n") }
   for at, suggestion in answer.suggestions {
     spot = suggestion.spot
     text.add("{at + 1}. {share_text(answer, spot.shade)} shade at {place_text(spot.place)}\n")

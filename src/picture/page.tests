@@ -47,9 +47,7 @@ test "any measurements at all give a picture with real numbers in it" (
   question = advice.Question { size, hours, shortlist: Shortlist { count: 2, gap: 0 } }
   day = SunMap.of(playground, cells, samples)
   var answer: Advice? = none
-  {
-    answer = advice.ask(question, playground, cells, samples, day)
-  } catch _ {}
+  { answer = advice.ask(question, playground, cells, day) } catch _ {}
 
   svg = draw(playground, cells, samples, answer).lower_ascii()
   expect not svg.contains("nan") and not svg.replace("indefinite", "").contains("inf")
@@ -264,7 +262,7 @@ fn picture_with_advice(
   }
 
   day = SunMap.of(playground, cells, samples)
-  draw(playground, cells, samples, advice.ask(question, playground, cells, samples, day))
+  draw(playground, cells, samples, advice.ask(question, playground, cells, day))
 }
 
 test "on each panel, the ground is at the back, and then come shade, obstacles and spots" {

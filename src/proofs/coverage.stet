@@ -87,7 +87,7 @@ pub proof fn counted_cells_are_a_block(cells: Grid, place: Rect) {
   same_members_sorted(counted, rows, (a, b) => a < b)
 }
 
-proof fn block_total(shaded: [u16], cells: Grid, width: Int, depth: Int, column: Int, row: Int) {
+proof fn block_total(shaded: [u32], cells: Grid, width: Int, depth: Int, column: Int, row: Int) {
   claim range_list(0, depth).sum(up => shade_in_row(shaded, cells, width, column, row + up))
     == block(row * cells.columns + column, width, depth, cells.columns)
       .sum(cell => Int(shaded.get(cell) else 0))
@@ -95,7 +95,7 @@ proof fn block_total(shaded: [u16], cells: Grid, width: Int, depth: Int, column:
   if depth > 0 { block_total(shaded, cells, width, depth - 1, column, row) }
 }
 
-pub proof fn shade_is_of_counted_cells(shaded: [u16], cells: Grid, place: Rect) {
+pub proof fn shade_is_of_counted_cells(shaded: [u32], cells: Grid, place: Rect) {
   require cells.holds(place)
 
   spec size = Extent { width: place.width, depth: place.depth }
