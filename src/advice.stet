@@ -9,17 +9,24 @@ import ./measure { Extent, Length, Rect }
 import ./plan { Obstacle, Plan }
 import ./providers { Provider, Tally }
 import ./season { Season }
+import ./shares { Share }
 import ./sun { Sample }
 import ./sun_map { SunMap }
 
 part proofs/advice
 
 pub data Question { size: Extent, hours: Hours, shortlist: Shortlist, season: Season? = none }
-pub data Suggestion { spot: Spot, providers: List<Provider> }
+
+// `by_date` has the spot's shade on each judged date.
+pub data Suggestion { spot: Spot, providers: List<Provider>, by_date: List<Int> }
+
+// `daylight` is how many minutes the sun is up in the question's hours.
+pub data JudgedDate { date: Date, daylight: Size }
 
 pub data Advice {
   question: Question,
-  daylight: Size,  // How many minutes the sun is up in the question's hours, on all its dates.
+  dates: List<JudgedDate>,
+  daylight: Size,  // The total on those dates.
   cell: Length,    // The side of the cells that the shade was measured on.
   covered: Int,    // How many cells the bench covers.
   suggestions: List<Suggestion>,
@@ -91,7 +98,7 @@ fn best_spots(
   bench.suggest(playground, Shade { cells, in_hours, all_day }, question.size, question.shortlist)
 }
 
-// Finds what shades each spot.
+// Finds what shades each spot, and its shade on each date.
 fn explain(
   spots: [Spot],
   hours: Hours,
@@ -100,15 +107,17 @@ fn explain(
   dates: [Date],
 ) -> List<Suggestion> {
   var tallies = spots.map(spot => Tally.new(spot.place, playground))
-  for date in dates {
+  var suggestions =
+    spots.map(spot => Suggestion { spot, providers: [], by_date: List.filled(dates.size, 0) })
+  for number, date in dates {
     samples = wanted(hours, playground.daylight(date))
-    for edit tally in tallies { tally.add(playground, cells, samples) }
+    for at in 0..spots.size {
+      suggestions[at].by_date[number] = tallies[at].add(playground, cells, samples)
+    }
   }
 
-  List.filled_by(spots.size, at => Suggestion {
-    spot: spots[at],
-    providers: tallies[at].named(playground),
-  })
+  for at in 0..spots.size { suggestions[at].providers = tallies[at].named(playground) }
+  suggestions
 }
 
 // `day` is for the whole of the plan's own date.
@@ -192,7 +201,12 @@ pub fn ask(question: Question, playground: Plan, cells: Grid, day: SunMap) -> Ad
   covered = cells.covered_by(question.size)
   if covered == 0 { fail NoAdvice.too_narrow }
   dates = question.dates(playground)
-  daylight = dates.sum(date => wanted(question.hours, playground.daylight(date)).size)
+  judged = dates.map(date => JudgedDate {
+    date,
+    daylight: wanted(question.hours, playground.daylight(date)).size,
+  })
+
+  daylight = judged.sum(one => one.daylight)
   if daylight == 0 { fail NoAdvice.dark }
 
   spots = best_spots(question, playground, cells, dates, day)
@@ -215,17 +229,25 @@ pub fn ask(question: Question, playground: Plan, cells: Grid, day: SunMap) -> Ad
     providers_give_part(suggestion.providers, suggestion.spot.place, playground, cells, asked)
   }
 
-  Advice { question, daylight, cell: cells.cell, covered, suggestions }
+  Advice { question, dates: judged, daylight, cell: cells.cell, covered, suggestions }
 }
 
 pub fn Advice.is_rough(self) -> Bool { cell_size.is_too_coarse(@cell, @question.size) }
 
-// An amount of shade, in thousandths of what would cover the bench for all of its hours. It's
+pub fn Advice.on_each_date(self, suggestion: Suggestion) -> List<Share> {
+  List.filled_by(@dates.size, at => Share {
+    date: @dates[at].date,
+    daylight: @dates[at].daylight,
+    shade: suggestion.by_date[at],
+  })
+}
+
+// An amount of shade, in thousandths of what would cover the bench for this many minutes. It's
 // rounded down, so that 1000 means that no cell under it has any sun.
-pub fn Advice.thousandths(self, shade: Int) -> Int {
-  spec whole = @covered * @daylight
+pub fn Advice.thousandths(self, shade: Int, daylight: Size) -> Int {
+  spec whole = @covered * daylight
   claim if shade >= 0 and whole > 0 { result * whole <= 1000 * shade < (result + 1) * whole }
   claim if 0 <= shade <= whole { 0 <= result <= 1000 and (result == 1000) == (shade == whole) }
 
-  shade * 1000 / (@covered * @daylight)
+  shade * 1000 / (@covered * daylight)
 }

@@ -125,11 +125,53 @@ pub fn Search.best_places(self) -> List<Rect> {
   chosen.first_items(@question.shortlist.count)
 }
 
+fn Search.share_in(self, place: Rect, obstacles: [Obstacle], samples: [Sample]) -> Text {
+  shade = @shade(place, obstacles, samples)
+  thousandths = 1000 * shade / (@middles_under(place).size * samples.size)
+  if shade > 0 and thousandths == 0 { "under 0.1%" } else { "{F64(thousandths) / 10.0}%" }
+}
+
 // How much of the place is shaded by these obstacles in the question's hours.
 pub fn Search.share(self, place: Rect, obstacles: [Obstacle]) -> Text {
-  shade = @shade(place, obstacles, @wanted())
-  thousandths = 1000 * shade / (@middles_under(place).size * @wanted().size)
-  if shade > 0 and thousandths == 0 { "under 0.1%" } else { "{F64(thousandths) / 10.0}%" }
+  @share_in(place, obstacles, @wanted())
+}
+
+// The same question with no season, about a plan with this date.
+fn Search.on(self, date: Date) -> Search {
+  Search {
+    ..self,
+    playground: Plan { ..@playground, date },
+    question: Question { ..@question, season: none },
+  }
+}
+
+// The place's share from 0 to 1, or none if the date is dark.
+pub fn Search.part_on(self, place: Rect, date: Date) -> F64? {
+  samples = @on(date).wanted()
+  whole = @middles_under(place).size * samples.size
+  if whole == 0 {
+    none
+  } else {
+    F64(@shade(place, @playground.obstacles, samples)) / F64(whole)
+  }
+}
+
+pub fn Search.least_line(self, place: Rect) -> Text {
+  lit = @dates().filter_map(date => @part_on(place, date).map(part => (part, date)))
+  (_, date) = lit.min_by(pair => pair) else panic("a date has daylight")
+  "Least on {date_text(date)}: {@on(date).share(place, @playground.obstacles)}"
+}
+
+fn Search.months_line(self, place: Rect) -> Text {
+  var months = List<Text>()
+  for _, dates in @dates().group_by(date => (date.year, date.month)) {
+    samples = dates.flat_map(date => @on(date).wanted())
+    if samples.is_empty() { continue }
+    name = zone.format("%B", dates[0].start_of_day())
+    months.push("{name} {@share_in(place, @playground.obstacles, samples)}")
+  }
+
+  "By month: {months.join(", ")}"
 }
 
 // The obstacles that shade the place, with the most shade first.
@@ -163,6 +205,10 @@ pub fn Search.ranking(self) -> List<Text> {
   if @question.season is not none { lines.push(@season_line()) }
   for at, place in @best_places() {
     lines.push("{at + 1}. {@share(place, @playground.obstacles)} shade at {place_text(place)}")
+    if @question.season is not none {
+      lines.append(["   {@least_line(place)}", "   {@months_line(place)}"])
+    }
+
     for obstacle in @providers(place) {
       shading = @wanted().filter(sample => @shade(place, [obstacle], [sample]) > 0)
       minutes = shading.map(sample => sample.minute).sorted()

@@ -162,7 +162,8 @@ pub fn Tally.new(place: Rect, playground: Plan) -> Tally {
   Tally { place, given: List.filled(playground.obstacles.size, none) }
 }
 
-fn Tally.add_minute(edit self, playground: Plan, cells: Grid, sample: Sample) {
+// Returns how many of the place's counted cells any obstacle shades.
+fn Tally.add_minute(edit self, playground: Plan, cells: Grid, sample: Sample) -> Int {
   proved require @is_of(playground, cells)
   claim @is_of(playground, cells) and @place == old @place
   claim identical(@counted, old @counted + [sample])
@@ -172,23 +173,28 @@ fn Tally.add_minute(edit self, playground: Plan, cells: Grid, sample: Sample) {
   // A shadow may cross the whole ground, so only the place's own rows are looked at.
   bottom = @place.bottom / cells.cell
   top = bottom + cells.middles_within(@place.depth)
+  var shading = List<Run>()
   for at, obstacle in playground.obstacles {
     runs = shadow.shaded_runs(obstacle, light, cells, bottom, top)
     count = cells_shaded(runs, cells, @place)
     proof own_rows_are_enough(runs, obstacle, playground.north, cells, sample, @place)
     @given[at] = with_minute(@given[at], sample.minute, count)
+    if count > 0 { shading.append(runs) }
   }
 
   @counted = proof_only(@counted + [sample])
+  cells_shaded(shading, cells, @place)
 }
 
-// Counts more minutes.
-pub fn Tally.add(edit self, playground: Plan, cells: Grid, samples: [Sample]) {
+// Counts more minutes, and returns the place's shade in them, where overlapping shadows count once.
+pub fn Tally.add(edit self, playground: Plan, cells: Grid, samples: [Sample]) -> Int {
   proved require @is_of(playground, cells)
   claim @is_of(playground, cells) and @place == old @place
   claim identical(@counted, old @counted + samples)
 
-  for sample in samples { @add_minute(playground, cells, sample) }
+  var shade = 0
+  for sample in samples { shade += @add_minute(playground, cells, sample) }
+  shade
 }
 
 // The obstacles that have shaded some of the place, with the most shade first.

@@ -14,7 +14,8 @@ test "the providers are just the obstacles that rays from the spot meet" {
   place = Rect { left: 3000, bottom: 2000, width: 1700, depth: 1200 }
   var tally = Tally.new(place, playground)
   for some_hours in samples.chunks(300) {
-    tally.add(playground, Grid { cell: 1000, columns: 9, rows: 8 }, some_hours)
+    expect tally.add(playground, Grid { cell: 1000, columns: 9, rows: 8 }, some_hours)
+      == [3500, 4500].sum(x => model.shaded_minutes(playground, some_hours, x, 2500))
   }
 
   found = tally.named(playground)

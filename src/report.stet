@@ -7,6 +7,7 @@ import ./clock { time_text }
 import ./measure { Rect, metres_text }
 import ./plan { Plan }
 import ./season { Season }
+import ./shares { Share }
 import ./sun { Sample }
 import ./sun_map { SunMap }
 
@@ -46,10 +47,25 @@ pub fn sunniest_ground(day: SunMap) -> Text {
   "The sunniest ground has {sunny} minutes of sun and {shaded} of shade.\n"
 }
 
-pub fn share_text(answer: Advice, shade: Int) -> Text {
-  thousandths = answer.thousandths(shade)
+fn percentage(answer: Advice, shade: Int, daylight: Size) -> Text {
+  thousandths = answer.thousandths(shade, daylight)
   if thousandths == 0 and shade > 0 { return "under 0.1%" }
   "{thousandths / 10}.{thousandths % 10}".without_trailing_zeros() + "%"
+}
+
+pub fn share_text(answer: Advice, shade: Int) -> Text { percentage(answer, shade, answer.daylight) }
+
+pub fn least_text(answer: Advice, days: [Share]) -> Text {
+  day = days[shares.least(days) else panic("there's no advice without daylight")]
+  "Least on {date_text(day.date)}: {percentage(answer, day.shade, day.daylight)}"
+}
+
+fn months_text(answer: Advice, days: [Share]) -> Text {
+  months = shares.by_month(days).map(month => {
+    "{time.month_names[month.date.month - 1]} {percentage(answer, month.shade, month.daylight)}"
+  })
+
+  "By month: {months.join(", ")}"
 }
 
 pub fn place_text(place: Rect) -> Text {
@@ -81,6 +97,11 @@ pub fn ranking(answer: Advice) -> Text {
   for at, suggestion in answer.suggestions {
     spot = suggestion.spot
     text.add("{at + 1}. {share_text(answer, spot.shade)} shade at {place_text(spot.place)}\n")
+    if answer.question.season is not none {
+      days = answer.on_each_date(suggestion)
+      text.add("   {least_text(answer, days)}\n   {months_text(answer, days)}\n")
+    }
+
     for provider in suggestion.providers {
       name = printf.replace_control_chars(provider.name.text())
       span = span_text(provider.first, provider.last)

@@ -65,7 +65,7 @@ pub fn list(answer: Advice) -> Html {
   var rows = List<Html>()
   for at, suggestion in answer.suggestions {
     spot = suggestion.spot
-    filled = bar_width * F64(answer.thousandths(spot.shade)) / 1000.0
+    filled = bar_width * F64(answer.thousandths(spot.shade, answer.daylight)) / 1000.0
     rows.push("""
       <g transform='translate(0 {row_height * F64(at + 1)})'>{badge(at + 1, 10.0, -5.0)}
       <rect x='30' y='-12' width='{bar_width}' height='14' fill='#fcc458'/>
