@@ -1,6 +1,7 @@
 // These tests run the real main on a simulated machine.
 import random
 import time { Date }
+import zone
 import server/scenarios { CommandResult, read_file, run_command, write_file }
 import ./bench { Shortlist }
 import ./clock { Hours }
@@ -245,7 +246,12 @@ test "the ranking is the one that rays and a plain search give" with scenarios {
 }
 
 test "the picture marks and lists the same spots, with the same shares" with scenarios {
-  search = random_search(each(0..12))
+  search = if each(false, true) {
+    random_season_search(each(0..8))
+  } else {
+    random_search(each(0..12))
+  }
+
   if search.wanted().is_empty() { return }
   with_yard(() => {
     svg = picture_of(model_report.plan_text(search.playground), arguments_for(search))
@@ -859,5 +865,99 @@ test "spots that tie in the hours go by their whole days, and the least is the e
 
           """,
       }
+  })
+}
+
+// Each spot's chart has the shares that rays find, a gap just at dark dates, and its least ringed.
+fn expect_charts(search: Search) {
+  svg = picture_of(model_report.plan_text(search.playground), arguments_for(search))
+  scene = viewer.parse(svg).scene(none)
+  (charts, places, dates) = (reading.charts(scene), search.best_places(), search.dates())
+  days = time.days_between(dates[0], dates[dates.size - 1]) + 1
+  expect scene.texts().has(search.season_line()) and charts.size == places.size
+  leasts = scene.texts().filter(text => text.starts_with("Least"))
+  expect leasts == places.map(place => search.least_line(place))
+
+  for at, chart in charts {
+    ring = chart.scene.of_class("least")[0].point("cx", "cy")
+    for date in dates {
+      x = chart.x_of(time.days_between(dates[0], date), days)
+      part = search.part_on(places[at], date)
+      expect (chart.part_at(x) is none) == (part is none)
+      if part is some(found) { expect (chart.part_at(x) else -1.0).is_near(found, 0.01) }
+      expect ring.x.is_near(x, 0.06) == leasts[at].contains(" {model_report.date_text(date)}:")
+    }
+  }
+}
+
+test "the picture gives the season, and each spot's least and chart" with scenarios {
+  search = random_season_search(each(0..12))
+  if not search.wanted().is_empty() { with_yard(() => expect_charts(search)) }
+}
+
+test "a chart of 366 dates has a gap for the polar night" with scenarios {
+  span = Span.read("2027-06-10..2028-06-09") else panic("it's a season")
+  question = advice.Question {
+    size: Extent { width: 6000, depth: 3000 },
+    hours: Hours { start: 715, end: 725 },
+    shortlist: Shortlist { count: 1, gap: 0 },
+    season: Season { span, step: 1 },
+  }
+
+  with_yard(() => expect_charts(Search {
+    playground: plan_file.read(arctic),
+    cell: 2000,
+    question,
+  }))
+}
+
+test "a chart names each of its months, in its place and clear of the next" (seed: u32)
+    with scenarios {
+  var rng = random.new(seed)
+  start = Date.from_day_number(20_000 + rng.below(800))
+  first = [start, start.year_month().last_day()][rng.below(2)]
+  days = [1, 2, 366, 1 + rng.below(366)][rng.below(4)]
+  last = Date.from_day_number(first.day_number() + days - 1)
+  with_yard(() => {
+    question = "--bench 1x1 --cell 1 --hours 12-13 --season {first}..{last} --every 366"
+    picture = viewer.parse(picture_of("latitude 66\ndate 2027-12-21\nground 1x1", question))
+    scene = picture.scene(none)
+    chart = reading.charts(scene)[0]
+    (names, months) = (chart.months(), first.through(last).chunks_by(date => date.month))
+    expect names.map(name => name.text)
+      == months.map(month => zone.format("%b", month[0].start_of_day()))
+
+    for at, name in names {
+      middle = months[at][months[at].size / 2]
+      day_width = chart.frame.number("width") / F64(days)
+      expect name.point().x
+        .is_near(chart.x_of(time.days_between(first, middle), days), 12.0 + day_width / 2.0)
+      if at > 0 { expect name.point().x - names[at - 1].point().x > 23.0 }
+    }
+
+    // The warning comes below the names, and on the page.
+    warning =
+      scene.shapes.first_where(shape => shape.text.contains("rough")) else panic("it's rough")
+    [_, _, width, height] = picture.children[0].attributes["viewBox"].words()
+        .filter_map(word => word.to_float())
+      else panic("there are four numbers")
+    expect names.all(
+      name => name.point().x + 11.0 < width and name.point().y + 14.0 < warning.point().y
+    )
+    expect warning.point().y + 14.0 <= height
+  })
+}
+
+test "with a season, the shadows and the map still show the plan's date" with scenarios {
+  with_yard(() => {
+    question = "--cell 1 --bench 2x1 --hours 11-15"
+    [alone, over_winter] = ["", "--season 2027-12-01..2028-01-10"].map(option => {
+      picture_of(yard, "{question} {option}")
+        .lines()
+        .filter(line => line.contains("<animate") or line.starts_with("<path fill="))
+        .join("\n")
+    }) else panic("there are two")
+
+    expect alone == over_winter and alone.contains("<path fill=")
   })
 }

@@ -104,6 +104,56 @@ pub fn MinuteMap.at(self, point: Pixel) -> F64 {
   shown
 }
 
+// A spot's chart is its frame and all that's drawn on it.
+pub data Chart { frame: Shape, scene: Scene }
+
+pub fn charts(scene: Scene) -> List<Chart> {
+  var found = List<Chart>()
+  for shape in scene.of_class("chart") {
+    if shape.tag == "rect" {
+      found.push(Chart { frame: shape, scene: Scene { shapes: [] } })
+    }
+
+    found[found.size - 1].scene.shapes.push(shape)
+  }
+
+  found
+}
+
+// Where the middle of a day is, counting from 0, if the frame's width has this many.
+pub fn Chart.x_of(self, day: Int, days: Int) -> F64 {
+  @frame.point().x + @frame.number("width") * (F64(day) + 0.5) / F64(days)
+}
+
+// From 0 at the frame's bottom to 1 at its top.
+pub fn Chart.part(self, y: F64) -> F64 { 1.0 - (y - @frame.point().y) / @frame.number("height") }
+
+// How high a dot or the line is at x, or none in a gap.
+pub fn Chart.part_at(self, x: F64) -> F64? {
+  for shape in @scene.shapes {
+    if shape.tag == "circle" and shape.point("cx", "cy").x.is_near(x, 0.06) {
+      return @part(shape.point("cx", "cy").y)
+    }
+
+    if shape.tag != "polyline" { continue }
+    points = shape.corners()
+    for at in 1..points.size {
+      (from, to) = (points[at - 1], points[at])
+      if to.x.is_near(x, 0.06) { return @part(to.y) }
+      if from.x.is_near(x, 0.06) { return @part(from.y) }
+      if from.x < x < to.x {
+        return @part(from.y + (to.y - from.y) * (x - from.x) / (to.x - from.x))
+      }
+    }
+  }
+
+  none
+}
+
+pub fn Chart.months(self) -> List<Shape> {
+  @scene.shapes.filter(shape => shape.tag == "text" and not shape.text.has('%'))
+}
+
 // In pixels, by the average widths of letters in DejaVu Sans, the widest font that's common.
 pub fn text_width(text: Str, font_size: F64, is_bold: Bool = false) -> F64 {
   var width = 0.0

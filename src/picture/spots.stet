@@ -4,11 +4,15 @@ import /src/advice { Advice, Suggestion }
 import /src/providers { Provider }
 import /src/report
 import /src/shadow
+import /src/season { Season }
+import /src/vector { Vector }
+import ./chart
 import ./label
 import ./view { View, px }
 
 // In pixels.
 const row_height = 30.0
+const chart_room = chart.height + 30.0
 const bar_width = 160.0
 const font_size = 14.0
 
@@ -56,28 +60,58 @@ fn providers_text(suggestion: Suggestion, answer: Advice) -> Text {
   naming(all, 1, answer)
 }
 
-// The caption, each spot and any warning have a row.
+// The caption and each spot have a row. A season has one too, and gives each spot room for a chart.
+fn row_y(spots_above: Size, answer: Advice) -> F64 {
+  if answer.question.season is none { return row_height * F64(1 + spots_above) }
+  2.0 * row_height + (row_height + chart_room) * F64(spots_above)
+}
+
+// Any warning has the last row.
 pub fn list_height(answer: Advice) -> F64 {
-  row_height * F64(1 + answer.suggestions.size + Int(answer.is_rough()))
+  row_y(answer.suggestions.size, answer) + if answer.is_rough() { row_height } else { 0.0 }
+}
+
+fn season_row(answer: Advice, judged: Season) -> Html {
+  gaps = if answer.dates.any(one => one.daylight == 0) {
+    ", with a gap where it's dark"
+  } else {
+    ""
+  }
+
+  """
+    <text y='24'>{report.season_text(judged)}</text>
+    <text class='quiet' x='614' y='24'>Each chart has the spot's share of shade by date{gaps}.</text>
+    """
+}
+
+// What goes below a spot's row, if there's a season.
+fn through_season(suggestion: Suggestion, answer: Advice) -> Html {
+  judged = answer.question.season else return ""
+  days = answer.on_each_date(suggestion)
+  """
+    {chart.ring(Vector { x: 184.0, y: 21.0 })}<text x='202' y='26'>{report.least_text(answer, days)}</text>
+    <g transform='translate(652 14)'>{chart.draw(days, answer, judged.span)}</g>
+    """
 }
 
 pub fn list(answer: Advice) -> Html {
   var rows = List<Html>()
+  if answer.question.season is some(judged) { rows.push(season_row(answer, judged)) }
   for at, suggestion in answer.suggestions {
     spot = suggestion.spot
     filled = bar_width * F64(answer.thousandths(spot.shade, answer.daylight)) / 1000.0
     rows.push("""
-      <g transform='translate(0 {row_height * F64(at + 1)})'>{badge(at + 1, 10.0, -5.0)}
+      <g transform='translate(0 {row_y(at, answer)})'>{badge(at + 1, 10.0, -5.0)}
       <rect x='30' y='-12' width='{bar_width}' height='14' fill='#fcc458'/>
       <rect x='30' y='-12' width='{px(filled)}' height='14' fill='#3e4896'/>
       <text x='202' font-weight='700'>{report.share_text(answer, spot.shade)} shade</text>
       <text class='quiet' x='320'>{report.place_text(spot.place)}</text>
-      <text x='614'>{providers_text(suggestion, answer)}</text></g>
+      <text x='614'>{providers_text(suggestion, answer)}</text>{through_season(suggestion, answer)}</g>
       """)
   }
 
   if answer.is_rough() {
-    y = row_height * F64(rows.size + 1)
+    y = row_y(answer.suggestions.size, answer)
     rows.push("<text y='{y}' font-weight='700'>{report.rough_warning(answer.cell)}</text>")
   }
 

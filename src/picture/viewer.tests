@@ -163,7 +163,7 @@ fn Element.shape(self, group: Shape, seconds: F64?) -> Shape {
   shape.classes = group.classes + shape.get("class").words().map(word => "{word}")
   shape.opacity = group.opacity * (numbers(shape.get("opacity")).first() else 1.0)
   shape.clips = group.clips
-  if @tag == "polygon" { shape.outlines = [pixels(shape.get("points"))] }
+  if @tag is "polygon" | "polyline" { shape.outlines = [pixels(shape.get("points"))] }
 
   // A path with other commands than M and Z is given no outline.
   path = shape.get("d")
