@@ -40,6 +40,8 @@ pub table NoAdvice | message: Str {
 
 // With no season, the plan's own date is the only one that's judged.
 fn Question.dates(self, playground: Plan) -> List<Date> {
+  claim result == if @season is some(judged) { judged.dates() } else { [playground.date] }
+
   if @season is some(judged) { judged.dates() } else { [playground.date] }
 }
 
@@ -68,26 +70,79 @@ spec fn has_no_sun(place: Rect, playground: Plan, cells: Grid, samples: [Sample]
   }
 }
 
+// Whether these are the place's shade in those hours on each date.
+spec fn is_by_date(
+  by_date: [Int],
+  place: Rect,
+  hours: Hours,
+  playground: Plan,
+  cells: Grid,
+  dates: [Date],
+) -> Bool {
+  by_date.size == dates.size and every at in 0..dates.size {
+    by_date[at] == shade_of(place, playground, cells, during(hours, playground.daylight(dates[at])))
+  }
+}
+
 fn wanted(hours: Hours, samples: [Sample]) -> List<Sample> {
+  claim identical(result, during(hours, samples))
+
   samples.filter(sample => hours.has(sample.minute))
 }
 
+fn with_daylight(hours: Hours, playground: Plan, dates: [Date]) -> List<JudgedDate> {
+  claim result.size == dates.size and every at, judged in result {
+    judged.date == dates[at]
+      and judged.daylight == during(hours, playground.daylight(dates[at])).size
+  }
+
+  claim result.sum(judged => judged.daylight) == during(hours, daylight_on(playground, dates)).size
+
+  var all = List<JudgedDate>()
+  for at, date in dates {
+    invariant all.sum(judged => judged.daylight)
+      == during(hours, daylight_on(playground, dates[..at])).size
+
+    proof next_date_follows(hours, playground, dates, at)
+    all.push(JudgedDate { date, daylight: wanted(hours, playground.daylight(date)).size })
+  }
+
+  all
+}
+
 fn add_shade(edit totals: [u32], map: SunMap) {
+  require totals.size == map.shaded.size
+  claim every cell in 0..totals.size { totals[cell] == (old totals)[cell] + map.shaded[cell] }
+
   for cell, minutes in map.shaded { totals[cell] += minutes }
 }
 
-// Only one date's samples and map are held at a time.
-fn best_spots(
-  question: Question,
+// Each cell's shaded minutes on all the dates, in those hours and in the whole day. Only one date's
+// samples and map are held at a time.
+fn total_shade(
+  hours: Hours,
   playground: Plan,
   cells: Grid,
   dates: [Date],
   day: SunMap,
-) -> List<Spot> {
+) -> (List<u32>, List<u32>) {
+  proved require day.is_of(playground, cells, playground.daylight(playground.date))
+  claim are_totals(result.0, playground, cells, during(hours, daylight_on(playground, dates)))
+  claim are_totals(result.1, playground, cells, daylight_on(playground, dates))
+
   var in_hours = List.filled(cells.size(), u32(0)), all_day = List.filled(cells.size(), u32(0))
-  for date in dates {
+  for at, date in dates {
+    invariant are_totals(
+      in_hours,
+      playground,
+      cells,
+      during(hours, daylight_on(playground, dates[..at])),
+    )
+    invariant are_totals(all_day, playground, cells, daylight_on(playground, dates[..at]))
+
     samples = playground.daylight(date)
-    add_shade(edit in_hours, SunMap.of(playground, cells, wanted(question.hours, samples)))
+    proof next_date_follows(hours, playground, dates, at)
+    add_shade(edit in_hours, SunMap.of(playground, cells, wanted(hours, samples)))
     if date == playground.date {
       add_shade(edit all_day, day)
     } else {
@@ -95,7 +150,26 @@ fn best_spots(
     }
   }
 
-  bench.suggest(playground, Shade { cells, in_hours, all_day }, question.size, question.shortlist)
+  (in_hours, all_day)
+}
+
+// A spot's shade on the dates so far, and what gave it.
+data Progress { tally: Tally, by_date: List<Int> }
+
+spec fn Progress.is_of(
+  self,
+  place: Rect,
+  hours: Hours,
+  playground: Plan,
+  cells: Grid,
+  dates: [Date],
+) -> Bool {
+  opaque
+
+  @tally.place == place
+    and @tally.is_of(playground, cells)
+    and identical(@tally.counted, during(hours, daylight_on(playground, dates)))
+    and is_by_date(@by_date, place, hours, playground, cells, dates)
 }
 
 // Finds what shades each spot, and its shade on each date.
@@ -106,17 +180,41 @@ fn explain(
   cells: Grid,
   dates: [Date],
 ) -> List<Suggestion> {
-  var tallies = spots.map(spot => Tally.new(spot.place, playground))
-  var suggestions =
-    spots.map(spot => Suggestion { spot, providers: [], by_date: List.filled(dates.size, 0) })
-  for number, date in dates {
+  proved require every spot in spots { cells.holds(spot.place) }
+  spec asked = during(hours, daylight_on(playground, dates))
+  claim result.size == spots.size
+  claim every at in 0..spots.size {
+    result[at].spot == spots[at]
+      and providers.are_right(result[at].providers, spots[at].place, playground, cells, asked)
+      and is_by_date(result[at].by_date, spots[at].place, hours, playground, cells, dates)
+  }
+
+  var all = spots.map(spot => Progress { tally: Tally.new(spot.place, playground), by_date: [] })
+  for edit progress in all { progress.by_date.reserve(dates.size) }
+  for done, date in dates {
+    invariant all.size == spots.size and every at in 0..spots.size {
+      all[at].is_of(spots[at].place, hours, playground, cells, dates[..done])
+    }
+
     samples = wanted(hours, playground.daylight(date))
-    for at in 0..spots.size {
-      suggestions[at].by_date[number] = tallies[at].add(playground, cells, samples)
+    for next in 0..spots.size {
+      invariant all.size == spots.size and every at in 0..spots.size {
+        all[at].is_of(spots[at].place, hours, playground, cells, dates[..done + Int(at < next)])
+      }
+
+      proof next_date_follows(hours, playground, dates, done)
+      proof minutes_give_shade(spots[next].place, playground, cells, samples)
+      edit progress = all[next]
+      progress.by_date.push(progress.tally.add(playground, cells, samples))
     }
   }
 
-  for at in 0..spots.size { suggestions[at].providers = tallies[at].named(playground) }
+  var suggestions = List<Suggestion>()
+  for at, progress in take all {
+    named = progress.tally.named(playground)
+    suggestions.push(Suggestion { spot: spots[at], providers: named, by_date: progress.by_date })
+  }
+
   suggestions
 }
 
@@ -128,6 +226,28 @@ pub fn ask(question: Question, playground: Plan, cells: Grid, day: SunMap) -> Ad
   spec asked = during(question.hours, samples)
   claim if succeeds {
     result.question == question and result.daylight == asked.size and result.cell == cells.cell
+  }
+
+  // The judged dates are the question's, each with its own daylight in those hours.
+  claim if succeeds {
+    result.dates.size == question.dates(playground).size and every at, judged in result.dates {
+      judged.date == question.dates(playground)[at]
+        and judged.daylight == during(question.hours, playground.daylight(judged.date)).size
+    }
+  }
+
+  // A spot's shade on each date is that date's own, and the season's is their sum.
+  claim if succeeds {
+    every suggestion in result.suggestions {
+      is_by_date(
+        suggestion.by_date,
+        suggestion.spot.place,
+        question.hours,
+        playground,
+        cells,
+        question.dates(playground),
+      ) and suggestion.spot.shade == suggestion.by_date.sum()
+    }
   }
 
   // Shares that aren't rough rest on at least 10 cells each way.
@@ -201,18 +321,19 @@ pub fn ask(question: Question, playground: Plan, cells: Grid, day: SunMap) -> Ad
   covered = cells.covered_by(question.size)
   if covered == 0 { fail NoAdvice.too_narrow }
   dates = question.dates(playground)
-  judged = dates.map(date => JudgedDate {
-    date,
-    daylight: wanted(question.hours, playground.daylight(date)).size,
-  })
-
+  judged = with_daylight(question.hours, playground, dates)
   daylight = judged.sum(one => one.daylight)
   if daylight == 0 { fail NoAdvice.dark }
 
-  spots = best_spots(question, playground, cells, dates, day)
+  (in_hours, all_day) = total_shade(question.hours, playground, cells, dates, day)
+  shade = Shade { cells, in_hours, all_day }
+  spots = bench.suggest(playground, shade, question.size, question.shortlist)
   if spots.is_empty() { fail NoAdvice.no_room }
   prove bench.is_tested_either_way(playground, cells, question.size, spots[0].place)
   proof tested_places_are_held(playground, cells, question.size)
+  proof tested_places_have_enough_cells(playground, cells, question.size)
+  proof totals_give_shade(in_hours, playground, cells, asked)
+  proof totals_give_shade(all_day, playground, cells, samples)
   prove every spot in spots {
     covered == coverage.counted_cells(cells, spot.place).size
       and 0 <= spot.shade <= covered * asked.size
@@ -229,12 +350,41 @@ pub fn ask(question: Question, playground: Plan, cells: Grid, day: SunMap) -> Ad
     providers_give_part(suggestion.providers, suggestion.spot.place, playground, cells, asked)
   }
 
+  prove every suggestion in suggestions { suggestion.spot.shade == suggestion.by_date.sum() } by {
+    dates_add_up(
+      suggestion.by_date, suggestion.spot.place, question.hours, playground, cells, dates,
+    )
+  }
+
   Advice { question, dates: judged, daylight, cell: cells.cell, covered, suggestions }
+}
+
+// A date's shade in a season is what `ask` finds with no season, if the plan has that date.
+pub proof fn a_date_is_as_its_own_plan(
+  question: Question,
+  playground: Plan,
+  cells: Grid,
+  date: Date,
+  place: Rect,
+) {
+  require question.season is none
+
+  spec moved = Plan { ..playground, date }
+  spec alone = during(question.hours, daylight_on(moved, question.dates(moved)))
+  spec in_season = during(question.hours, playground.daylight(date))
+  claim identical(alone, in_season)
+  claim shade_of(place, moved, cells, alone) == shade_of(place, playground, cells, in_season)
 }
 
 pub fn Advice.is_rough(self) -> Bool { cell_size.is_too_coarse(@cell, @question.size) }
 
 pub fn Advice.on_each_date(self, suggestion: Suggestion) -> List<Share> {
+  claim result.size == @dates.size and every at, day in result {
+    day.date == @dates[at].date
+      and day.daylight == @dates[at].daylight
+      and day.shade == suggestion.by_date[at]
+  }
+
   List.filled_by(@dates.size, at => Share {
     date: @dates[at].date,
     daylight: @dates[at].daylight,

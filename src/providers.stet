@@ -26,6 +26,11 @@ pub spec fn shaded_by(
   counted_cells(cells, place).count(cell => sun_map.shades(obstacle, north, cells, sample, cell))
 }
 
+// The same for all of the plan's obstacles together.
+pub spec fn shaded_by_any(playground: Plan, cells: Grid, sample: Sample, place: Rect) -> Int {
+  counted_cells(cells, place).count(cell => sun_map.is_shaded(playground, cells, sample, cell))
+}
+
 // Whether this has the obstacle's name and shade, and the first and last minutes that it gives any.
 pub spec fn Provider.describes(
   self,
@@ -167,7 +172,9 @@ fn Tally.add_minute(edit self, playground: Plan, cells: Grid, sample: Sample) ->
   proved require @is_of(playground, cells)
   claim @is_of(playground, cells) and @place == old @place
   claim identical(@counted, old @counted + [sample])
+  claim result == shaded_by_any(playground, cells, sample, @place)
 
+  spec north = playground.north
   light = Light.from(sample.sun, playground.north)
 
   // A shadow may cross the whole ground, so only the place's own rows are looked at.
@@ -175,10 +182,35 @@ fn Tally.add_minute(edit self, playground: Plan, cells: Grid, sample: Sample) ->
   top = bottom + cells.middles_within(@place.depth)
   var shading = List<Run>()
   for at, obstacle in playground.obstacles {
+    invariant @given.size == playground.obstacles.size
+    invariant every other in 0..at {
+      is_given(
+        @given[other],
+        playground.obstacles[other],
+        north,
+        cells,
+        @counted + [sample],
+        @place,
+      )
+    }
+
+    invariant every other in at..@given.size {
+      is_given(@given[other], playground.obstacles[other], north, cells, @counted, @place)
+    }
+
+    invariant every run in shading { run.is_in_one_row(cells) }
+    invariant every cell in counted_cells(cells, @place) {
+      is_covered(cell, shading) == any giver in playground.obstacles[..at] {
+        sun_map.shades(giver, north, cells, sample, cell)
+      }
+    }
+
     runs = shadow.shaded_runs(obstacle, light, cells, bottom, top)
     count = cells_shaded(runs, cells, @place)
-    proof own_rows_are_enough(runs, obstacle, playground.north, cells, sample, @place)
-    @given[at] = with_minute(@given[at], sample.minute, count)
+    proof own_rows_are_enough(runs, obstacle, north, cells, sample, @place)
+    given = with_minute(@given[at], sample.minute, count)
+    proof minute_is_added(@given[at], given, obstacle, north, cells, @counted, sample, @place)
+    @given[at] = given
     if count > 0 { shading.append(runs) }
   }
 
@@ -191,9 +223,17 @@ pub fn Tally.add(edit self, playground: Plan, cells: Grid, samples: [Sample]) ->
   proved require @is_of(playground, cells)
   claim @is_of(playground, cells) and @place == old @place
   claim identical(@counted, old @counted + samples)
+  claim result == samples.sum(sample => shaded_by_any(playground, cells, sample, @place))
 
   var shade = 0
-  for sample in samples { shade += @add_minute(playground, cells, sample) }
+  for at, sample in samples {
+    invariant @is_of(playground, cells) and @place == old @place
+    invariant identical(@counted, old @counted + samples[..at])
+    invariant shade == samples[..at].sum(past => shaded_by_any(playground, cells, past, @place))
+
+    shade += @add_minute(playground, cells, sample)
+  }
+
   shade
 }
 

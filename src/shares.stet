@@ -19,6 +19,11 @@ pub fn least(days: [Share]) -> Size? {
     }
   }
 
+  // The least never promises more than the season's share does.
+  claim if result is some(at) and every day in days { day.shade >= 0 } {
+    days[at].shade * days.sum(day => day.daylight) <= days.sum(day => day.shade) * days[at].daylight
+  }
+
   var lowest: Size? = none
   for at, day in days {
     if day.is_dark() { continue }

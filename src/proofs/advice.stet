@@ -9,14 +9,82 @@ proof fn tested_places_are_held(playground: Plan, cells: Grid, size: Extent) {
   }
 }
 
-proof fn map_gives_shade(map: SunMap, playground: Plan, cells: Grid, samples: [Sample]) {
-  require map.is_of(playground, cells, samples)
+proof fn tested_places_have_enough_cells(playground: Plan, cells: Grid, size: Extent) {
+  claim every place: Rect {
+    if bench.is_tested_either_way(playground, cells, size, place)
+        and min(size.width, size.depth) >= 10 * cells.cell {
+      cells.middles_within(place.width) >= 10 and cells.middles_within(place.depth) >= 10
+    }
+  }
+}
+
+spec fn are_totals(totals: [u32], playground: Plan, cells: Grid, samples: [Sample]) -> Bool {
+  totals.size == cells.size() and every cell in 0..cells.size() {
+    totals[cell] == sun_map.shaded_minutes(playground, cells, samples, cell)
+  }
+}
+
+proof fn totals_give_shade(totals: [u32], playground: Plan, cells: Grid, samples: [Sample]) {
+  require are_totals(totals, playground, cells, samples)
   claim every place: Rect {
     if cells.holds(place) {
-      bench.shade_at(map.shaded, cells, place) == shade_of(place, playground, cells, samples)
+      bench.shade_at(totals, cells, place) == shade_of(place, playground, cells, samples)
     }
   } by {
-    coverage.shade_is_of_counted_cells(map.shaded, cells, place)
+    coverage.shade_is_of_counted_cells(totals, cells, place)
+  }
+}
+
+proof fn next_date_follows(hours: Hours, playground: Plan, dates: [Date], at: Int) {
+  require 0 <= at < dates.size
+
+  spec done = daylight_on(playground, dates[..at])
+  spec next = playground.daylight(dates[at])
+  claim identical(daylight_on(playground, dates[..at + 1]), done + next)
+  claim identical(
+    during(hours, daylight_on(playground, dates[..at + 1])),
+    during(hours, done) + during(hours, next),
+  )
+}
+
+proof fn minutes_give_shade(place: Rect, playground: Plan, cells: Grid, samples: [Sample]) {
+  claim shade_of(place, playground, cells, samples)
+    == samples.sum(sample => providers.shaded_by_any(playground, cells, sample, place))
+
+  sum_by_rows_or_columns(
+    samples,
+    coverage.counted_cells(cells, place),
+    (sample, cell) => Int(sun_map.is_shaded(playground, cells, sample, cell)),
+    sample => providers.shaded_by_any(playground, cells, sample, place),
+    cell => sun_map.shaded_minutes(playground, cells, samples, cell),
+  )
+}
+
+proof fn dates_add_up(
+  by_date: [Int],
+  place: Rect,
+  hours: Hours,
+  playground: Plan,
+  cells: Grid,
+  dates: [Date],
+) {
+  require is_by_date(by_date, place, hours, playground, cells, dates)
+
+  spec asked = during(hours, daylight_on(playground, dates))
+  claim by_date.sum() == shade_of(place, playground, cells, asked)
+
+  minutes_give_shade(place, playground, cells, asked)
+  if dates.size > 0 {
+    last = dates.size - 1
+    dates_add_up(by_date[..last], place, hours, playground, cells, dates[..last])
+    next_date_follows(hours, playground, dates, last)
+    minutes_give_shade(
+      place,
+      playground,
+      cells,
+      during(hours, daylight_on(playground, dates[..last])),
+    )
+    minutes_give_shade(place, playground, cells, during(hours, playground.daylight(dates[last])))
   }
 }
 

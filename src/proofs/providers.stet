@@ -99,7 +99,39 @@ proof fn own_rows_are_enough(
   }
 
   claim count_in_runs(runs, cells, place) == shaded_by(obstacle, north, cells, sample, place)
+  claim every cell in counted_cells(cells, place) {
+    is_covered(cell, runs) == sun_map.shades(obstacle, north, cells, sample, cell)
+  }
 
   counted = counted_cells(cells, place)
   prove every cell in counted { bottom <= cell / cells.columns < top }
+}
+
+proof fn minute_is_added(
+  so_far: Given?,
+  now: Given?,
+  obstacle: Obstacle,
+  north: Bearing,
+  cells: Grid,
+  samples: [Sample],
+  sample: Sample,
+  place: Rect,
+) {
+  spec count = shaded_by(obstacle, north, cells, sample, place)
+
+  require is_given(so_far, obstacle, north, cells, samples, place)
+  require if count == 0 {
+    now == so_far
+  } else {
+    now is some(given)
+      and if so_far is some(earlier) {
+        given.shade == earlier.shade + count
+          and given.first == min(earlier.first, sample.minute)
+          and given.last == max(earlier.last, sample.minute)
+      } else {
+        given.shade == count and given.first == sample.minute and given.last == sample.minute
+      }
+  }
+
+  claim is_given(now, obstacle, north, cells, samples + [sample], place)
 }
