@@ -103,7 +103,6 @@ fn with_daylight(hours: Hours, playground: Plan, dates: [Date]) -> List<JudgedDa
     invariant all.sum(judged => judged.daylight)
       == during(hours, daylight_on(playground, dates[..at])).size
 
-    proof next_date_follows(hours, playground, dates, at)
     all.push(JudgedDate { date, daylight: wanted(hours, playground.daylight(date)).size })
   }
 
@@ -192,10 +191,6 @@ fn explain(
   var all = spots.map(spot => Progress { tally: Tally.new(spot.place, playground), by_date: [] })
   for edit progress in all { progress.by_date.reserve(dates.size) }
   for done, date in dates {
-    invariant all.size == spots.size and every at in 0..spots.size {
-      all[at].is_of(spots[at].place, hours, playground, cells, dates[..done])
-    }
-
     samples = wanted(hours, playground.daylight(date))
     for next in 0..spots.size {
       invariant all.size == spots.size and every at in 0..spots.size {

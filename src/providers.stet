@@ -182,23 +182,6 @@ fn Tally.add_minute(edit self, playground: Plan, cells: Grid, sample: Sample) ->
   top = bottom + cells.middles_within(@place.depth)
   var shading = List<Run>()
   for at, obstacle in playground.obstacles {
-    invariant @given.size == playground.obstacles.size
-    invariant every other in 0..at {
-      is_given(
-        @given[other],
-        playground.obstacles[other],
-        north,
-        cells,
-        @counted + [sample],
-        @place,
-      )
-    }
-
-    invariant every other in at..@given.size {
-      is_given(@given[other], playground.obstacles[other], north, cells, @counted, @place)
-    }
-
-    invariant every run in shading { run.is_in_one_row(cells) }
     invariant every cell in counted_cells(cells, @place) {
       is_covered(cell, shading) == any giver in playground.obstacles[..at] {
         sun_map.shades(giver, north, cells, sample, cell)
@@ -226,13 +209,7 @@ pub fn Tally.add(edit self, playground: Plan, cells: Grid, samples: [Sample]) ->
   claim result == samples.sum(sample => shaded_by_any(playground, cells, sample, @place))
 
   var shade = 0
-  for at, sample in samples {
-    invariant @is_of(playground, cells) and @place == old @place
-    invariant identical(@counted, old @counted + samples[..at])
-    invariant shade == samples[..at].sum(past => shaded_by_any(playground, cells, past, @place))
-
-    shade += @add_minute(playground, cells, sample)
-  }
+  for sample in samples { shade += @add_minute(playground, cells, sample) }
 
   shade
 }

@@ -84,7 +84,6 @@ proof fn dates_add_up(
       cells,
       during(hours, daylight_on(playground, dates[..last])),
     )
-    minutes_give_shade(place, playground, cells, during(hours, playground.daylight(dates[last])))
   }
 }
 
