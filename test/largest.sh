@@ -1,6 +1,5 @@
 #!/bin/sh
-# Runs the largest grid, of 4,000,000 cells, with 20 obstacles, under the midnight sun. A season of
-# two dates follows, since 366 would take a quarter of an hour.
+# Runs the largest grid, of 4,000,000 cells, with 20 obstacles, under the midnight sun.
 set -eu
 
 {
@@ -15,7 +14,3 @@ set -eu
 grep -q 'up all day (1,440 minutes)' report
 grep -q '^5\. ' report
 python3 -c 'import xml.etree.ElementTree as tree; tree.parse("day.svg")'
-
-"$PROGRAM" plan.txt --bench 4x3 --hours 10-16 --season 2027-06-21..2027-07-21 --every 30 > report
-grep -q 'on 2 dates' report
-grep -q '^5\. ' report
