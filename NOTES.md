@@ -1,7 +1,11 @@
 # Notes
 
 ## Open questions about the spec
-None.
+- Must "at most twice one run's memory" hold for hundreds of `--spots`? It holds for any grid and
+  any number of dates, but each suggested spot keeps its shade on every date, and its chart: up to
+  3 KB, or 10 KB with a picture. On a small plan, where one run takes 2 or 3 MB, a season passes twice
+  that from about 300 spots with a picture, or 700 without. Only writing each spot out as it's
+  worked out would help, and that was left.
 
 ## Rules that must always hold
 1. For every ground cell, sunny and shaded minutes add up to the day's sampled daylight.
@@ -50,15 +54,18 @@ None.
   names up to three obstacles for each spot, or as many as fit, and cuts a name to 36 letters.
 - A shared name's `(line 7)` comes after those 36. Names that differ only in capitals aren't shared.
 - An obstacle that shows in the shadows' panel has its label wholly inside it, cut as in the list.
-  Labels aren't kept apart from each other.
+  A label that has to slide in stops short of the compass. Labels aren't kept apart from each other.
+  The label of an obstacle that doesn't show isn't cut, and the panel may clip it.
 - With a season, the shadows and the map are of the plan's date. The list has the season's shares,
-  and each spot's least and a chart of its share, with a gap for dark dates.
+  and each spot's least and a chart of its share, from 0% to 100%, with a gap for dark dates. The
+  chart's line runs straight between judged dates, which have dots if there are at most 60.
 - The map has at most 36 snapshots and 37 colours, and is drawn from at most 300 cells across. It
   blends between cells' middles, so the dark inside a building shows up to a cell outside it.
 - A viewer that can't animate shows midday's shadows, and the whole day's map.
 - Measurements are whole millimetres, up to 10 km. A grid has at most 4,000,000 cells, which take
   about 1 GB, and 10 seconds with 20 obstacles. More obstacles and more `--spots` take longer.
   The most cells that are chosen for a bench take about 250 MB, and 4 seconds with 44 obstacles.
-- A season may take as long as a run for each date would, but at most twice one run's memory.
+- A season may take as long as a run for each date would, but at most twice one run's memory (but see
+  the question above).
 - The exit code is 1 if no spot can be suggested (no picture is saved then), 2 for a mistake in the
   plan or the options, and 3 if output can't be written.

@@ -26,6 +26,8 @@ that each obstacle would give it alone, so where shadows overlap, those add up t
 |-|-|
 | `--out FILE` | Saves the animated SVG. With `/dev/stdout` it's printed, and the report goes to standard error. |
 | `--bench SIZE` with `--hours FROM-TO` | Ranks spots for something of that size, tried both ways round at every corner of the grid. |
+| `--season FROM..TO` | Ranks the spots over those dates, and not on the plan's. It needs `--bench`. |
+| `--every DAYS` | The days between a season's judged dates (7). |
 | `--spots N` | How many spots to suggest (5). |
 | `--apart METRES` | The least gap between suggested spots (2). |
 | `--cell METRES` | The side of a ground cell (0.25, or with `--bench`, 0.25, 0.1 or 0.05 to suit it). |
@@ -33,6 +35,37 @@ that each obstacle would give it alone, so where shadows overlap, those add up t
 With `--bench` and no `--cell`, the cell steps down from 0.25 m to 0.1 and then to 0.05, for as long
 as the bench's shorter side is under 10 cells long. No step is taken that would give the ground over
 1,000,000 cells. The picture uses the same cells.
+
+## A whole season
+A bench stays all summer, and shadows change. Add `--season 2027-05-01..2027-09-15` to the command
+above, and the ranking becomes:
+
+```
+Shadiest spots for 2.5 × 2.5 m, from 11:00 to 17:00 (7,560 minutes of daylight):
+Season: 1 May 2027 to 15 September 2027, on 21 dates.
+1. 99% shade at x 8.25 to 10.75, y 6 to 8.5
+   Least on 19 June 2027: 97.1%
+   By month: May 99.3%, June 97.4%, July 98.6%, August 99.9%, September 100%
+     School hall: 99%, within 11:00 to 17:00
+2. 94.6% shade at x 3.75 to 6.25, y 6 to 8.5
+   Least on 19 June 2027: 91.4%
+   By month: May 94.3%, June 91.6%, July 93%, August 96.7%, September 98.9%
+     School hall: 94.6%, within 11:00 to 17:00
+```
+
+The judged dates run from FROM in steps of `--every`, and always end with TO. A season has up to 366
+days, and may cross New Year. A share is of all the daylight in your hours on those dates. "Least" is
+the spot's worst judged date, so a date between two of them can be a little worse. An obstacle's
+times are the earliest and the latest on any of them. A *dark* date, with no daylight in your hours,
+is never the least, and a month that has only those is left out.
+
+The report's first three lines, the shadows and the map still show the plan's date. The picture's
+list has the season's shares, and each spot's least and a chart. A season takes up to as long as a
+run for each of its dates would.
+
+**The plan's `noon` holds on every date.** If the clocks change during your season, your hours are an
+hour out on one side of the change, so rank the two parts separately, each with its own `noon`. The
+sun's own noon also drifts, by up to half an hour through the year.
 
 ## Describing a playground
 Lengths are in metres. x runs right and y runs up, from the ground's bottom left corner. Obstacles
@@ -76,7 +109,8 @@ picture's list then end by saying that the shares are rough. Try a smaller `--ce
 The proofs start from the plan as it was read, the sun's position in each minute, and the cells that
 each obstacle's shadow is found to cover. They end at the numbers that the report and the picture
 are made from. A position's shade is the total of the shaded minutes of its *counted cells*, which
-are those whose middles it covers.
+are those whose middles it covers. With a season, that's on all the judged dates, and all that's said
+below of the hours, the day and the obstacles' shade is of their totals.
 
 Proved:
 - The ground's cells are just those whose middles are on it.
@@ -91,8 +125,14 @@ Proved:
   that leaves less than 2 m of headroom. Every suggestion is one of them.
 - No tested position has more shade in the hours that you asked for than the one ranked first, or
   as much and a shadier day. The other suggestions follow in order of their shade in those hours.
-- A spot is suggested whenever there's a tested position, the sun is up in those hours, and the
-  bench is more than half a cell wide and deep.
+- A spot is suggested whenever there's a tested position, the sun is up in those hours on some
+  judged date, and the bench is more than half a cell wide and deep.
+- A season's judged dates are just its first and those whole steps after it that fall short of its
+  last, and then its last.
+- A spot's shade on each judged date is just what a plan with that date would count for it, and the
+  season's is their sum.
+- Of the judged dates that have daylight in those hours, none gives a spot a lower share than its
+  "Least", before rounding, and every earlier one gives a higher. It's never above the season's share.
 - A spot's share is rounded down to a thousandth, and is at most 100%. It's 100% just if no counted
   cell has any sun in those hours.
 - Shares are marked as rough just if the bench is under 10 cells across, and the ranking's text then
@@ -108,12 +148,16 @@ Only tested:
 - Which cells a shadow covers, against a model that follows rays, and the shape of a treetop.
 - Reading the plan and the options, the sunniest ground, which spots come after the first, the gap
   between them, the order of the names, the lines that go with shared names, and the report's text.
-  The whole command's ranking is compared with that of a slow search that uses the rays.
+  The whole command's ranking is compared with that of a slow search that uses the rays, with and
+  without a season. That also covers the shares by month, which aren't proved.
 - How near a share is to the shade on the whole bench. Behind a long fence, one that isn't called
   rough is within 10 percentage points.
 - The picture. A small SVG viewer in the tests reads frames by the picture's own clock and legend,
-  and compares the shadows, the map, the obstacles and the listed spots with the rays. No test uses
+  and compares the shadows, the map, the obstacles, the listed spots and their charts with the rays.
+  It checks that labels are inside the panel by the widths of one wide font's letters. No test uses
   a browser, or looks at the shadows between frames.
+
+Only measured by hand: a season's time and memory.
 
 Checked as it runs: that indexes are in range and sums don't overflow. A run that broke one of
 those would stop with a panic, and it isn't proved that none does.
