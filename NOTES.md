@@ -1,16 +1,15 @@
 # Notes
 
 ## Open questions about the spec
-- Must "at most twice one run's memory" hold for hundreds of `--spots`? It holds for any grid and
-  any number of dates, but each suggested spot keeps its shade on every date, and its chart: up to
-  3 KB, or 10 KB with a picture. On a small plan, where one run takes 2 or 3 MB, a season passes twice
-  that from about 300 spots with a picture, or 700 without. Only writing each spot out as it's
-  worked out would help, and that was left.
+- Should a bare tree still keep a bench away? The ticket says to leave it out for that date, but its
+  trunk and any low branches are still there, and rule 3 says that a bench never overlaps an
+  obstacle. So it's left out of the shade alone, and blocks just the ground that it does in leaf.
 
 ## Rules that must always hold
 1. For every ground cell, sunny and shaded minutes add up to the day's sampled daylight.
 2. Where shadows overlap, a minute of shade counts once.
-3. A suggested bench never overlaps an obstacle, and never sticks out of the playground.
+3. A suggested bench never overlaps an obstacle, even a bare tree, and never sticks out of the
+   playground.
 4. No tested position has more shade than the one ranked first.
 5. Shadows point away from the sun, and are as long as its height makes them.
 6. Whatever is named as giving shade really does shade that spot in those hours.
@@ -24,6 +23,9 @@
     season's is their sum.
 14. No tested position has more shade over the season than the first.
 15. No judged date gives a spot a lower share than its "Least".
+16. A tree gives no shade on a date when it's bare, and on every other date just what it would give
+    without `leaves`.
+17. A plan without `leaves` gets the same report and picture as it did before trees could have them.
 
 ## Other rules
 - Times are sun time, with the sun highest at 12:00, unless the plan gives `noon`.
@@ -36,6 +38,14 @@
 - A day is the 24 hours around `noon`. `--hours` can't run past midnight.
 - A treetop is a ball, flattened if need be to leave 2 m under it, or half the tree's height if
   that's less. A bench may stand under one that leaves 2 m. Any lower blocks all the ground below it.
+- A tree's `leaves MM-DD..MM-DD` has both ends in leaf, in every year, and runs over New Year if the
+  second comes before the first. `02-29` falls between 28 February and 1 March in any year, so
+  `02-29..02-29` is bare all through a year that has no such day.
+- On any other date, the plan's or a season's, the tree casts no shadow, not even its trunk's. It's
+  named for a spot only for its shade while in leaf, but that's a share of all the judged dates.
+  A day that runs past midnight is in leaf or bare as a whole, by the date of its noon.
+- Any other form of `leaves`, a day that no year has, or `leaves` on a building or a wall is refused
+  by naming the line and `leaves`.
 - A name may have colons, but a line with measurements between two colons is refused. A line ends
   at LF, CR LF, CR or U+2028.
 - A trunk that isn't given is no thicker than the treetop's radius.
@@ -56,6 +66,8 @@
 - An obstacle that shows in the shadows' panel has its label wholly inside it, cut as in the list.
   A label that has to slide in stops short of the compass. Labels aren't kept apart from each other.
   The label of an obstacle that doesn't show isn't cut, and the panel may clip it.
+- A tree that's bare on the plan's date has its top as an unfilled outline, and keeps its trunk. Its
+  label ends with "(bare)", after any cut name or line. Its name in the list and the report doesn't.
 - With a season, the shadows and the map are of the plan's date. The list has the season's shares,
   and each spot's least and a chart of its share, from 0% to 100%, with a gap for dark dates. The
   chart's line runs straight between judged dates, which have dots if there are at most 60.
@@ -65,7 +77,7 @@
 - Measurements are whole millimetres, up to 10 km. A grid has at most 4,000,000 cells, which take
   about 1 GB, and 10 seconds with 20 obstacles. More obstacles and more `--spots` take longer.
   The most cells that are chosen for a bench take about 250 MB, and 4 seconds with 44 obstacles.
-- A season may take as long as a run for each date would, but at most twice one run's memory (but see
-  the question above).
+- A season may take as long as a run for each date would, but with up to 100 spots, at most twice
+  one run's memory. With more it may take more, since each keeps up to 3 KB, or 10 KB with a picture.
 - The exit code is 1 if no spot can be suggested (no picture is saved then), 2 for a mistake in the
   plan or the options, and 3 if output can't be written.
