@@ -2,6 +2,7 @@
 // to try it on. It shares no geometry with the program.
 import random
 import time
+import ./leaves { Leaves }
 import ./measure { Extent, Point, Rect }
 import ./plan { Obstacle, Plan, Tree, Wall }
 import ./sun
@@ -67,6 +68,18 @@ pub fn meets(ray: Ray, obstacle: Obstacle, margin: F64 = 0.0) -> Bool {
     :wall(wall) => meets_wall(ray, wall, F64(obstacle.height), margin)
     :tree(tree) => meets_tree(ray, tree, obstacle.height, margin)
   }
+}
+
+// Walks from the first day in leaf to the last, through a calendar that has a 29 February.
+pub fn is_in_leaf(leaves: Leaves, date: time.Date) -> Bool {
+  var month: Int = leaves.first.month, day: Int = leaves.first.day
+  while month != date.month or day != date.day {
+    if month == leaves.last.month and day == leaves.last.day { return false }
+    day = day % [31, 29, 31, 30, 31, 30, 31, 31, 30, 31, 30, 31][month - 1] + 1
+    if day == 1 { month = month % 12 + 1 }
+  }
+
+  true
 }
 
 // Something in or near the square from 0,0 to 8,8, which is a whole number of `unit`s in size.
