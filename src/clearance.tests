@@ -1,4 +1,6 @@
 import random
+import time
+import ./leaves
 import ./model
 
 fn square(left: measure.Coordinate, bottom: measure.Coordinate, side: Length) -> Rect {
@@ -74,4 +76,13 @@ test "a bench is refused just if some of it is left when it's cut down to a wall
   }
 
   expect refusals > 1000
+}
+
+test "a bare tree's trunk, and its top if that's low, are still in a bench's way" {
+  one_day = leaves.Leaves.read("02-29..02-29")
+  tree: plan.Shape = :tree(Tree { centre: origin, radius: 2000, trunk: 400, leaves: one_day })
+  expect standing(tree).is_bare(time.Date { year: 2027, month: 6, day: 21 })
+  expect is_clear(square(200, -250, 500), standing(tree))
+  expect not is_clear(square(199, -250, 500), standing(tree))
+  expect not is_clear(square(1999, -250, 500), standing(tree, height: 3999))
 }

@@ -2,7 +2,7 @@
 // to try it on. It shares no geometry with the program.
 import random
 import time
-import ./leaves { Leaves }
+import ./leaves { DayOfYear, Leaves }
 import ./measure { Extent, Point, Rect }
 import ./plan { Obstacle, Plan, Tree, Wall }
 import ./sun
@@ -82,6 +82,11 @@ pub fn is_in_leaf(leaves: Leaves, date: time.Date) -> Bool {
   true
 }
 
+pub fn is_bare(obstacle: Obstacle, date: time.Date) -> Bool {
+  :tree(tree) = obstacle.shape else return false
+  tree.leaves is some(yearly) and not is_in_leaf(yearly, date)
+}
+
 // Something in or near the square from 0,0 to 8,8, which is a whole number of `unit`s in size.
 pub fn random_obstacle(edit rng: random.Rng, unit: Int = 1) -> Obstacle {
   var numbers = List<Int>()
@@ -119,10 +124,37 @@ pub fn random_plan(edit rng: random.Rng) -> Plan {
   }
 }
 
-// How many of the samples have one of the plan's obstacles between the sun and this point.
+// Adds two trees, whose leaves each come and go on one of these dates or within a day of it.
+pub fn with_leafy_trees(playground: Plan, dates: [time.Date], edit rng: random.Rng) -> Plan {
+  var obstacles = playground.obstacles
+  for name in ["Ash", "Lime"] {
+    var ends = List<DayOfYear>()
+    for _ in 0..2 {
+      end = time.Date.from_day_number(dates[rng.below(dates.size)].day_number() + rng.below(3) - 1)
+      ends.push(DayOfYear { month: end.month, day: end.day })
+    }
+
+    tree = Tree {
+      centre: Point { x: rng.below(8000), y: rng.below(7000) },
+      radius: 500 + rng.below(2000),
+      trunk: 500,
+      leaves: Leaves { first: ends[0], last: ends[1] },
+    }
+
+    height = 3000 + rng.below(6000)
+    obstacles.push(Obstacle { name: plan.Name { written: name }, height, shape: :tree(tree) })
+  }
+
+  Plan { ..playground, obstacles }
+}
+
+// How many of the samples have one of the plan's obstacles between the sun and this point. A bare
+// tree doesn't count.
 pub fn shaded_minutes(playground: Plan, samples: [sun.Sample], x: Int, y: Int) -> Int {
   samples.count(sample => {
     ray = ray_to_sun(F64(x), F64(y), sample.sun, playground.north)
-    playground.obstacles.any(obstacle => meets(ray, obstacle))
+    playground.obstacles.any(
+      obstacle => meets(ray, obstacle) and not is_bare(obstacle, sample.date)
+    )
   })
 }

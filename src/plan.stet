@@ -1,6 +1,7 @@
 // A playground, and what stands in and around it.
 import time
 import ./clock
+import ./leaves { Leaves }
 import ./measure { Extent, Length, Point, Rect }
 import ./sun
 
@@ -39,8 +40,13 @@ pub data Wall { start: Point, end: Point, thickness: Length } where start != end
 
 pub fn Wall.offset(self) -> (Int, Int) { (@end.x - @start.x, @end.y - @start.y) }
 
-// `radius` is the treetop's, and `trunk` is a diameter.
-pub data Tree { centre: Point, radius: Length, trunk: Length }
+// `radius` is the treetop's, and `trunk` is a diameter. With no `leaves`, it's always in leaf.
+pub data Tree { centre: Point, radius: Length, trunk: Length, leaves: Leaves? = none }
+
+// A bare tree casts no shadow, but it still stands in a bench's way.
+pub fn Obstacle.is_bare(self, date: time.Date) -> Bool {
+  @shape is :tree(tree) and tree.leaves is some(yearly) and not yearly.are_out(date)
+}
 
 // The clear height that people need under a treetop.
 pub const headroom = 2000

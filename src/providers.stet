@@ -175,7 +175,7 @@ fn Tally.add_minute(edit self, playground: Plan, cells: Grid, sample: Sample) ->
   claim result == shaded_by_any(playground, cells, sample, @place)
 
   spec north = playground.north
-  light = Light.from(sample.sun, playground.north)
+  light = Light.from(sample, playground.north)
 
   // A shadow may cross the whole ground, so only the place's own rows are looked at.
   bottom = @place.bottom / cells.cell

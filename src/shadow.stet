@@ -1,4 +1,5 @@
 // The shadows that obstacles cast on flat ground, and the cells that they cover.
+import time
 import ./grid { Grid, Run, is_covered }
 import ./measure { Rect }
 import ./plan { Bearing, Obstacle, Tree, Wall }
@@ -6,12 +7,14 @@ import ./sun
 import ./vector { Vector }
 
 // How shadows fall on the plan: in the direction `away`, whose length is 1, and `stretch` times as
-// long as what casts them is high.
-pub data Light { away: Vector, stretch: F64 }
+// long as what casts them is high. The date says which trees are bare.
+pub data Light { date: time.Date, away: Vector, stretch: F64 }
 
-pub fn Light.from(direction: sun.Direction, north: Bearing) -> Light {
+pub fn Light.from(sample: sun.Sample, north: Bearing) -> Light {
+  direction = sample.sun
   bearing = direction.east.atan2(direction.north) + north.to_radians()
   Light {
+    date: sample.date,
     away: Vector { x: -bearing.sin(), y: -bearing.cos() },
     stretch: direction.east.hypot(direction.north) / direction.up,
   }
@@ -56,8 +59,9 @@ fn tree_shadows(tree: Tree, height: measure.Length, light: Light) -> List<Shadow
   ]
 }
 
-// An obstacle casts the same kinds of shadow, in the same order, in any light.
+// An obstacle casts the same kinds of shadow, in the same order, all day.
 pub fn cast(obstacle: Obstacle, light: Light) -> List<Shadow> {
+  if obstacle.is_bare(light.date) { return [] }
   reach = light.reach(F64(obstacle.height))
   match obstacle.shape {
     :building(rect) => [:sweep(Sweep { outline: rect_outline(rect), reach })]

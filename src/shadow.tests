@@ -15,7 +15,13 @@ fn sketch(obstacle: Obstacle, light: Light) -> List<Text> {
 test "with the sun 45 degrees up in the south, a shadow runs north as far as the hut is high" {
   base = Rect { left: 1000, bottom: 1000, width: 1000, depth: 1000 }
   hut = Obstacle { name: plan.Name { written: "Hut" }, height: 2000, shape: :building(base) }
-  south = sun.Direction { east: 0.0, north: -(0.5.sqrt()), up: 0.5.sqrt() }
+  direction = sun.Direction { east: 0.0, north: -(0.5.sqrt()), up: 0.5.sqrt() }
+  south = sun.Sample {
+    date: time.Date { year: 2027, month: 3, day: 20 },
+    minute: 720,
+    sun: direction,
+  }
+
   expect sketch(hut, Light.from(south, 0.0)) == [".....", ".#...", ".#...", ".#...", "....."]
 
   // Here north is to the right.
@@ -34,7 +40,7 @@ test "a cell is shaded just if a ray from it to the sun meets the obstacle" (
   if samples.is_empty() { return }
   cells = Grid { cell: 500, columns: 17, rows: 15 }
   for sample in [samples[0], samples[rng.below(samples.size)], samples[samples.size / 2]] {
-    runs = shaded_runs(obstacle, Light.from(sample.sun, north), cells, 0, 15)
+    runs = shaded_runs(obstacle, Light.from(sample, north), cells, 0, 15)
     for at in 0..17 * 15 {
       (x, y) = (F64(at % 17 * 500 + 250), F64(at / 17 * 500 + 250))
       ray = model.ray_to_sun(x, y, sample.sun, north)

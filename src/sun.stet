@@ -9,8 +9,9 @@ pub type Latitude = F64 where -90.0 <= it <= 90.0
 // A direction of length 1, from the ground toward the sun.
 pub data Direction { east: F64, north: F64, up: F64 }
 
-// One minute of daylight, with the sun where it is halfway through that minute.
-pub data Sample { minute: Minute, sun: Direction }
+// One minute of daylight, with the sun where it is halfway through that minute. `date` is that of
+// the day's noon, even if the day runs past midnight.
+pub data Sample { date: time.Date, minute: Minute, sun: Direction }
 
 // In degrees above the horizon.
 pub fn Direction.elevation(self) -> F64 { @up.atan2(@east.hypot(@north)).to_degrees() }
@@ -45,7 +46,7 @@ pub fn daylight(latitude: Latitude, date: time.Date, noon: Minute) -> List<Sampl
   for after_noon in -minutes_per_day / 2..minutes_per_day / 2 {
     sun = direction(latitude, sun_declination, F64(after_noon) + 0.5)
     if sun.up > 0.0 {
-      samples.push(Sample { minute: (noon + after_noon).floor_mod(minutes_per_day), sun })
+      samples.push(Sample { date, minute: (noon + after_noon).floor_mod(minutes_per_day), sun })
     }
   }
 

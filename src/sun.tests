@@ -45,6 +45,7 @@ test "daylight is one unbroken stretch around noon" (
 ) {
   samples = daylight(latitude, date, noon)
   for at, sample in samples {
+    expect sample.date == date
     expect sample.minute == (noon - samples.size / 2 + at).floor_mod(minutes_per_day)
     expect sample.sun.east.hypot(sample.sun.north).hypot(sample.sun.up).is_near(1.0, 1e-9)
   }

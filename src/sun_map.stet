@@ -27,7 +27,7 @@ pub spec fn shades(
   sample: Sample,
   cell: Int,
 ) -> Bool {
-  shadow.falls_on(obstacle, Light.from(sample.sun, north), cells, cell)
+  shadow.falls_on(obstacle, Light.from(sample, north), cells, cell)
 }
 
 pub spec fn is_shaded(playground: Plan, cells: Grid, sample: Sample, cell: Int) -> Bool {
@@ -88,7 +88,7 @@ pub fn SunMap.add(edit self, playground: Plan, cells: Grid, samples: [Sample]) {
       @shaded[cell] == (old @shaded)[cell] + shaded_minutes(playground, cells, samples[..at], cell)
     }
 
-    light = Light.from(sample.sun, playground.north)
+    light = Light.from(sample, playground.north)
     @add_minute(
       playground.obstacles.flat_map(
         obstacle => shadow.shaded_runs(obstacle, light, cells, 0, cells.rows)

@@ -10,7 +10,11 @@ test "overlapping shadows count once" {
 
 test "a day's minutes match those found by following rays" {
   var rng = random.new(each(0..30))
-  playground = model.random_plan(edit rng)
+  var playground = model.random_plan(edit rng)
+  if each(false, true) {
+    playground = model.with_leafy_trees(playground, [playground.date], edit rng)
+  }
+
   samples = sun.daylight(playground.latitude, playground.date, playground.noon)
   map = SunMap.of(playground, Grid { cell: 1500, columns: 6, rows: 5 }, samples)
   for at in 0..30 {

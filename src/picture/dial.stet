@@ -1,5 +1,6 @@
 // Draws the clock, and beside it the sun's path across the sky.
 import markup
+import time
 import /src/clock { Hours, Time, time_text }
 import /src/sun
 import ./timeline { Frame, Timeline, numbers_text }
@@ -113,7 +114,8 @@ pub fn draw(day: Timeline, hours: Hours?) -> Html {
 
 test "the clock runs from sunrise to sunset, even past midnight" {
   up = sun.Direction { east: 0.0, north: 0.0, up: 1.0 }
-  samples = List.filled_by(12, at => sun.Sample { minute: (1433 + at) % 1440, sun: up })
+  date = time.Date { year: 2027, month: 6, day: 21 }
+  samples = List.filled_by(12, at => sun.Sample { date, minute: (1433 + at) % 1440, sun: up })
   day = Timeline.of(samples) else panic("it's day")
   svg = digits(day).into_text()
   expect svg.contains("<text y='0'>23:53</text><text y='40'>23:58</text><text y='80'>00:03</text>")
@@ -123,7 +125,8 @@ test "the clock runs from sunrise to sunset, even past midnight" {
 
 test "hours that the day's ends split are underlined in two parts" {
   up = sun.Direction { east: 0.0, north: 0.0, up: 1.0 }
-  samples = List.filled_by(1440, at => sun.Sample { minute: (144 + at) % 1440, sun: up })
+  date = time.Date { year: 2027, month: 6, day: 21 }
+  samples = List.filled_by(1440, at => sun.Sample { date, minute: (144 + at) % 1440, sun: up })
   day = Timeline.of(samples) else panic("it's day")
   expect underline(day, Hours { start: 0, end: 288 }).text().contains("'M0 0H39M351 0H390'")
 }

@@ -58,7 +58,7 @@ fn draw_obstacle(obstacle: Obstacle, lights: [Light], panel: View, day: Timeline
 
 // The shadows are made see-through as a group, so that they're no darker where they overlap.
 pub fn draw(playground: Plan, panel: View, day: Timeline) -> Html {
-  lights = day.frames.map(frame => Light.from(frame.sample.sun, playground.north))
+  lights = day.frames.map(frame => Light.from(frame.sample, playground.north))
   shapes = playground.obstacles.flat_map(obstacle => draw_obstacle(obstacle, lights, panel, day))
 
   // The ground takes on a warm tint while the sun is low.

@@ -1,5 +1,6 @@
 // The frames that every moving part of the picture shares, and SVG animations over them.
 import markup
+import time
 import /src/clock
 import /src/sun { Sample }
 
@@ -78,7 +79,8 @@ pub fn Timeline.jump(self, offsets: [List<F64>]) -> Html {
 
 test "frames are five minutes apart, and end with the whole day" {
   up = sun.Direction { east: 0.0, north: 0.0, up: 1.0 }
-  timeline = Timeline.of(List.filled_by(12, at => Sample { minute: 700 + at, sun: up }))
+  date = time.Date { year: 2027, month: 6, day: 21 }
+  timeline = Timeline.of(List.filled_by(12, at => Sample { date, minute: 700 + at, sun: up }))
     else panic("it's day")
   expect timeline.frames[..5].map(frame => (frame.elapsed, frame.sample.minute))
     == [(0, 700), (5, 705), (10, 710), (12, 711), (12, 711)]
