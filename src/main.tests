@@ -224,13 +224,7 @@ fn random_season_search(seed: Int) -> Search {
   search
 }
 
-test "the ranking is the one that rays and a plain search give" with scenarios {
-  search = if each(false, true) {
-    random_season_search(each(0..24))
-  } else {
-    random_search(each(0..40))
-  }
-
+fn expect_ranking(search: Search) {
   with_yard(() => {
     write_file("plan", model_report.plan_text(search.playground))
     outcome = run_command("plan {arguments_for(search)}")
@@ -243,6 +237,24 @@ test "the ranking is the one that rays and a plain search give" with scenarios {
     expect lines[4].contains("({search.wanted().size.with_commas()} minute")
     expect lines[5..].join("\n") == search.ranking().join("\n")
   })
+}
+
+test "the ranking is the one that rays and a plain search give" with scenarios {
+  search = if each(false, true) {
+    random_season_search(each(0..24))
+  } else {
+    random_search(each(0..40))
+  }
+
+  expect_ranking(search)
+}
+
+test "so is the ranking with trees that are bare on some of the dates" with scenarios {
+  seed = each(0..16)
+  var search = if each(false, true) { random_season_search(seed) } else { random_search(seed) }
+  var rng = random.new(u64(2000 + seed))
+  search.playground = model.with_leafy_trees(search.playground, search.dates(), edit rng)
+  expect_ranking(search)
 }
 
 test "the picture marks and lists the same spots, with the same shares" with scenarios {
@@ -959,5 +971,173 @@ test "with a season, the shadows and the map still show the plan's date" with sc
     }) else panic("there are two")
 
     expect alone == over_winter and alone.contains("<path fill=")
+  })
+}
+
+const oak_yard = """
+  title Yard
+  latitude 51.5
+  date 2027-04-30
+  noon 13:00
+  ground 11x7
+  building Shed: at 0,0 size 3x2 height 2.4
+  tree Old oak: at 7,-0.5 radius 3.5 height 9 trunk 0.6 leaves 05-01..10-31
+  """
+
+test "a tree gives no shade on the day before its leaves come" with scenarios {
+  with_yard(() => {
+    write_file("plan", oak_yard)
+    expect run_command("plan --bench 2.5x2.5 --hours 11-17 --spots 1 --out day.svg")
+      == CommandResult {
+        stdout: """
+          Yard, 30 April 2027, 51.5° north
+          The sun is up from 05:42 to 20:18 (876 minutes), and reaches 53°.
+          The sunniest ground has 876 minutes of sun and 0 of shade.
+
+          Shadiest spots for 2.5 × 2.5 m, from 11:00 to 17:00 (360 minutes of daylight):
+          1. 54.5% shade at x 0.5 to 3, y 2 to 4.5
+               Shed: 54.5%, within 11:00 to 17:00
+
+          """,
+      }
+  })
+}
+
+test "a tree gives its shade on its first day in leaf" with scenarios {
+  with_yard(() => {
+    write_file("plan", oak_yard.replace("2027-04-30", "2027-05-01"))
+    expect run_command("plan --bench 2.5x2.5 --hours 11-17 --spots 1") == CommandResult {
+      stdout: """
+        Yard, 1 May 2027, 51.5° north
+        The sun is up from 05:41 to 20:19 (878 minutes), and reaches 54°.
+        The sunniest ground has 826 minutes of sun and 52 of shade.
+
+        Shadiest spots for 2.5 × 2.5 m, from 11:00 to 17:00 (360 minutes of daylight):
+        1. 77.2% shade at x 3 to 5.5, y 1 to 3.5
+             Old oak: 39.4%, within 11:00 to 14:12
+             Shed: 37.8%, within 13:10 to 17:00
+
+        """,
+    }
+  })
+}
+
+test "over a season, a tree is named only for its shade while in leaf" with scenarios {
+  with_yard(() => {
+    write_file("plan", oak_yard.replace("2027-04-30", "2027-06-21"))
+    expect run_command(
+      "plan --bench 2.5x2.5 --hours 11-17 --spots 1 --season 2027-04-20..2027-06-19 --every 20"
+    )
+      == CommandResult {
+        stdout: """
+          Yard, 21 June 2027, 51.5° north
+          The sun is up from 04:48 to 21:12 (984 minutes), and reaches 62°.
+          The sunniest ground has 984 minutes of sun and 0 of shade.
+
+          Shadiest spots for 2.5 × 2.5 m, from 11:00 to 17:00 (1,440 minutes of daylight):
+          Season: 20 April 2027 to 19 June 2027, on 4 dates.
+          1. 65.6% shade at x 3 to 5.5, y 0.75 to 3.25
+             Least on 20 April 2027: 38.5%
+             By month: April 38.5%, May 75.4%, June 72.9%
+               Shed: 35%, within 13:09 to 17:00
+               Old oak: 30.6%, within 11:00 to 14:23
+
+          """,
+      }
+  })
+}
+
+test "leaves may last over New Year" with scenarios {
+  with_yard(() => {
+    write_file(
+      "plan",
+      """
+        title Yard
+        latitude -34
+        date 2028-01-10
+        noon 12:00
+        ground 8x6
+        tree Plane: at 4,7 radius 4 height 10 trunk 0.5 leaves 10-01..04-30
+        tree Pine: at 10,7 radius 2.5 height 9 trunk 0.4
+        """,
+    )
+    expect run_command(
+      "plan --bench 2.5x2.5 --hours 10-14 --spots 1 --season 2028-04-29..2028-05-01 --every 1"
+    )
+      == CommandResult {
+        stdout: """
+          Yard, 10 January 2028, 34° south
+          The sun is up from 04:57 to 19:03 (846 minutes), and reaches 78°.
+          The sunniest ground has 846 minutes of sun and 0 of shade.
+
+          Shadiest spots for 2.5 × 2.5 m, from 10:00 to 14:00 (720 minutes of daylight):
+          Season: 29 April 2028 to 1 May 2028, on 3 dates.
+          1. 77.7% shade at x 5.5 to 8, y 0 to 2.5
+             Least on 1 May 2028: 36.5%
+             By month: April 98.4%, May 36.5%
+               Plane: 42.7%, within 10:50 to 14:00
+               Pine: 36.9%, within 10:00 to 12:09
+
+          """,
+      }
+  })
+}
+
+test "leaves that come on 29 February are out on 1 March in a common year" with scenarios {
+  with_yard(() => {
+    write_file(
+      "plan",
+      """
+        title Yard
+        latitude 40
+        date 2027-02-28
+        noon 12:00
+        ground 6x5
+        tree Almond: at 3,-3 radius 3 height 7 trunk 0.4 leaves 02-29..11-15
+        """,
+    )
+    expect run_command(
+      "plan --bench 2.5x2.5 --hours 11-13 --spots 1 --season 2027-02-28..2027-03-01"
+    )
+      == CommandResult {
+        stdout: """
+          Yard, 28 February 2027, 40° north
+          The sun is up from 06:27 to 17:33 (666 minutes), and reaches 42°.
+          The sunniest ground has 666 minutes of sun and 0 of shade.
+
+          Shadiest spots for 2.5 × 2.5 m, from 11:00 to 13:00 (240 minutes of daylight):
+          Season: 28 February 2027 to 1 March 2027, on 2 dates.
+          1. 50% shade at x 1.75 to 4.25, y 0 to 2.5
+             Least on 28 February 2027: 0%
+             By month: February 0%, March 100%
+               Almond: 50%, within 11:00 to 13:00
+
+          """,
+      }
+  })
+}
+
+test "leaves that are wrong, or on a wall, are refused with their line" with scenarios {
+  with_yard(() => {
+    oak = "tree Oak: at 7,-0.5 radius 3.5 height 9 leaves"
+    wanted = "leaves should be two days of the year as MM-DD..MM-DD, such as 05-01..10-31"
+    for (line, message) in [
+      ("{oak} 04-31..10-31", "{wanted}, not \"04-31..10-31\""),
+      ("{oak} 2027-05-01..2027-10-31", "{wanted}, not \"2027-05-01..2027-10-31\""),
+      ("wall Hedge: from 0,0 to 11,0 height 2 leaves 05-01..10-31", "a wall has no \"leaves\""),
+    ] {
+      write_file("plan", "latitude 51.5\ndate 2027-06-21\nground 11x7\n{line}\n")
+      expect run_command("plan") == refused("plan: line 4: {message}")
+    }
+  })
+}
+
+// With no shade anywhere, the tie would go to the bottom left corner.
+test "a bench isn't put on the trunk of a bare tree" with scenarios {
+  with_yard(() => {
+    tree = "tree Oak: at 0.5,0.5 radius 2 height 9 leaves 05-01..10-31"
+    winter = "latitude 51.5\ndate 2027-01-10\nground 2x1\n{tree}"
+    expect ranking_for(winter, "--cell 1 --bench 1x1 --hours 11-13 --apart 0").lines()[1..]
+      == ["1. 0% shade at x 1 to 2, y 0 to 1", rough_warning(1000)]
   })
 }

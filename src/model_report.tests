@@ -4,6 +4,7 @@ import time { Date }
 import zone
 import ./advice { Question }
 import ./clearance
+import ./leaves { DayOfYear }
 import ./measure { Extent, Rect }
 import ./model
 import ./plan { Obstacle, Plan }
@@ -11,6 +12,8 @@ import ./sun { Sample }
 
 pub fn metres(millimetres: Int) -> F64 { F64(millimetres) / 1000.0 }
 pub fn clock_time(minute: Int) -> Text { "{(minute / 60).zero_pad(2)}:{(minute % 60).zero_pad(2)}" }
+
+fn day_text(end: DayOfYear) -> Text { "{end.month.zero_pad(2)}-{end.day.zero_pad(2)}" }
 
 fn obstacle_line(obstacle: Obstacle) -> Text {
   start = "{obstacle.name.written}: height {metres(obstacle.height)}"
@@ -21,6 +24,7 @@ fn obstacle_line(obstacle: Obstacle) -> Text {
       + " to {metres(wall.end.x)},{metres(wall.end.y)} thickness {metres(wall.thickness)}"
     :tree(tree) => "tree {start} at {metres(tree.centre.x)},{metres(tree.centre.y)}"
       + " radius {metres(tree.radius)} trunk {metres(tree.trunk)}"
+      + (tree.leaves.map(days => " leaves {day_text(days.first)}..{day_text(days.last)}") else "")
   }
 }
 

@@ -1,6 +1,7 @@
 // Reads a plan from the text that README.md describes.
 import time
 import ./clock
+import ./leaves { Leaves }
 import ./measure { Extent, Length, Point, Rect }
 import ./plan { Bearing, Name, Obstacle, Plan, Shape, Tree, Wall }
 import ./sun
@@ -51,6 +52,8 @@ fn Fields.extent(edit self, name: Str) -> Extent {
   @required(name, "WIDTHxDEPTH in metres up to 10000, such as 30x20", measure.read_extent)
 }
 
+const leaf_days = "two days of the year as MM-DD..MM-DD, such as 05-01..10-31"
+
 type Kind = building | wall | tree
 
 fn read_shape(kind: Kind, edit fields: Fields) -> Shape {
@@ -71,7 +74,8 @@ fn read_shape(kind: Kind, edit fields: Fields) -> Shape {
       radius = fields.length("radius")
       trunk = fields.length_or("trunk", min(default_trunk, radius))
       if trunk > 2 * radius { fail mistake("the trunk is wider than the treetop") }
-      :tree(Tree { centre, radius, trunk })
+      in_leaf = fields.optional("leaves", leaf_days, text => Leaves.read(text))
+      :tree(Tree { centre, radius, trunk, leaves: in_leaf })
     }
   }
 }
@@ -98,8 +102,21 @@ fn join_position(name: Str, start: Str, next: Str?) -> Text {
   position
 }
 
+fn starts_with_digit(text: Str) -> Bool { text.trim().get(0) is some(byte) and byte.is_digit() }
+
+// Wrong leaves are refused before the words are paired up, since a day that's missing or stands
+// apart would put the blame on some later word.
+fn check_leaves(words: [Str]) {
+  at = words.find("leaves") else return
+  rest = words[at + 1..]
+  days = rest.find_where(word => not starts_with_digit(word)) else rest.size
+  text = rest.first_items(max(days, 1)).join(" ")
+  if Leaves.read(text) is none { fail wrong_value("leaves", leaf_days, text) }
+}
+
 // Reads measurements, such as "at 5, 3 height 9".
 fn read_fields(text: Str) -> Fields {
+  check_leaves(text.words().list())
   var fields = Fields {}, words = text.words()
   while words.next() is some(name) {
     value = words.next() else fail mistake("\"{name}\" has no value after it")
@@ -120,7 +137,15 @@ fn read_obstacle(kind: Kind, text: Str, line_number: Int) -> Obstacle {
     fail mistake("a {kind.name} needs a name, and then a colon")
   }
 
-  if name.cut(':').1 is some(after_colon) and has_measurements(after_colon) {
+  // A colon in a tree's leaves looks like the end of its name. But no name has measurements in it,
+  // and no measurement's name is a number.
+  between_colons = name.cut(':').1 else ""
+  if between_colons.words().list().last_items(2).has("leaves")
+      and (has_measurements(between_colons) or starts_with_digit(after_name else "")) {
+    fail mistake("leaves should be {leaf_days}, with no colon")
+  }
+
+  if has_measurements(between_colons) {
     fail mistake(
       "there's a colon after the measurements. Give each obstacle or comment its own line"
     )

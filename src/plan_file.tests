@@ -166,3 +166,66 @@ test "a space after a comma is kept in a name, and refused in a length" {
   expect oak.name.text() == "Oak at 5, 3"
   expect read("{heading}tree Oak: at 5, 3 radius 2, 5 height 6") fails Mistake { .. }
 }
+
+// An obstacle's line for each place that `more` could have among its measurements.
+fn lines_with(more: Str, start: Str, measurements: [Text]) -> List<Text> {
+  List.filled_by(measurements.size + 1, at => {
+    "{start}: {measurements[..at].join(" ")} {more} {measurements[at..].join(" ")}"
+  })
+}
+
+const oak_measurements: List<Text> = ["at 5, 3", "radius 2", "height 6", "trunk 0.5"]
+
+test "a tree's leaves may come anywhere among its measurements" {
+  in_leaf = Leaves {
+    first: leaves.DayOfYear { month: 10, day: 1 },
+    last: leaves.DayOfYear { month: 2, day: 29 },
+  }
+
+  oak = Tree { centre: Point { x: 5000, y: 3000 }, radius: 2000, trunk: 500, leaves: in_leaf }
+  for line in lines_with("leaves 10-01..02-29", "tree Oak", oak_measurements) {
+    expect read("{heading}{line}").obstacles[0].shape == :tree(oak)
+  }
+}
+
+test "leaves in any other form are refused by name, wherever they come" {
+  wrong = each(
+    "",
+    " 05-01",
+    " 04-31..10-31",
+    " 2027-05-01..2027-10-31",
+    " 05-01 10-31",
+    " 05-01.. 10-31",
+    " 05-01 ..10-31",
+    " 05-01 .. 10-31",
+    " 05-01 to 10-31",
+    " 1 May..31 October",
+    " from May",
+    " 05-01..06-30 08-01..10-31",
+    " 05-01:10-31",
+    " 05:01..10:31",
+    ": 05-01..10-31",
+  )
+
+  for line in lines_with("leaves{wrong}", "tree Oak", oak_measurements) {
+    expect complaint("{heading}{line}").starts_with("line 4: leaves should be {leaf_days}, ")
+  }
+}
+
+test "only a tree has leaves, and only once" {
+  (start, measurements, message) = each(
+    ("building Hut", ["at 1,1", "size 2x2", "height 2"], "a building has no \"leaves\""),
+    ("wall Hedge", ["from 0,0", "to 9,0", "height 2"], "a wall has no \"leaves\""),
+    ("tree Oak", ["at 1,1", "radius 2 height 6", "leaves 05-01..10-31"], "leaves is given twice"),
+  )
+
+  for line in lines_with("leaves 05-01..10-31", start, measurements.map(pair => "{pair}")) {
+    expect complaint("{heading}{line}") == "line 4: {message}"
+  }
+}
+
+test "a name may have the word leaves" {
+  name = each("leaves", "Red leaves", "Maple: red leaves", "Maple: leaves early", "Bed: leaves 2")
+  maple = read("{heading}tree {name}: at 5,5 radius 2 height 6").obstacles[0]
+  expect maple.name.text() == name and maple.shape is :tree(tree) and tree.leaves is none
+}
