@@ -1141,3 +1141,52 @@ test "a bench isn't put on the trunk of a bare tree" with scenarios {
       == ["1. 0% shade at x 1 to 2, y 0 to 1", rough_warning(1000)]
   })
 }
+
+// All of a picture but its trees, its labels and the line ends between its tags.
+fn shadows_and_map(svg: Str) -> Text {
+  svg.split('<')
+    .filter(tag => not ["treetop", "trunk", "name"].any(class => tag.contains("class='{class}'")))
+    .filter(tag => not tag.starts_with("/text>"))
+    .map(tag => tag.trim_end())
+    .join("<")
+}
+
+test "a bare tree is an outline with a trunk, and the shadows and the map are as if it weren't there"
+    with scenarios {
+  with_yard(() => {
+    svg = picture_of(oak_yard)
+    scene = viewer.parse(svg).scene(none)
+    expect scene.of_class("name").map(label => label.text) == ["Shed", "Old oak (bare)"]
+    expect scene.of_class("treetop").map(top => top.get("style")) == ["fill: none", "fill: none"]
+    in_leaf = viewer.parse(picture_of(oak_yard.cut_text(" leaves").0)).scene(none)
+    for at, top in in_leaf.of_class("treetop") {
+      expect ["cx", "cy", "r"].all(name => scene.of_class("treetop")[at].get(name) == top.get(name))
+    }
+
+    expect scene.of_class("trunk").map(trunk => trunk.get("style")) == ["", ""]
+    expect shadows_and_map(svg) == shadows_and_map(picture_of(oak_yard.cut_text("tree").0))
+  })
+}
+
+test "a tree that's in leaf on every date has the report and the picture of one without leaves"
+    with scenarios {
+  with_yard(() => {
+    question =
+      "--cell 1 --bench 2x1 --hours 11-17 {each("", "--season 2027-05-01..2027-10-31 --every 60")}"
+    summer = oak_yard.replace("2027-04-30", "2027-06-21")
+    write_file("leafy", summer)
+    write_file("plain", summer.cut_text(" leaves").0)
+    expect run_command("leafy -o leafy.svg {question}")
+      == run_command("plain -o plain.svg {question}")
+    expect read_file("leafy.svg") is some(svg) and read_file("plain.svg") == svg
+  })
+}
+
+test "with a season, a tree is drawn as on the plan's date, and listed for the season's"
+    with scenarios {
+  with_yard(() => {
+    question = "--bench 2.5x2.5 --hours 11-17 --spots 1 --season 2027-04-20..2027-06-19 --every 20"
+    texts = viewer.parse(picture_of(oak_yard, question)).scene(none).texts()
+    expect texts.has("Old oak (bare)") and texts.has("Shed 35%, Old oak 30.6%")
+  })
+}

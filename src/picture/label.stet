@@ -1,5 +1,6 @@
 // Writes the obstacles' names on the shadows' panel.
 import markup
+import time
 import unicode
 import /src/plan { Name, Obstacle }
 import /src/shadow
@@ -87,8 +88,8 @@ fn slid_inside(text: Str, at: Vector, panel: View) -> Vector {
 }
 
 // Even if its obstacle doesn't show, part of a label may. Then a shared name keeps its line.
-fn slid_to_show_line(name: Name, at: Vector) -> Vector {
-  half = view.text_width(name.text()) * font_size / 2.0
+fn slid_to_show_line(name: Name, text: Str, at: Vector) -> Vector {
+  half = view.text_width(text) * font_size / 2.0
   is_in_sight = -half < at.x < panel_width + half
   if name.line is none or not is_in_sight { return at }
   Vector { x: min(max(at.x, half), panel_width - half), y: at.y }
@@ -99,7 +100,7 @@ fn written(text: Str, at: Vector) -> Html {
 }
 
 // A name goes in the middle of a building or a wall, and just below a tree's trunk.
-pub fn draw(obstacle: Obstacle, panel: View) -> Html {
+pub fn draw(obstacle: Obstacle, date: time.Date, panel: View) -> Html {
   (middle, drop) = match obstacle.shape {
     :building(base) => {
       corners = shadow.rect_outline(base)
@@ -110,8 +111,12 @@ pub fn draw(obstacle: Obstacle, panel: View) -> Html {
   }
 
   (name, at, down) = (obstacle.name, panel.pixel(middle), Vector { x: 0.0, y: drop })
-  near = anchor(obstacle, at, panel)
-    else return written(name.text(), slid_to_show_line(name, at.plus(down)))
-  text = shortened(name).text()
+  ending = if obstacle.is_bare(date) { " (bare)" } else { "" }
+  near = anchor(obstacle, at, panel) else {
+    whole = "{name}{ending}"
+    return written(whole, slid_to_show_line(name, whole, at.plus(down)))
+  }
+
+  text = "{shortened(name)}{ending}"
   written(text, slid_inside(text, near.plus(down), panel))
 }

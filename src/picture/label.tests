@@ -81,3 +81,20 @@ test "whatever shows in the panel has its label wholly inside it" (seed: u32) {
     expect is_wholly_inside(label, reading.text_width(label.text, 11.0))
   }
 }
+
+// The yard's date is 1 July.
+test "a bare tree's label says so after its cut name and its line, and is still inside" {
+  x = each(-3, 20, 43)
+  tree = "tree {"W".repeat(90)}: at {x},{each(0, 14)} radius 3 height 9 leaves"
+  labels = yard_with("{tree} 07-02..06-30\n{tree} 07-01..07-01").of_class("name")
+  cut_name = "{"W".repeat(35)}…"
+  expect labels.map(label => label.text) == ["{cut_name} (line 4) (bare)", "{cut_name} (line 5)"]
+  expect is_wholly_inside(labels[0], 36.0 * 11.0 + 43.0 + 37.0)
+}
+
+test "so does that of a bare tree that doesn't show, where a shared name is in sight" {
+  tree = "tree Street tree: at 43,6 radius 0.5 height 9 leaves 10-01..04-30\n"
+  labels = yard_with(tree + tree).of_class("name")
+  expect labels.map(label => label.text) == [4, 5].map(line => "Street tree (line {line}) (bare)")
+  expect labels.all(label => is_wholly_inside(label, reading.text_width(label.text, 11.0)))
+}

@@ -41,7 +41,7 @@ fn shadows_panel(playground: Plan, panel: View, day: Timeline?) -> Html {
     "<rect class='shadows' width='100%' height='100%'/>"
   }
 
-  labels = playground.obstacles.map(obstacle => label.draw(obstacle, panel))
+  labels = playground.obstacles.map(obstacle => label.draw(obstacle, playground.date, panel))
   """
     {panel.ground_polygon("grass")}{shadows}{panel.obstacles(playground)}
     {labels}{panel.rulers()}{view.compass(playground.north)}

@@ -1,5 +1,6 @@
 // A panel that shows the plan from above, and the parts that both panels draw.
 import markup
+import time
 import unicode
 import /src/measure { Extent }
 import /src/plan { Obstacle, Plan }
@@ -47,6 +48,12 @@ fn View.circle(self, class: Literal, centre: Vector, radius: F64) -> Html {
   "<circle class='{class}' cx='{px(at.x)}' cy='{px(at.y)}' r='{px(radius * @scale)}'/>"
 }
 
+// A rule in the style sheet would change the picture of every plan, even one with no bare tree.
+fn View.bare_top(self, centre: Vector, radius: F64) -> Html {
+  at = @pixel(centre)
+  "<circle class='treetop' style='fill: none' cx='{px(at.x)}' cy='{px(at.y)}' r='{px(radius * @scale)}'/>"
+}
+
 pub fn px(number: F64) -> Text { numbers_text([number]) }
 
 // How wide text is, in font sizes. The viewer chooses the font, so this allows for a wide one.
@@ -64,20 +71,28 @@ pub fn View.ground_polygon(self, class: Literal) -> Html {
   @polygon(class, shadow.rect_outline(whole))
 }
 
-fn View.obstacle(self, obstacle: Obstacle) -> Html {
+fn View.obstacle(self, obstacle: Obstacle, date: time.Date) -> Html {
   match obstacle.shape {
     :building(base) => @polygon("building", shadow.rect_outline(base))
     :wall(wall) => @polygon("wall", shadow.wall_outline(wall))
     :tree(tree) => {
-      centre = Vector.of(tree.centre)
-      "{@circle("treetop", centre, F64(tree.radius))}{@circle("trunk", centre, F64(tree.trunk) / 2.0)}"
+      (centre, radius) = (Vector.of(tree.centre), F64(tree.radius))
+      top = if obstacle.is_bare(date) {
+        @bare_top(centre, radius)
+      } else {
+        @circle("treetop", centre, radius)
+      }
+
+      "{top}{@circle("trunk", centre, F64(tree.trunk) / 2.0)}"
     }
   }
 }
 
 // The taller ones are drawn over the shorter.
 pub fn View.obstacles(self, playground: Plan) -> List<Html> {
-  playground.obstacles.sorted_by(obstacle => obstacle.height).map(obstacle => @obstacle(obstacle))
+  playground.obstacles
+    .sorted_by(obstacle => obstacle.height)
+    .map(obstacle => @obstacle(obstacle, playground.date))
 }
 
 // Marks metres along the bottom and the left of the ground, at most ten times on each.
