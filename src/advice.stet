@@ -371,6 +371,35 @@ pub proof fn a_date_is_as_its_own_plan(
   claim shade_of(place, moved, cells, alone) == shade_of(place, playground, cells, in_season)
 }
 
+// Nothing is named for a spot unless it's in leaf on one of the judged dates.
+pub proof fn nothing_bare_is_named(
+  named: [Provider],
+  place: Rect,
+  hours: Hours,
+  playground: Plan,
+  cells: Grid,
+  dates: [Date],
+) {
+  spec asked = during(hours, daylight_on(playground, dates))
+
+  require providers.are_right(named, place, playground, cells, asked)
+
+  claim every provider in named {
+    any obstacle in playground.obstacles {
+      provider.name == obstacle.name and any date in dates { not obstacle.is_bare(date) }
+    }
+  }
+
+  prove every sample in asked { dates.has(sample.date) }
+  prove every obstacle in playground.obstacles {
+    every sample in asked {
+      if obstacle.is_bare(sample.date) {
+        providers.shaded_by(obstacle, playground.north, cells, sample, place) == 0
+      }
+    }
+  }
+}
+
 pub fn Advice.is_rough(self) -> Bool { cell_size.is_too_coarse(@cell, @question.size) }
 
 pub fn Advice.on_each_date(self, suggestion: Suggestion) -> List<Share> {

@@ -22,7 +22,16 @@ pub fn Leaves.read(text: Str) -> Leaves? {
   Leaves { first: try DayOfYear.read(from), last: try DayOfYear.read(try to) }
 }
 
+// How far on a day is from `start`, going round a calendar that has room for 31 in every month.
+spec fn steps_from(start: DayOfYear, month: Int, day: Int) -> Int {
+  (31 * (month - start.month) + day - start.day).floor_mod(12 * 31)
+}
+
 pub fn Leaves.are_out(self, date: Date) -> Bool {
+  // In any year, going on from the first day meets the date before it passes the last.
+  claim result
+    == (steps_from(@first, date.month, date.day) <= steps_from(@first, @last.month, @last.day))
+
   first = (@first.month, @first.day)
   last = (@last.month, @last.day)
   today = (date.month, date.day)

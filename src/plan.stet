@@ -45,6 +45,9 @@ pub data Tree { centre: Point, radius: Length, trunk: Length, leaves: Leaves? = 
 
 // A bare tree casts no shadow, but it still stands in a bench's way.
 pub fn Obstacle.is_bare(self, date: time.Date) -> Bool {
+  // Nothing loses its shadow unless the plan gave it leaves.
+  claim if result { @shape is :tree(tree) and tree.leaves is not none }
+
   @shape is :tree(tree) and tree.leaves is some(yearly) and not yearly.are_out(date)
 }
 

@@ -41,6 +41,8 @@ fn direction(latitude: Latitude, sun_declination: F64, minutes_after_noon: F64) 
 // Returns every minute in which the sun is up, from sunrise to sunset. `noon` is when the clock
 // has the sun at its highest. The day is the 24 hours around that, so it may run past midnight.
 pub fn daylight(latitude: Latitude, date: time.Date, noon: Minute) -> List<Sample> {
+  claim every sample in result { sample.date == date }
+
   sun_declination = declination(date)
   var samples = List<Sample>()
   for after_noon in -minutes_per_day / 2..minutes_per_day / 2 {

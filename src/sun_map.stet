@@ -1,6 +1,7 @@
 // Counts each cell's sunny and shaded minutes.
+import time { Date }
 import ./grid { Grid, Run, is_covered }
-import ./plan { Bearing, Obstacle, Plan }
+import ./plan { Bearing, Obstacle, Plan, Tree }
 import ./shadow { Light }
 import ./sun { Sample }
 
@@ -28,6 +29,26 @@ pub spec fn shades(
   cell: Int,
 ) -> Bool {
   shadow.falls_on(obstacle, Light.from(sample, north), cells, cell)
+}
+
+// A tree gives no shade on a date outside its leaves, and on any other, what it would without them.
+pub proof fn a_tree_shades_just_in_leaf(
+  obstacle: Obstacle,
+  tree: Tree,
+  playground: Plan,
+  cells: Grid,
+  date: Date,
+) {
+  require obstacle.shape == :tree(tree)
+
+  spec evergreen = Obstacle { ..obstacle, shape: :tree(Tree { ..tree, leaves: none }) }
+  spec is_in_leaf = if tree.leaves is some(yearly) { yearly.are_out(date) } else { true }
+  claim every sample in playground.daylight(date) {
+    every cell: Int {
+      shades(obstacle, playground.north, cells, sample, cell)
+        == (is_in_leaf and shades(evergreen, playground.north, cells, sample, cell))
+    }
+  }
 }
 
 pub spec fn is_shaded(playground: Plan, cells: Grid, sample: Sample, cell: Int) -> Bool {
