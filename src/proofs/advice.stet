@@ -78,12 +78,6 @@ proof fn dates_add_up(
     last = dates.size - 1
     dates_add_up(by_date[..last], place, hours, playground, cells, dates[..last])
     next_date_follows(hours, playground, dates, last)
-    minutes_give_shade(
-      place,
-      playground,
-      cells,
-      during(hours, daylight_on(playground, dates[..last])),
-    )
   }
 }
 
