@@ -8,6 +8,9 @@ grep -q '984 minutes' report
 grep -q '^     Old oak: ' report
 python3 -c 'import xml.etree.ElementTree as tree; tree.parse("day.svg")'
 
+# The example has no leaves, so its report and picture are as they were before trees could have any.
+test "$(cat report day.svg | cksum)" = '482931952 1670902'
+
 # Cells of 0.05 m would be too many for this ground, so the shares come with a warning.
 cat > wide.txt <<'PLAN'
 title Yard
