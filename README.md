@@ -55,9 +55,9 @@ Season: 1 May 2027 to 15 September 2027, on 21 dates.
 
 The judged dates run from FROM in steps of `--every`, and always end with TO. A season has up to 366
 days, and may cross New Year. A share is of all the daylight in your hours on those dates. "Least" is
-the spot's worst judged date, so a date between two of them can be a little worse. An obstacle's
-times are the earliest and the latest on any of them. A *dark* date, with no daylight in your hours,
-is never the least, and a month that has only those is left out.
+the spot's worst judged date, so a date between two of them can be a little worse, or much worse if a
+tree is bare only then. An obstacle's times are the earliest and the latest on any of them. A *dark*
+date, with no daylight in your hours, is never the least, and a month that has only those is left out.
 
 The report's first three lines, the shadows and the map still show the plan's date. The picture's
 list has the season's shares, and each spot's least and a chart. A season takes up to as long as a
@@ -91,9 +91,20 @@ building School hall: at 0,0 size 13x6 height 7.5
 wall Garden wall: from 19,1 to 35,5 height 2.4 thickness 0.3
 # The radius is the treetop's, the height is to its top, and the trunk is 0.4 across if left out.
 tree Old oak: at 19,14 radius 4.5 height 11 trunk 0.8
+# A tree is always in leaf, unless it says when.
+tree Birch: at 9,21 radius 2.2 height 8 leaves 05-01..10-31
 ```
 
-The ground is flat and treetops let no light through. Sunrise and sunset are a few minutes inside
+`leaves MM-DD..MM-DD` gives a tree's first and last days in leaf, in every year. If the second comes
+before the first, as in `10-01..04-30`, the leaves last over New Year. Equal ends mean one day, and
+`02-29` falls between 28 February and 1 March in any year. Buildings and walls can't have `leaves`.
+
+On any other date, the plan's or a season's, the tree is bare and casts no shadow, not even its
+trunk's. Real bare branches give a little shade, but not enough to protect a child. A bench still
+can't stand on its trunk or under a top that's too low. If it's bare on the plan's date, the picture
+shows its top as an outline, and its label ends with "(bare)".
+
+The ground is flat and leaves let no light through. Sunrise and sunset are a few minutes inside
 an almanac's (more near the poles), since the air's bending of light is left out.
 
 Shade is measured at the middles of cells, so a bench's edges can be in the sun even at 100%. What
@@ -120,9 +131,12 @@ Proved:
 - For every cell, sunny and shaded minutes add up to the minutes that were sampled.
 - A cell's shaded minutes are just those in which some obstacle's shadow covers it. Each counts
   once, however many shadows overlap.
+- A tree with `leaves` is in leaf on just the days from their first to their last, in any year. On
+  those dates it shades just the cells that it would without `leaves`, and on the rest it shades none.
+  Nothing else is ever bare, and a tree that's bare on all the judged dates is never named for a spot.
 - The tested positions are all those at a corner of the grid, either way round, where the bench is
   inside the ground and no point of it is inside a building, a wall or a trunk, or under a treetop
-  that leaves less than 2 m of headroom. Every suggestion is one of them.
+  that leaves less than 2 m of headroom, even if the tree is bare. Every suggestion is one of them.
 - No tested position has more shade in the hours that you asked for than the one ranked first, or
   as much and a shadier day. The other suggestions follow in order of their shade in those hours.
 - A spot is suggested whenever there's a tested position, the sun is up in those hours on some
@@ -149,13 +163,16 @@ Only tested:
 - Reading the plan and the options, the sunniest ground, which spots come after the first, the gap
   between them, the order of the names, the lines that go with shared names, and the report's text.
   The whole command's ranking is compared with that of a slow search that uses the rays, with and
-  without a season. That also covers the shares by month, which aren't proved.
+  without a season and bare trees. That also covers the shares by month, which aren't proved.
+- That a plan without `leaves` has the report and the picture that it had before there were any, by
+  a checksum of the example's.
 - How near a share is to the shade on the whole bench. Behind a long fence, one that isn't called
   rough is within 10 percentage points.
 - The picture. A small SVG viewer in the tests reads frames by the picture's own clock and legend,
   and compares the shadows, the map, the obstacles, the listed spots and their charts with the rays.
   It checks that labels are inside the panel by the widths of one wide font's letters. No test uses
-  a browser, or looks at the shadows between frames.
+  a browser, or looks at the shadows between frames. A bare tree's picture is compared with that of
+  the plan without it.
 
 Only measured by hand: a season's time and memory.
 
