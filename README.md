@@ -117,48 +117,55 @@ With under 10 cells across, whoever chose them, much more can be missed. The rep
 picture's list then end by saying that the shares are rough. Try a smaller `--cell` before you build.
 
 ## What's proved, and what's only tested
-The proofs start from the plan as it was read, the sun's position in each minute, and the cells that
-each obstacle's shadow is found to cover. They end at the numbers that the report and the picture
-are made from. A position's shade is the total of the shaded minutes of its *counted cells*, which
-are those whose middles it covers. With a season, that's on all the judged dates, and all that's said
-below of the hours, the day and the obstacles' shade is of their totals.
+The proofs take three things on trust: the plan and the options as they were read, the sun's position
+at each time on the clock, and which cells each shadow covers. They end at the numbers that go into
+the report and the picture. So a plan that's misread can still give a wrong answer.
 
-Proved:
-- The ground's cells are just those whose middles are on it.
-- A bench is ranked on the `--cell` that you give, or else on the one that the steps above lead to.
-  All that follows holds either way. With no `--cell`, a bench that's at least 0.5 m each way, on
-  ground of up to 50 × 50 m, always gets 10 cells across.
+A bench's *counted cells* are those whose middles it covers, and its *shade* is their shaded minutes
+added up. With a season, shade is added up over the judged dates. Nothing is proved of the dates
+between them.
+
+Proved of the ground:
+- Its cells are exactly those whose middles are on it.
 - For every cell, sunny and shaded minutes add up to the minutes that were sampled.
-- A cell's shaded minutes are just those in which some obstacle's shadow covers it. Each counts
-  once, however many shadows overlap.
-- A tree with `leaves` is in leaf on just the days from their first to their last, in any year. On
-  those dates it shades just the cells that it would without `leaves`, and on the rest it shades none.
-  Nothing else is ever bare, and a tree that's bare on all the judged dates is never named for a spot.
-- The tested positions are all those at a corner of the grid, either way round, where the bench is
-  inside the ground and no point of it is inside a building, a wall or a trunk, or under a treetop
-  that leaves less than 2 m of headroom, even if the tree is bare. Every suggestion is one of them.
-- No tested position has more shade in the hours that you asked for than the one ranked first, or
-  as much and a shadier day. The other suggestions follow in order of their shade in those hours.
-- A spot is suggested whenever there's a tested position, the sun is up in those hours on some
-  judged date, and the bench is more than half a cell wide and deep.
-- A season's judged dates are just its first and those whole steps after it that fall short of its
-  last, and then its last.
-- A spot's shade on each judged date is just what a plan with that date would count for it, and the
-  season's is their sum.
-- Of the judged dates that have daylight in those hours, none gives a spot a lower share than its
-  "Least", before rounding, and every earlier one gives a higher. It's never above the season's share.
-- A spot's share is rounded down to a thousandth, and is at most 100%. It's 100% just if no counted
-  cell has any sun in those hours.
-- Shares are marked as rough just if the bench is under 10 cells across, and the ranking's text then
-  ends with a warning. Its wording, its printing and the picture's copy of it are only tested.
-- The obstacles that are named for a spot are just those that shade one of its counted cells in
-  those hours. Each has the shade that it would give alone, which is never more than the spot's,
-  and the first and last minutes in which it gives any.
-- Nothing is saved until its file has been found not to be the plan. Another program could still
+- A cell is shaded in exactly the minutes when some shadow covers it. Overlapping shadows count once.
+- A tree with `leaves` is in leaf from their first day to their last, in any year, and bare on the
+  other days. In leaf, it shades the same cells as it would without `leaves`. Bare, it shades none.
+  Nothing else is ever bare.
+
+Proved of the ranking:
+- It uses the `--cell` that you give, or else the one that the steps above lead to. With no `--cell`,
+  a bench that's at least 0.5 m each way, on ground of up to 50 × 50 m, gets at least 10 across.
+- The bench is tested both ways round at every corner of the grid where it fits, and only those
+  positions are suggested. It fits if it's inside the ground, overlaps no building, wall or trunk,
+  and is under no treetop that leaves less than 2 m of headroom. Bare trees are in its way too.
+- No tested position has more shade in your hours than the one ranked first. A tie goes to the one
+  with more shade over the whole day. The other suggestions follow in order of shade in your hours.
+- You get a suggestion whenever the bench fits somewhere, it's more than half a cell wide and deep,
+  and the sun is up in your hours on some judged date.
+- A spot's share is rounded down to 0.1%, and is never over 100%. It's 100% exactly when no counted
+  cell has any sun in your hours.
+- If the bench has fewer than 10 counted cells along either side, the ranking's text ends with a
+  warning.
+- An obstacle is named for a spot exactly when it shades a counted cell in your hours, so a tree
+  that's bare on every judged date is never named. It's listed with the shade that it would give
+  alone, which is never more than the spot's, and the earliest and latest times when it gives any.
+
+Proved of a season:
+- The judged dates run from FROM in steps of `--every`, and end with TO.
+- A spot's shade on each of them is what a plan with that date would give it, and the season's
+  shade is their sum.
+- "Least" is the judged date with the spot's lowest share before rounding, leaving out dark dates.
+  A tie goes to the earliest. That share is never above the season's.
+
+Proved of saving:
+- The picture is saved only after a check that its file isn't the plan. Another program could still
   swap the files between the check and the save.
 
 Only tested:
-- The sun's position, against known values.
+- The sun's position and the length of the day, against known values.
+- The warning about rough shares: its wording, its printing, the picture's copy of it, and that a
+  bench of 10 cells or more across doesn't get it.
 - Which cells a shadow covers, against a model that follows rays, and the shape of a treetop.
 - Reading the plan and the options, the sunniest ground, which spots come after the first, the gap
   between them, the order of the names, the lines that go with shared names, and the report's text.
