@@ -64,3 +64,62 @@ Two more can put a bench where it can't stand, or lose an obstacle:
 5. **Measurements before the first colon are part of the name.** `tree Oak leaves 05-01..10-31: at
    10,5 radius 4.5 height 11` is always in leaf, and gives 100% in March. `tree Oak at 5,5 radius 3
    height 9 tree Elm: at 18,18 radius 1 height 5` is read as one tree. Should such names be refused?
+
+## 2027-01-08, of de2f658
+A second look at the same code, where the first didn't look. One small new bug, and more cases of the
+one above, which is still open. None found in the sun, the shade or the picture.
+
+Tried:
+- The sun against NOAA's formula, with real longitudes and a declination that moves through the day:
+  eight cities from Auckland to Tromsø, on 24 dates each. The day's length agreed within 2 minutes,
+  and the first spot's share within 0.4 points.
+- Chromium's pixels against rays, in 48 screenshots on and between frames, with the sun overhead, in
+  the south, and on a day of 58 minutes. Shadows differed on under 2% of the open ground just after
+  sunrise, and under 1% otherwise. Outside buildings, the map was within one step of colour.
+- 3,000 random plans of extreme values (1 mm to 10 km, the poles, days of a few minutes, `noon` at
+  midnight), and about 211,000 different characters in names and titles. There was no panic, and
+  every picture was well-formed.
+- `--out` to a FIFO, a dangling link, a folder and an appended log, and full or closed outputs. A save
+  that was cut short left the old picture in place.
+- A 10 × 8 m sandbox on 3,700,000 cells (10 to 16 s), 300 trees (9 s), 240 fence posts (3 s), and every
+  day of a year with 97 spots on the usual cells (42 s, and 13 MB like a single run).
+
+Unless it says otherwise, each case below has this plan, and one more line:
+
+    latitude 51.5
+    date 2027-06-21
+    ground 20x20
+
+It's run with `--bench 2.5x2.5 --hours 11-13 --spots 1`.
+
+### More of the bug above: `size` and `radius` between two colons are dropped too
+    building Hall: size 20x6: at 0,0 size 2x2 height 5
+
+- Right: exit 2, naming line 4, since "a line with measurements between two colons is refused".
+- Seen: exit 0 and "75.3% shade at x 0 to 2.5, y 2 to 4.5", which is inside a hall of 20 × 6 m.
+
+`tree Oak: radius 4: at 18,18 radius 1 height 5` is accepted too.
+
+### Bug (small): a report that can't be written is lost with exit 0, if the picture is printed
+    tmp/main examples/maple-street.txt --bench 1x1 --hours 11-17 --cell 1 \
+      --out /dev/stdout > day.svg 2> /dev/full
+
+- Right: exit 3. The report goes to standard error here, and NOTES.md gives "3 if output can't be
+  written". With `--out day.svg > /dev/full`, losing the report does give 3.
+- Seen: exit 0, with no report. A closed standard error (`2>&-`) also gives 0.
+
+### For the owner to decide
+These go on from the five above.
+
+6. **Shade is measured on the ground, and a child sits above it.** With `wall Fence: from 0,-0.1 to
+   20,-0.1 height 1.3` and `--bench 1.8x0.6`, the report says 100%. A seat 0.45 m up gets at best 75%,
+   and a head 0.9 m up 33.3% (found by lowering the fence by that much). On 2027-12-21, even `wall
+   Kerb: from 0,0 to 20,0 height 0.3` gives 100%, though it's lower than the seat. SPEC.md asks for
+   shadows on the ground, but nothing warns of this. Should a bench have a height, or a warning?
+7. **"There's no room" where there's room between the grid's corners.** On `ground 2.7x10`, with
+   `wall W: from 0,0 to 0,10 height 2`, it's exit 1 and "there's no room for a bench of that size".
+   `--cell 0.1` finds a spot. Should the message suggest a smaller `--cell`?
+8. **A comment can swallow the next line.** If it ends with U+2029, U+0085, a vertical tab or a form
+   feed, the obstacle after it is lost without a word, so a bench can be put inside it. With `# the
+   hall`, U+2029 and `building Hall: at 0,0 size 20x6 height 7`, the spot is at x 0 to 2.5, y 0 to 2.5.
+   NOTES.md ends a line at U+2028, but not at these. They're rare. Should they end it, or be refused?
