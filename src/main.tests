@@ -1190,3 +1190,49 @@ test "with a season, a tree is drawn as on the plan's date, and listed for the s
     expect texts.has("Old oak (bare)") and texts.has("Shed 35%, Old oak 30.6%")
   })
 }
+
+test "a measurement in a name is refused with its line" with scenarios {
+  with_yard(() => {
+    (date, line) = each(
+      ("2027-03-15", "tree Oak: leaves 05-01..10-31: at 10,5 radius 4.5 height 11"),
+      ("2027-03-15", "tree Oak leaves 05-01..10-31: at 10,5 radius 4.5 height 11"),
+      ("2027-06-21", "wall W: thickness 3: from 0,5 to 20,5 height 3"),
+      ("2027-06-21", "tree Oak at 5,5 radius 3 height 9 tree Elm: at 18,18 radius 1 height 5"),
+    )
+
+    write_file("plan", "latitude 51.5\ndate {date}\nground 20x20\n{line}\n")
+    outcome = run_command("plan --bench 2.5x2.5 --hours 11-13 --spots 1")
+    expect outcome.exit_code == 2 and outcome.stdout == ""
+    expect outcome.stderr.starts_with("shadows: plan: line 4: ")
+  })
+}
+
+test "a name may have a year, a position or the word size" with scenarios {
+  with_yard(() => {
+    write_file(
+      "plan",
+      """
+        title Yard
+        latitude 51.5
+        date 2027-06-21
+        noon 12:00
+        north 0
+        ground 6x4
+        wall Wall from 1990: from 0,-0.1 to 6,-0.1 height 2 thickness 0.2
+        tree Oak at 5,-1: at 5,-1 radius 1.5 height 6 trunk 0.4
+        building Plot 3: size of a shed: at 0,4 size 2x1 height 1
+        """,
+    )
+
+    expect run_command("plan --bench 2.5x2.5 --hours 11-13 --spots 1") == CommandResult {
+      stdout: """
+        {yard_summary}
+        Shadiest spots for 2.5 × 2.5 m, from 11:00 to 13:00 (120 minutes of daylight):
+        1. 87.1% shade at x 3.5 to 6, y 0 to 2.5
+             Oak at 5,-1: 78.4%, within 11:00 to 13:00
+             Wall from 1990: 39%, within 11:00 to 13:00
+
+        """,
+    }
+  })
+}
