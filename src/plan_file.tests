@@ -229,3 +229,73 @@ test "a name may have the word leaves" {
   maple = read("{heading}tree {name}: at 5,5 radius 2 height 6").obstacles[0]
   expect maple.name.text() == name and maple.shape is :tree(tree) and tree.leaves is none
 }
+
+fn pick(choices: [Str], edit rng: random.Rng) -> Text { choices[rng.below(choices.size)] }
+
+const gaps: [Str; 6] = [" ", " ", "\t ", ":", ": ", " : "]
+
+test "wherever a line's colons fall, each of its measurements is used or refused" (seed: u32) {
+  var rng = random.new(seed)
+  line = random_line(edit rng)
+  whole_line = if line.starts_with("tree") { "{line} leaves 05-01..10-31" } else { line }
+  meant = read("{heading}{whole_line}").obstacles[0]
+  [kind, name, ..] = whole_line.replace(":", "").words().list() else panic("it has a name")
+  var pairs = whole_line.words().list()[2..].chunks(2).map(pair => pair.join(" "))
+  rng.shuffle(edit pairs)
+  for in_name in 1..=pairs.size {
+    var text = "{heading}{kind} {name}"
+    for word in pairs[..in_name].join(" ").words() { text.add(pick(gaps, edit rng) + word) }
+    text.add(": {pairs[in_name..].join(" ")}")
+    playground = read(text) catch e {
+      expect e.message.starts_with("line 4: ")
+      continue
+    }
+
+    expect Obstacle { ..playground.obstacles[0], name: meant.name } == meant
+  }
+}
+
+// Up to three words that aren't measurements, in any order, each with a gap after it.
+fn plain_words(edit rng: random.Rng) -> Text {
+  var text = ""
+  for _ in 0..rng.below(4) {
+    text.add(pick(["Old", "Plot 3", "9:30", "size of", "to the", "Oversize 2", "Höhe"], edit rng))
+    text.add(pick(gaps, edit rng))
+  }
+
+  text
+}
+
+// What follows the name is a whole obstacle, so the line has no other reason to be refused.
+test "the only measurement that a name can have is a position before its first colon" (seed: u32) {
+  var rng = random.new(seed)
+  (start, some(rest)) = random_line(edit rng).cut(':') else panic("it has a name")
+  for word in ["at", "from", "to", "size", "radius", "height", "thickness", "trunk", "leaves"] {
+    before = plain_words(edit rng)
+    number = pick(["3", "05-01..10-31", "2x1", "5, 3", ".5", "1e1", "2m"], edit rng)
+    value = if rng.below(4) == 0 {
+      pick(["wide", "-", ".", "+.", "+-", "e"], edit rng)
+    } else {
+      pick(["", "+", "-"], edit rng) + number
+    }
+
+    name = "{before}{word}{pick(gaps, edit rng)}{value} {plain_words(edit rng)}end"
+    text = "{heading}{start.cut(' ').0} {name}:{rest}"
+    may_be_position = word is "at" | "from" | "to" and not before.has(':')
+    if value.ends_with(number) and not may_be_position {
+      expect complaint(text).starts_with("line 4: ")
+    } else {
+      expect read(text).obstacles[0].name.written == name
+    }
+  }
+}
+
+test "after a name's colon, at, from and height can't come before any word with a digit" {
+  name = "Oak: {each("at", "from", "height")} {each("B2", "(5,5)", "x:5")}"
+  expect complaint("{heading}tree {name}: at 5,5 radius 2 height 6").starts_with("line 4: ")
+}
+
+test "a word that only has a number further on doesn't make a measurement" {
+  name = "Oak: {each("size", "trunk", "to")} {each("B2", "..5", "+-2", "(3)")}"
+  expect read("{heading}tree {name}: at 5,5 radius 2 height 6").obstacles[0].name.written == name
+}
