@@ -25,7 +25,10 @@
 15. No judged date gives a spot a lower share than its "Least".
 16. A tree gives no shade on a date when it's bare, and on every other date just what it would give
     without `leaves`.
-17. A plan without `leaves` gets the same report and picture as it did before trees could have them.
+17. A plan without `leaves` gets the same report and picture as it did before trees could have them,
+    except as the rules below require. Maple Street's stay the same.
+18. A measurement that I write as README.md shows, on an obstacle's line, is used or refused. Only a
+    position before the first colon can be part of a name.
 
 ## Other rules
 - Times are sun time, with the sun highest at 12:00, unless the plan gives `noon`.
@@ -46,8 +49,9 @@
   A day that runs past midnight is in leaf or bare as a whole, by the date of its noon.
 - Any other form of `leaves`, a day that no year has, or `leaves` on a building or a wall is refused
   by naming the line and `leaves`.
-- A name may have colons, but a line with measurements between two colons is refused. A line ends
-  at LF, CR LF, CR or U+2028.
+- In a name, `at`, `from` or `to` counts as after a colon only if that word itself is, so
+  `Meet at: 5` is a name. Only ASCII spaces, tabs and colons part a name's words.
+- A line ends at LF, CR LF, CR or U+2028.
 - A trunk that isn't given is no thicker than the treetop's radius.
 - A bench may touch an obstacle. It has to be more than half a cell wide and deep.
 - A tie goes to the spot with more shade over the whole day (totalled over a season's dates, even

@@ -95,6 +95,14 @@ tree Old oak: at 19,14 radius 4.5 height 11 trunk 0.8
 tree Birch: at 9,21 radius 2.2 height 8 leaves 05-01..10-31
 ```
 
+An obstacle's name is all that stands between its kind and the line's last colon, and it can't have
+a measurement in it. Taking its colons as spaces, a name is refused if it has `size`, `radius`,
+`height`, `thickness`, `trunk` or `leaves` just before a word that starts with a number, such as 3,
+.5 or +2. After a colon in the name, that goes for `at`, `from` and `to` too. So `Oak at 5,5`,
+`Wall from 1990` and `Plot 3: size of a shed` are names, but `Oak radius 3` and `Oak: at 5,5` aren't.
+Nor is one like `Oak: at B2`, with `at`, `from` or `height` after a colon, and then a space and any
+word that has a digit.
+
 `leaves MM-DD..MM-DD` gives a tree's first and last days in leaf, in every year. If the second comes
 before the first, as in `10-01..04-30`, the leaves last over New Year. Equal ends mean one day, and
 `02-29` falls between 28 February and 1 March in any year. Buildings and walls can't have `leaves`.

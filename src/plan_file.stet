@@ -130,6 +130,27 @@ fn read_fields(text: Str) -> Fields {
   fields
 }
 
+// Such as 3, .5 or +2.
+fn starts_with_number(word: Str) -> Bool {
+  unsigned = word.strip_prefix("+") else word.trim_prefix("-")
+  starts_with_digit(unsigned.trim_prefix("."))
+}
+
+// A measurement in a name would go unused. But a position before its first colon only describes the
+// obstacle, as in "Oak at 5,5".
+fn check_name(name: Str) {
+  spaced = name.replace(":", " ")
+  words = spaced.words().list()
+  before_colon = name.cut(':').0.words().count()
+  for at, word in words {
+    is_measurement = word is "size" | "radius" | "height" | "thickness" | "trunk" | "leaves"
+      or (word is "at" | "from" | "to" and at >= before_colon)
+    if is_measurement and words.get(at + 1) is some(value) and starts_with_number(value) {
+      fail mistake("the name has \"{word} {value}\" in it. Measurements go after the last colon")
+    }
+  }
+}
+
 // Reads what follows the kind, such as "Old oak: at 5,5 radius 3 height 9". A name may have colons.
 fn read_obstacle(kind: Kind, text: Str, line_number: Int) -> Obstacle {
   (name, after_name) = text.cut_last(':')
@@ -151,6 +172,7 @@ fn read_obstacle(kind: Kind, text: Str, line_number: Int) -> Obstacle {
     )
   }
 
+  check_name(name)
   var fields = read_fields(after_name else "")
   shape = read_shape(kind, edit fields)
   height = fields.length("height")

@@ -73,6 +73,10 @@ test "a mistake in a line is reported with its number" {
     ("tree Oak: at 1,1 radius 0 height 5", "radius should be {a_length}, not \"0\""),
     ("tree Oak: at 1,1 radius 2 height 5 trunc 1", "a tree has no \"trunc\""),
     ("tree Oak: at 1,1 radius 2 height 5 trunk 5", "the trunk is wider than the treetop"),
+    (
+      "tree Bed: leaves 2: at 5,5 radius 2 height 6",
+      "the name has \"leaves 2\" in it. Measurements go after the last colon",
+    ),
     ("wall Fence: from 1,1 to 1,1 height 2", "the wall ends where it starts"),
   )
 
@@ -225,7 +229,7 @@ test "only a tree has leaves, and only once" {
 }
 
 test "a name may have the word leaves" {
-  name = each("leaves", "Red leaves", "Maple: red leaves", "Maple: leaves early", "Bed: leaves 2")
+  name = each("leaves", "Red leaves", "Maple: red leaves", "Maple: leaves early")
   maple = read("{heading}tree {name}: at 5,5 radius 2 height 6").obstacles[0]
   expect maple.name.text() == name and maple.shape is :tree(tree) and tree.leaves is none
 }
@@ -242,7 +246,7 @@ test "wherever a line's colons fall, each of its measurements is used or refused
   [kind, name, ..] = whole_line.replace(":", "").words().list() else panic("it has a name")
   var pairs = whole_line.words().list()[2..].chunks(2).map(pair => pair.join(" "))
   rng.shuffle(edit pairs)
-  for in_name in 1..=pairs.size {
+  for in_name in 0..=pairs.size {
     var text = "{heading}{kind} {name}"
     for word in pairs[..in_name].join(" ").words() { text.add(pick(gaps, edit rng) + word) }
     text.add(": {pairs[in_name..].join(" ")}")
