@@ -1236,3 +1236,23 @@ test "a name may have a year, a position or the word size" with scenarios {
     }
   })
 }
+
+test "an obstacle isn't lost behind a comment's paragraph separator, or the like" with scenarios {
+  with_yard(() => {
+    lines = "# noon is at 12:00\u{b}# the hall\u{2029}building Hall: at 0,0 size 4x2 height 7"
+      + "\u{85}building Hall: at 4,0 size 4x2.5 height 4"
+      + "\u{c}tree Oak: at 9,3 radius 2 height 6 trunk 0.4\n"
+    write_file("plan", "title Yard\nlatitude 51.5\ndate 2027-06-21\nground 8x6\n{lines}")
+    expect run_command("plan --bench 2.5x2.5 --hours 9-13 --spots 2") == CommandResult {
+      stdout: """
+        {yard_summary}
+        Shadiest spots for 2.5 × 2.5 m, from 09:00 to 13:00 (240 minutes of daylight):
+        1. 96.5% shade at x 1.5 to 4, y 2 to 4.5
+             Hall (line 7): 68.4%, within 09:00 to 13:00
+             Hall (line 8): 43.5%, within 09:00 to 11:53
+             Oak: 1.1%, within 09:00 to 09:33
+
+        """,
+    }
+  })
+}
