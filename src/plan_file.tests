@@ -1,4 +1,5 @@
 import random
+import extra/ucd/breaks
 import ./model
 import ./model_report
 
@@ -117,13 +118,38 @@ test "whatever follows an obstacle on its line, it's read as written or refused"
   }
 }
 
+// Unicode has no line ends beyond its first 12,288 characters.
+fn characters() -> List<Text> { List.filled_by(0x3000, code => "{Char(u32(code))}") }
+
+// By Unicode's own tables, and not by the reader's. The end of the text is always one break.
+fn ends_line(character: Str) -> Bool {
+  breaks.line_segments("a{character}b").filter(part => part.break_kind is :mandatory).size == 2
+}
+
+const line_ends: List<Text> = characters().filter(ends_line) + ["\r\n"]
+
+test "a comment ends just where Unicode ends a line" {
+  for character in characters() {
+    playground = read("{heading}# the oak{character}tree Oak: at 5,5 radius 2 height 6")
+    expect playground.obstacles.size == Int(line_ends.has(character))
+  }
+}
+
 test "however the lines end, a comment or a title doesn't swallow the next" (seed: u32) {
   var rng = random.new(seed), text = ""
-  for line in whole.lines() {
-    text.add("{line}{["\n", "\r\n", "\r", "\u{2028}"][rng.below(4)]}")
-  }
+  for line in whole.lines() { text.add("{line}{line_ends[rng.below(line_ends.size)]}") }
 
   expect read(text) == read(whole)
+}
+
+// The last line is a mistake, so there's always a line's number to compare.
+test "wherever a line end stands, it's read and counted as a line feed is" (seed: u32) {
+  var rng = random.new(seed)
+  at = rng.below(whole.size)
+  (before, after) = ("{whole[..at]} ", " {whole[at..]}\nshed")
+  for end in line_ends {
+    expect complaint("{before}{end}{after}") == complaint("{before}\n{after}")
+  }
 }
 
 test "a name may have colons, numbers and the words of measurements" {
