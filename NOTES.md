@@ -26,7 +26,7 @@
 16. A tree gives no shade on a date when it's bare, and on every other date just what it would give
     without `leaves`.
 17. A plan without `leaves` gets the same report and picture as it did before trees could have them,
-    except as the rules below require. Maple Street's stay the same.
+    except as the rules on line ends, and those below, require. Maple Street's stay the same.
 18. A measurement that I write as README.md shows, on an obstacle's line, is used or refused. Only a
     position before the first colon can be part of a name.
 
@@ -51,7 +51,8 @@
   by naming the line and `leaves`.
 - In a name, `at`, `from` or `to` counts as after a colon only if that word itself is, so
   `Meet at: 5` is a name. Only ASCII spaces, tabs and colons part a name's words.
-- A line ends at LF, CR LF, CR or U+2028.
+- A line ends at LF, CR LF, CR, a vertical tab, a form feed, U+0085, U+2028 or U+2029, wherever it
+  stands, and each counts once in line numbers.
 - A trunk that isn't given is no thicker than the treetop's radius.
 - A bench may touch an obstacle. It has to be more than half a cell wide and deep.
 - A tie goes to the spot with more shade over the whole day (totalled over a season's dates, even

@@ -197,9 +197,14 @@ fn read_latitude(text: Str) -> sun.Latitude? { sun.Latitude.of(try text.to_float
 fn read_bearing(text: Str) -> Bearing? { Bearing.of(try text.to_float()) }
 fn read_minute(text: Str) -> clock.Minute? { clock.Minute.of(try clock.read_time(text)) }
 
-// An editor also shows a lone CR, or Unicode's line separator, as the end of a line.
+// An editor may show any of Unicode's line ends as one. CR LF comes before CR, so it counts once.
 fn with_plain_line_ends(text: Str) -> Text {
-  text.replace("\r\n", "\n").replace("\r", "\n").replace("\u{2028}", "\n")
+  var plain: Text = text
+  for end in ["\r\n", "\r", "\u{b}", "\u{c}", "\u{85}", "\u{2028}", "\u{2029}"] {
+    plain = plain.replace(end, "\n")
+  }
+
+  plain
 }
 
 // Only a name that's shared needs its line.
