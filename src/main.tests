@@ -7,7 +7,7 @@ import ./bench { Shortlist }
 import ./clock { Hours }
 import ./measure { Extent }
 import ./model
-import ./model_report { Search, clock_time, metres, rough_warning }
+import ./model_report { Search, clock_time, low_warning, metres, rough_warning }
 import ./picture/reading
 import ./picture/viewer
 import ./plan { Plan }
@@ -1254,5 +1254,65 @@ test "an obstacle isn't lost behind a comment's paragraph separator, or the like
 
         """,
     }
+  })
+}
+
+test "shade from a low fence comes with a warning, in the report and in the picture"
+    with scenarios {
+  with_yard(() => {
+    write_file("plan", fenced.replace("latitude 40", "latitude 51.5").replace("1.8", "1.3"))
+    expect run_command("plan --bench 1.8x0.6 --hours 11-13 --spots 1 --out day.svg")
+      == CommandResult {
+        stdout: """
+          {yard_summary}
+          Shadiest spots for 1.8 × 0.6 m, from 11:00 to 13:00 (120 minutes of daylight):
+          1. 100% shade at x 1.1 to 2.9, y 0 to 0.6
+               Fence: 100%, within 11:00 to 13:00
+          {low_warning}
+
+          """,
+      }
+
+    svg = read_file("day.svg") else panic("it was saved")
+    expect viewer.parse(svg).scene(none).texts().has(low_warning)
+  })
+}
+
+test "a low hedge at a season's second spot is warned of, before the rough shares" with scenarios {
+  with_yard(() => {
+    write_file(
+      "plan",
+      """
+        title Yard
+        latitude 51.5
+        date 2027-06-21
+        noon 12:00
+        north 0
+        ground 10x3
+        building Hall: at 0,-3 size 3x3 height 6
+        wall Hedge: from 6,-0.1 to 10,-0.1 height 0.9 thickness 0.2
+        """,
+    )
+
+    question = "--bench 2x1 --hours 11-13 --spots 2 --cell 0.5"
+    expect run_command("plan {question} --season 2027-05-01..2027-06-30 --every 30")
+      == CommandResult {
+        stdout: """
+          {yard_summary}
+          Shadiest spots for 2 × 1 m, from 11:00 to 13:00 (360 minutes of daylight):
+          Season: 1 May 2027 to 30 June 2027, on 3 dates.
+          1. 100% shade at x 0.5 to 2.5, y 0 to 1
+             Least on 1 May 2027: 100%
+             By month: May 100%, June 100%
+               Hall: 100%, within 11:00 to 13:00
+          2. 50% shade at x 6 to 8, y 0 to 1
+             Least on 1 May 2027: 50%
+             By month: May 50%, June 50%
+               Hedge: 50%, within 11:00 to 13:00
+          {low_warning}
+          {rough_warning(500)}
+
+          """,
+      }
   })
 }

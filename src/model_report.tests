@@ -190,6 +190,9 @@ pub fn place_text(place: Rect) -> Text {
   "x {metres(place.left)} to {metres(right)}, y {metres(place.bottom)} to {metres(top)}"
 }
 
+pub const low_warning = "Shade is measured on the ground."
+  + " Behind anything under 2 m high, a seated child may get much less."
+
 pub fn rough_warning(cell: Int) -> Text {
   "These shares are rough: the bench is under 10 cells of {metres(cell)} m across."
     + " A smaller --cell gives finer ones."
