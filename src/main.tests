@@ -1316,3 +1316,56 @@ test "a low hedge at a season's second spot is warned of, before the rough share
       }
   })
 }
+
+// The picture's list ends with just these warnings, each whole, on the page and on a row of its
+// own.
+fn expect_warnings(svg: Str, warnings: [Text]) {
+  picture = viewer.parse(svg)
+  [_, _, width, height] = picture.children[0].attributes["viewBox"].words()
+      .filter_map(word => word.to_float())
+    else panic("there are four numbers")
+  texts = picture.scene(none).shapes.filter(shape => shape.tag == "text" and shape.clips.is_empty())
+  rows = texts.sorted_by(shape => shape.point().y)
+  (above, last) = (rows[..rows.size - warnings.size], rows[rows.size - warnings.size..])
+  expect last.map(row => row.text) == warnings
+  expect not above.any(row => row.text == low_warning or row.text.contains("rough"))
+  for at in above.size..rows.size {
+    start = rows[at].point()
+    expect rows[at - 1].point().y + 20.0 <= start.y and start.y + 14.0 <= height
+    expect start.x + reading.text_width(rows[at].text, 14.0, is_bold: true) <= width
+  }
+}
+
+test "there's one warning just if the report names something under 2 m high, of any kind"
+    with scenarios {
+  seed = each(0..16)
+  var search = if each(false, true) { random_season_search(seed) } else { random_search(seed) }
+  var rng = random.new(u64(3000 + seed))
+  search.cell = [50, 800][rng.below(2)]
+  for edit obstacle in search.playground.obstacles {
+    obstacle.height = [1999, 1 + rng.below(1999), 2000, 2000 + rng.below(8000)][rng.below(4)]
+    obstacle.name.written = if obstacle.height < 2000 { "Low" } else { "High" }
+  }
+
+  if search.wanted().is_empty() { return }
+  with_yard(() => {
+    text = model_report.plan_text(search.playground)
+    lines = ranking_for(text, "-o day.svg {arguments_for(search)}").lines()
+    var warnings = List<Text>()
+    if lines.any(line => line.starts_with("     Low")) { warnings.push(low_warning) }
+    if search.cell == 800 { warnings.push(rough_warning(800)) }
+    expect lines.last_items(warnings.size).join("\n") == warnings.join("\n")
+    expect not lines[..lines.size - warnings.size].has(low_warning)
+    expect_warnings(read_file("day.svg") else panic("it was saved"), warnings)
+  })
+}
+
+test "the picture warns of something low that its list has no room to name" with scenarios {
+  with_yard(() => {
+    sheds = ["A", "B"].map(name => "\nbuilding {name}: at 0,-5 size 2x11 height 2")
+    kerb = "\nbuilding Kerb: at 0,-5 size 2x11 height 1"
+    svg = picture_of(equator + sheds.join("") + kerb, "--cell 1 --bench 1x1 --hours 12-14")
+    expect svg.contains(">Shed 53.3%, A 53.3%, B 53.3%, and 1 more<")
+    expect_warnings(svg, [low_warning, rough_warning(1000)])
+  })
+}

@@ -208,7 +208,7 @@ pub fn Search.season_line(self) -> Text {
 
 // The lines below the ranking's heading.
 pub fn Search.ranking(self) -> List<Text> {
-  var lines = List<Text>()
+  var lines = List<Text>(), names_low = false
   if @question.season is not none { lines.push(@season_line()) }
   for at, place in @best_places() {
     lines.push("{at + 1}. {@share(place, @playground.obstacles)} shade at {place_text(place)}")
@@ -222,9 +222,11 @@ pub fn Search.ranking(self) -> List<Text> {
       span = "{clock_time(minutes[0])} to {clock_time(minutes[minutes.size - 1] + 1)}"
       name = name_of(obstacle, @playground)
       lines.push("     {name}: {@share(place, [obstacle])}, within {span}")
+      if metres(obstacle.height) < 2.0 { names_low = true }
     }
   }
 
+  if names_low { lines.push(low_warning) }
   if min(@question.size.width, @question.size.depth) < 10 * @cell {
     lines.push(rough_warning(@cell))
   }

@@ -2,7 +2,7 @@
 import ./clock { Minute }
 import ./coverage { counted_cells }
 import ./grid { Grid, Run, is_covered }
-import ./measure { Rect }
+import ./measure { Length, Rect }
 import ./plan { Bearing, Name, Obstacle, Plan }
 import ./shadow { Light }
 import ./sun { Sample }
@@ -13,7 +13,7 @@ part proofs/providers
 // `shade` is what the obstacle would give by itself, as a total of cells' shaded minutes. So where
 // shadows overlap, a spot's providers add up to more than its shade. `first` and `last` are the
 // first and last minutes in which it shades any of the spot.
-pub data Provider { name: Name, shade: Int, first: Minute, last: Minute }
+pub data Provider { name: Name, height: Length, shade: Int, first: Minute, last: Minute }
 
 // How many of the place's counted cells the obstacle shades in one minute.
 pub spec fn shaded_by(
@@ -31,7 +31,7 @@ pub spec fn shaded_by_any(playground: Plan, cells: Grid, sample: Sample, place: 
   counted_cells(cells, place).count(cell => sun_map.is_shaded(playground, cells, sample, cell))
 }
 
-// Whether this has the obstacle's name and shade, and the first and last minutes that it gives any.
+// Whether this has the obstacle's name, height and shade, and its first and last minutes of shade.
 pub spec fn Provider.describes(
   self,
   obstacle: Obstacle,
@@ -43,6 +43,7 @@ pub spec fn Provider.describes(
   shading = samples.filter(sample => shaded_by(obstacle, north, cells, sample, place) > 0)
   minutes = shading.map(sample => sample.minute)
   @name == obstacle.name
+    and @height == obstacle.height
     and @shade == samples.sum(sample => shaded_by(obstacle, north, cells, sample, place))
     and minutes.has(@first)
     and minutes.has(@last)
@@ -223,7 +224,7 @@ pub fn Tally.named(self, playground: Plan) -> List<Provider> {
   var providers = List<Provider>()
   for at, obstacle in playground.obstacles {
     Given { shade, first, last } = @given[at] else continue
-    providers.push(Provider { name: obstacle.name, shade, first, last })
+    providers.push(Provider { name: obstacle.name, height: obstacle.height, shade, first, last })
   }
 
   providers.sorted_by(provider => -provider.shade)

@@ -84,6 +84,9 @@ pub fn season_text(judged: Season) -> Text {
   "Season: {span}, on {judged.dates().size.with_noun("date")}."
 }
 
+const low_warning = "Shade is measured on the ground."
+  + " Behind anything under 2 m high, a seated child may get much less."
+
 pub fn rough_warning(cell: measure.Length) -> Text {
   "These shares are rough: the bench is under {cell_size.enough_across} cells"
     + " of {metres_text(cell)} m across. A smaller --cell gives finer ones."
@@ -91,6 +94,17 @@ pub fn rough_warning(cell: measure.Length) -> Text {
 
 pub fn ranking(answer: Advice) -> Text {
   claim if answer.is_rough() { result.ends_with("{rough_warning(answer.cell)}\n") }
+
+  // No spot is credited to something under 2 m high without the warning.
+  claim every suggestion in answer.suggestions {
+    if any provider in suggestion.providers { provider.height < 2000 } {
+      if answer.is_rough() {
+        result.ends_with("{low_warning}\n{rough_warning(answer.cell)}\n")
+      } else {
+        result.ends_with("{low_warning}\n")
+      }
+    }
+  }
 
   var text = "\n{question_text(answer.question)} ({answer.daylight.with_noun("minute", "minutes")} of daylight):\n"
   if answer.question.season is some(judged) { text.add("{season_text(judged)}\n") }
