@@ -29,6 +29,7 @@
     except as the rules on line ends, and those below, require. Maple Street's stay the same.
 18. A measurement that I write as README.md shows, on an obstacle's line, is used or refused. Only a
     position before the first colon can be part of a name.
+19. No spot is credited to something under 2 m high without the warning.
 
 ## Other rules
 - Times are sun time, with the sun highest at 12:00, unless the plan gives `noon`.
@@ -67,6 +68,8 @@
 - Every count of minutes has its comma, as in 1,296, even in the map's legend.
 - The picture has a frame every 5 minutes, and shadows slide straight from one to the next. Its list
   names up to three obstacles for each spot, or as many as fit, and cuts a name to 36 letters.
+- The list has the report's warnings, even if it has no room to name the obstacle that's under 2 m.
+  A tree's height, for that warning, is to its top.
 - A shared name's `(line 7)` comes after those 36. Names that differ only in capitals aren't shared.
 - An obstacle that shows in the shadows' panel has its label wholly inside it, cut as in the list.
   A label that has to slide in stops short of the compass. Labels aren't kept apart from each other.

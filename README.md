@@ -115,6 +115,12 @@ shows its top as an outline, and its label ends with "(bare)".
 The ground is flat and leaves let no light through. Sunrise and sunset are a few minutes inside
 an almanac's (more near the poles), since the air's bending of light is left out.
 
+**Shade is measured on the ground,** behind low things and taller things alike, and a child sits
+above it. Behind a 1.3 m fence, a bench can get 100% where its seat gets 75% and a child's head 33%.
+If anything that's named under a suggested spot is under 2 m high, the report and the picture's list
+say so once, after the last spot. Anything of 2 m or more brings no warning, but near the edge of
+its shadow a child may still get less than the ground does.
+
 Shade is measured at the middles of cells, so a bench's edges can be in the sun even at 100%. What
 goes unmeasured is a strip half a cell wide along its left and bottom edges, one up to a whole cell
 wide along its right and top edges, and any streak of sun that passes between middles. With 10 cells
@@ -155,6 +161,8 @@ Proved of the ranking:
   cell has any sun in your hours.
 - If the bench has fewer than 10 counted cells along either side, the ranking's text ends with a
   warning.
+- If anything that's named for a spot is under 2 m high, the ranking's text ends with the warning
+  about that, and then any about rough shares.
 - An obstacle is named for a spot exactly when it shades a counted cell in your hours, so a tree
   that's bare on every judged date is never named. It's listed with the shade that it would give
   alone, which is never more than the spot's, and the earliest and latest times when it gives any.
@@ -172,8 +180,8 @@ Proved of saving:
 
 Only tested:
 - The sun's position and the length of the day, against known values.
-- The warning about rough shares: its wording, its printing, the picture's copy of it, and that a
-  bench of 10 cells or more across doesn't get it.
+- The two warnings: their wording, the picture's copies of them, and that each comes only once, and
+  only when it should.
 - Which cells a shadow covers, against a model that follows rays, and the shape of a treetop.
 - Reading the plan and the options, the sunniest ground, which spots come after the first, the gap
   between them, the order of the names, the lines that go with shared names, and the report's text.

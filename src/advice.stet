@@ -402,6 +402,13 @@ pub proof fn nothing_bare_is_named(
 
 pub fn Advice.is_rough(self) -> Bool { cell_size.is_too_coarse(@cell, @question.size) }
 
+// The ground's shade behind anything lower than this says little of a seated child's.
+const low_height = 2000
+
+pub fn Advice.names_something_low(self) -> Bool {
+  @suggestions.any(suggestion => suggestion.providers.any(provider => provider.height < low_height))
+}
+
 pub fn Advice.on_each_date(self, suggestion: Suggestion) -> List<Share> {
   claim result.size == @dates.size and every at, day in result {
     day.date == @dates[at].date

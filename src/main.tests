@@ -307,6 +307,7 @@ test "a little shade isn't called 0%, and a little sun isn't called 100%" with s
     expect ranking_for(kerb, "--cell 1 --bench 20x10 --hours 6-18").lines()[1..] == [
       "1. under 0.1% shade at x 0 to 20, y 0 to 10",
       "     Kerb: under 0.1%, within 17:55 to 18:00",
+      low_warning,
     ]
 
     // The shadow reaches the last cells' middles, 19.5 m out, at 15:00.
@@ -444,6 +445,7 @@ fn fenced_report(size: Str, share: Str, place: Str) -> Text {
     Shadiest spots for {size} m, from 11:00 to 14:00 (180 minutes of daylight):
     1. {share} shade at {place}
          Fence: {share}, within 11:00 to 14:00
+    {low_warning}
 
     """
 }
@@ -776,6 +778,7 @@ test "a season may cross New Year, with shared names and rough shares as on one 
              By month: November 68.1%, December 61.5%, January 63.4%, February 81.6%, March 84%
                Gum (line 7): 61.4%, within 11:10 to 15:00
                Gum (line 8): 13.2%, within 10:19 to 12:42
+          {low_warning}
           These shares are rough: the bench is under 10 cells of 0.5 m across. A smaller --cell gives finer ones.
 
           """,
@@ -801,6 +804,7 @@ test "dark dates count among the dates, but aren't the least, and a dark month i
              Least on 1 October 2027: 75%
              By month: October 75.5%, November 76.3%, January 82.9%, February 76%, March 75.2%
                Hut: 76%, within 10:00 to 14:00
+          {low_warning}
 
           """,
       }

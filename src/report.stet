@@ -87,9 +87,17 @@ pub fn season_text(judged: Season) -> Text {
 const low_warning = "Shade is measured on the ground."
   + " Behind anything under 2 m high, a seated child may get much less."
 
-pub fn rough_warning(cell: measure.Length) -> Text {
+fn rough_warning(cell: measure.Length) -> Text {
   "These shares are rough: the bench is under {cell_size.enough_across} cells"
     + " of {metres_text(cell)} m across. A smaller --cell gives finer ones."
+}
+
+// The last lines of the ranking, and of the picture's list.
+pub fn warnings(answer: Advice) -> List<Text> {
+  var lines = List<Text>()
+  if answer.names_something_low() { lines.push(low_warning) }
+  if answer.is_rough() { lines.push(rough_warning(answer.cell)) }
+  lines
 }
 
 pub fn ranking(answer: Advice) -> Text {
@@ -123,6 +131,6 @@ pub fn ranking(answer: Advice) -> Text {
     }
   }
 
-  if answer.is_rough() { text.add("{rough_warning(answer.cell)}\n") }
+  for warning in warnings(answer) { text.add("{warning}\n") }
   text
 }

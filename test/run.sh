@@ -30,6 +30,7 @@ The sunniest ground has 890 minutes of sun and 0 of shade.
 Shadiest spots for 1.8 × 0.6 m, from 11:00 to 14:00 (180 minutes of daylight):
 1. 82.2% shade at x 0 to 1.8, y 0 to 0.6
      Fence: 82.2%, within 11:00 to 14:00
+Shade is measured on the ground. Behind anything under 2 m high, a seated child may get much less.
 These shares are rough: the bench is under 10 cells of 0.1 m across. A smaller --cell gives finer ones.
 REPORT
 

@@ -66,9 +66,9 @@ fn row_y(spots_above: Size, answer: Advice) -> F64 {
   2.0 * row_height + (row_height + chart_room) * F64(spots_above)
 }
 
-// Any warning has the last row.
+// Each warning has a row, after the spots.
 pub fn list_height(answer: Advice) -> F64 {
-  row_y(answer.suggestions.size, answer) + if answer.is_rough() { row_height } else { 0.0 }
+  row_y(answer.suggestions.size, answer) + row_height * F64(report.warnings(answer).size)
 }
 
 fn season_row(answer: Advice, judged: Season) -> Html {
@@ -110,9 +110,9 @@ pub fn list(answer: Advice) -> Html {
       """)
   }
 
-  if answer.is_rough() {
-    y = row_y(answer.suggestions.size, answer)
-    rows.push("<text y='{y}' font-weight='700'>{report.rough_warning(answer.cell)}</text>")
+  for at, warning in report.warnings(answer) {
+    y = row_y(answer.suggestions.size, answer) + row_height * F64(at)
+    rows.push("<text y='{y}' font-weight='700'>{warning}</text>")
   }
 
   "<text class='caption'>{report.question_text(answer.question)}</text>{rows}"
