@@ -1373,3 +1373,22 @@ test "the picture warns of something low that its list has no room to name" with
     expect_warnings(svg, [low_warning, rough_warning(1000)])
   })
 }
+
+fn no_room_at_corners(cell: Str) -> CommandResult {
+  CommandResult {
+    exit_code: 1,
+    stderr: "shadows: there's no room for a bench of that size at the corners of {cell} m cells."
+      + " A smaller --cell may find some\n",
+  }
+}
+
+test "if there's room only between the grid's corners, a smaller --cell is suggested"
+    with scenarios {
+  with_yard(() => {
+    wall = "wall W: from 0,0 to 0,10 height 2"
+    write_file("plan", "latitude 51.5\ndate 2027-06-21\nground 2.7x10\n{wall}\n")
+    question = "--bench 2.5x2.5 --hours 11-13 --spots 1"
+    expect run_command("plan {question}") == no_room_at_corners("0.25")
+    expect run_command("plan {question} --cell 0.1").exit_code == 0
+  })
+}
