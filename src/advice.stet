@@ -313,6 +313,14 @@ pub fn ask(question: Question, playground: Plan, cells: Grid, day: SunMap) -> Ad
         bench.is_tested_either_way(playground, cells, question.size, place)
       })
 
+  // It's said that there's no room at all only if the bench can't lie anywhere on the ground.
+  claim every place: Rect {
+    extent = Extent { width: place.width, depth: place.depth }
+    if fails NoAdvice.no_room and (extent == question.size or extent == question.size.turned()) {
+      not bench.is_on_ground(playground, place)
+    }
+  }
+
   covered = cells.covered_by(question.size)
   if covered == 0 { fail NoAdvice.too_narrow }
   dates = question.dates(playground)

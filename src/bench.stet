@@ -20,7 +20,7 @@ fn is_free(playground: Plan, place: Rect) -> Bool {
   playground.obstacles.all(obstacle => clearance.is_clear(place, obstacle))
 }
 
-spec fn is_on_ground(playground: Plan, place: Rect) -> Bool {
+pub spec fn is_on_ground(playground: Plan, place: Rect) -> Bool {
   0 <= place.left
     and place.left + place.width <= playground.ground.width
     and 0 <= place.bottom

@@ -1392,3 +1392,29 @@ test "if there's room only between the grid's corners, a smaller --cell is sugge
     expect run_command("plan {question} --cell 0.1").exit_code == 0
   })
 }
+
+// The ground is all built over, and each of its sides is about as long as one of the bench's.
+test "with no spot, the cell is named unless the bench is too big for the empty ground" (seed: u32)
+    with scenarios {
+  var rng = random.new(seed)
+  size = Extent { width: 300 + rng.below(3000), depth: 300 + rng.below(3000) }
+  like = [size, size.turned()][rng.below(2)]
+  ground = Extent { width: like.width + rng.below(3) - 1, depth: like.depth + rng.below(3) - 1 }
+  is_given = rng.below(2) == 0
+  cell = if is_given { 100 + rng.below(400) } else { model_report.chosen_cell(ground, size) }
+  option = if is_given { "--cell {metres(cell)}" } else { "" }
+  fits = [size, size.turned()].any(way => way.width <= ground.width and way.depth <= ground.depth)
+  with_yard(() => {
+    hall = "building Hall: at 0,0 size {ground} height 3"
+    write_file("plan", "latitude 66\ndate 2027-12-21\nground {ground}\n{hall}")
+    expect run_command("plan --bench {size} --hours 11-13 {option}")
+      == if fits {
+        no_room_at_corners("{metres(cell)}")
+      } else {
+        CommandResult {
+          exit_code: 1,
+          stderr: "shadows: there's no room for a bench of that size\n",
+        }
+      }
+  })
+}
