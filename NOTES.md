@@ -26,7 +26,8 @@
 16. A tree gives no shade on a date when it's bare, and on every other date just what it would give
     without `leaves`.
 17. A plan without `leaves` gets the same report and picture as it did before trees could have them,
-    except as the rules on line ends, and those below, require. Maple Street's stay the same.
+    except for its line ends, the message that there's no room, and the rules below. Maple Street's
+    stay the same.
 18. A measurement that I write as README.md shows, on an obstacle's line, is used or refused. Only a
     position before the first colon can be part of a name.
 19. No spot is credited to something under 2 m high without the warning.

@@ -36,6 +36,10 @@ With `--bench` and no `--cell`, the cell steps down from 0.25 m to 0.1 and then 
 as the bench's shorter side is under 10 cells long. No step is taken that would give the ground over
 1,000,000 cells. The picture uses the same cells.
 
+If there's no room at any corner of the grid, the message gives the cell that was used, since a
+smaller `--cell` may find some. It leaves that out if the bench is too big even for the empty ground,
+both ways round.
+
 ## A whole season
 A bench stays all summer, and shadows change. Add `--season 2027-05-01..2027-09-15` to the command
 above, and the ranking becomes:
@@ -157,6 +161,8 @@ Proved of the ranking:
   with more shade over the whole day. The other suggestions follow in order of shade in your hours.
 - You get a suggestion whenever the bench fits somewhere, it's more than half a cell wide and deep,
   and the sun is up in your hours on some judged date.
+- The answer that there's no room at all, which names no cell, is given only if the bench is too big
+  for the empty ground both ways round.
 - A spot's share is rounded down to 0.1%, and is never over 100%. It's 100% exactly when no counted
   cell has any sun in your hours.
 - If the bench has fewer than 10 counted cells along either side, the ranking's text ends with a

@@ -32,10 +32,16 @@ pub data Advice {
   suggestions: List<Suggestion>,
 }
 
-pub table NoAdvice | message: Str {
-  dark             | "the sun is down for all of those hours"
-  too_narrow       | "the bench is too narrow to cover the middle of a cell. Use a smaller --cell"
-  no_room          | "there's no room for a bench of that size"
+pub type NoAdvice = dark | too_narrow | no_room | no_room_at_corners(cell: Length)
+
+pub fn NoAdvice.message(self) -> Text {
+  match self {
+    :dark => "the sun is down for all of those hours"
+    :too_narrow => "the bench is too narrow to cover the middle of a cell. Use a smaller --cell"
+    :no_room => "there's no room for a bench of that size"
+    :no_room_at_corners(cell) => "there's no room for a bench of that size"
+      + " at the corners of {measure.metres_text(cell)} m cells. A smaller --cell may find some"
+  }
 }
 
 // With no season, the plan's own date is the only one that's judged.
@@ -331,7 +337,11 @@ pub fn ask(question: Question, playground: Plan, cells: Grid, day: SunMap) -> Ad
   (in_hours, all_day) = total_shade(question.hours, playground, cells, dates, day)
   shade = Shade { cells, in_hours, all_day }
   spots = bench.suggest(playground, shade, question.size, question.shortlist)
-  if spots.is_empty() { fail NoAdvice.no_room }
+  if spots.is_empty() {
+    fits = playground.ground.holds(question.size) or playground.ground.holds(question.size.turned())
+    fail if fits { NoAdvice.no_room_at_corners(cells.cell) } else { NoAdvice.no_room }
+  }
+
   prove bench.is_tested_either_way(playground, cells, question.size, spots[0].place)
   proof tested_places_are_held(playground, cells, question.size)
   proof tested_places_have_enough_cells(playground, cells, question.size)

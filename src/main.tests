@@ -120,7 +120,8 @@ test "a question with no answer ends with 1" with scenarios {
       stderr: "shadows: the bench is too narrow to cover the middle of a cell. Use a smaller --cell\n",
     }
 
-    expect run_command("yard --bench 9x9 --hours 11-15") == CommandResult {
+    expect run_command("yard --bench 9x9 --hours 11-15") == no_room_at_corners("0.25")
+    expect run_command("yard --bench 11x11 --hours 11-15") == CommandResult {
       exit_code: 1,
       stderr: "shadows: there's no room for a bench of that size\n",
     }

@@ -11,6 +11,7 @@ pub data Point { x: Coordinate, y: Coordinate }
 pub data Extent { width: Length, depth: Length }
 
 pub fn Extent.turned(self) -> Extent { Extent { width: @depth, depth: @width } }
+pub fn Extent.holds(self, other: Extent) -> Bool { other.width <= @width and other.depth <= @depth }
 
 // A rectangle that's square to the plan, placed by its bottom left corner.
 pub data Rect { left: Coordinate, bottom: Coordinate, width: Length, depth: Length }
