@@ -75,3 +75,17 @@ for out in /dev/stdout /dev/fd/1 output.svg sent.svg other.svg; do
     cmp report plain.txt
   fi
 done
+
+# A report that's lost on standard error ends with 3, and the picture is still whole.
+loses_report() {
+  code=0
+  sh -c "\"\$0\" plan.txt $1" "$PROGRAM" || code=$?
+  test "$code" = 3 || { echo "$1 ended with $code" >&2; exit 1; }
+  cmp sent.svg plain.svg
+}
+
+if [ -c /dev/full ]; then loses_report '--out /dev/stdout > sent.svg 2> /dev/full'; fi
+loses_report '--out /dev/stdout > sent.svg 2>&-'
+
+# Here standard error is the file that the picture replaces.
+loses_report '--out sent.svg > sent.svg 2>&1'
