@@ -2,6 +2,7 @@
 import cli
 import io
 import system
+import unix { Stderr }
 import ./advice { Advice }
 import ./grid { Grid }
 import ./options { Options }
@@ -19,7 +20,7 @@ claim before io.save_or_print(out, _) {
 
 claim never uses files except [io.read_text, io.is_same_file, io.save_or_print]
 
-data Failure { exit_code: u8, message: Text }
+data Failure { exit_code: u8, message: Text } where exit_code != 0
 
 fn bad_input(message: Str) -> Failure { Failure { exit_code: 2, message } }
 fn lost_output(message: Str) -> Failure { Failure { exit_code: 3, message } }
@@ -38,6 +39,15 @@ fn is_standard_output(path: Path) -> Bool {
 }
 
 fn run(options: Options) {
+  // It succeeds only if the system took the whole report, and any picture.
+  claim if succeeds {
+    any report.summary(_, _, _, _) returned text {
+      io.write_stdout(text) returned _ or Stderr.write(text) returned :done
+    }
+  }
+
+  claim if succeeds and options.out is not none { io.save_or_print returned _ }
+
   // The advice is for the options' question and cells, and the plan that was read.
   claim before advice.ask(asked, place, squares, _) {
     options.question() == asked
@@ -70,14 +80,15 @@ fn run(options: Options) {
     save_picture(file.path(), options.plan.path(), page.draw(playground, cells, samples, answer))
   }
 
-  var summary = report.heading(playground) + report.daylight(samples)
-  summary.add(report.sunniest_ground(day))
-  if answer is some(found) { summary.add(report.ranking(found)) }
+  summary = report.summary(playground, samples, day, answer)
   if prints_picture { return io.print_error(summary.trim_end()) }
   io.write_stdout(summary) catch e { fail lost_output("{e}") }
 }
 
 fn main() -> u8 {
+  // Apart from --help, only a run that succeeds ends with 0.
+  claim if result == 0 { run returned _ or cli.report called }
+
   options = cli.read<Options>("shadows") catch e { return cli.report(e) }
   run(options) catch failure {
     return io.report(failure.exit_code, "shadows: {system.unquoted_line(failure.message)}")

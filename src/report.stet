@@ -25,7 +25,7 @@ pub fn date_and_latitude(playground: Plan) -> Text {
   "{date_text(playground.date)}, {playground.latitude.abs()}° {side}"
 }
 
-pub fn heading(playground: Plan) -> Text {
+fn heading(playground: Plan) -> Text {
   "{printf.replace_control_chars(playground.title)}, {date_and_latitude(playground)}\n"
 }
 
@@ -41,7 +41,7 @@ pub fn daylight(samples: [Sample]) -> Text {
   "The sun is up {span} ({samples.size.with_commas()} minutes), and reaches {highest.to_fixed(0)}°.\n"
 }
 
-pub fn sunniest_ground(day: SunMap) -> Text {
+fn sunniest_ground(day: SunMap) -> Text {
   best = day.sunny.find_max_by(minutes => minutes) else panic("a grid has a cell")
   (sunny, shaded) = (Int(day.sunny[best]).with_commas(), Int(day.shaded[best]).with_commas())
   "The sunniest ground has {sunny} minutes of sun and {shaded} of shade.\n"
@@ -100,7 +100,7 @@ pub fn warnings(answer: Advice) -> List<Text> {
   lines
 }
 
-pub fn ranking(answer: Advice) -> Text {
+fn ranking(answer: Advice) -> Text {
   claim if answer.is_rough() { result.ends_with("{rough_warning(answer.cell)}\n") }
 
   // No spot is credited to something under 2 m high without the warning.
@@ -133,4 +133,10 @@ pub fn ranking(answer: Advice) -> Text {
 
   for warning in warnings(answer) { text.add("{warning}\n") }
   text
+}
+
+// The whole report.
+pub fn summary(playground: Plan, samples: [Sample], day: SunMap, answer: Advice?) -> Text {
+  opening = heading(playground) + daylight(samples) + sunniest_ground(day)
+  if answer is some(found) { opening + ranking(found) } else { opening }
 }

@@ -1,0 +1,44 @@
+#!/bin/sh
+# Sends the picture and both streams to every kind of place. A run has to end with 0 if the whole
+# report and any picture can then be found in some file, and with 3 if not.
+set -eu
+
+python3 - "$PROGRAM" <<'END'
+import itertools, os, subprocess, sys
+from pathlib import Path
+
+Path("plan.txt").write_text("latitude 66\ndate 2027-12-21\nground 1x1\n")
+files = [Path(name) for name in ["out", "error", "day.svg"]]
+
+def run(arguments):
+    for file in files:
+        file.write_bytes(b"")
+
+    command = f'"$0" plan.txt --bench 1x1 --hours 11-13 {arguments}'
+    code = subprocess.call(["sh", "-c", command, sys.argv[1]])
+    return code, [file.read_bytes() for file in files]
+
+code, (report, _, picture) = run("--out day.svg > out")
+assert code == 0 and report and picture
+
+broken = ["&-", "/dev/full"] if os.path.exists("/dev/full") else ["&-"]
+is_wrong = False
+for out, stdout, stderr in itertools.product(
+    ["", "--out day.svg", "--out out", "--out /dev/stdout", "--out /dev/stderr"],
+    ["out", *broken],
+    ["error", "&1", *broken],
+):
+    # The shell can't copy a stream that's closed.
+    if (stdout, stderr) == ("&-", "&1"):
+        continue
+
+    arguments = f"{out} >{stdout} 2>{stderr}"
+    code, written = run(arguments)
+    wanted = [report, picture] if out else [report]
+    has_arrived = all(any(part in text for text in written) for part in wanted)
+    if code != (0 if has_arrived else 3):
+        print(f"{arguments} ended with {code}")
+        is_wrong = True
+
+sys.exit(is_wrong)
+END
