@@ -31,6 +31,7 @@
 18. A measurement that I write as README.md shows, on an obstacle's line, is used or refused. Only a
     position before the first colon can be part of a name.
 19. No spot is credited to something under 2 m high without the warning.
+20. Exit 0 means that the report and any picture were written.
 
 ## Other rules
 - Times are sun time, with the sun highest at 12:00, unless the plan gives `noon`.
@@ -89,4 +90,6 @@
 - A season may take as long as a run for each date would, but with up to 100 spots, at most twice
   one run's memory. With more it may take more, since each keeps up to 3 KB, or 10 KB with a picture.
 - The exit code is 1 if no spot can be suggested (no picture is saved then), 2 for a mistake in the
-  plan or the options, and 3 if output can't be written.
+  plan or the options, and 3 if output can't be written, even to standard error.
+- The picture is written before the report, so it's whole even if the report is lost. With
+  `--out day.svg > day.svg 2>&1` it replaces the file that the report would go to, so that's exit 3.

@@ -183,6 +183,9 @@ Proved of a season:
 Proved of saving:
 - The picture is saved only after a check that its file isn't the plan. Another program could still
   swap the files between the check and the save.
+- Apart from `--help`, exit 0 comes only after the system has taken the whole report, and a picture
+  if you asked for one. That they then arrive where you sent them is only tested. If the shell opens
+  one file twice, as in `> day.svg 2> day.svg`, the report can overwrite the picture's start.
 
 Only tested:
 - The sun's position and the length of the day, against known values.

@@ -34,8 +34,8 @@ fn save_picture(path: Path, plan_path: Path, svg: Str) {
 }
 
 // A system that can't tell mustn't stop a picture from being saved.
-fn is_standard_output(path: Path) -> Bool {
-  io.is_same_file(path, "/dev/stdout") catch _ { false }
+fn is_stream(path: Path, stream: Path) -> Bool {
+  io.is_same_file(path, stream) catch _ { false }
 }
 
 fn run(options: Options) {
@@ -75,14 +75,21 @@ fn run(options: Options) {
   }
 
   // This is asked first, since saving replaces the file.
-  prints_picture = options.out is some(file) and is_standard_output(file.path())
+  prints_picture = options.out is some(file) and is_stream(file.path(), "/dev/stdout")
   if options.out is some(file) {
+    has_report_too = prints_picture and is_stream(file.path(), "/dev/stderr")
     save_picture(file.path(), options.plan.path(), page.draw(playground, cells, samples, answer))
+    if has_report_too and not is_stream(file.path(), "/dev/stderr") {
+      fail lost_output("the picture replaced the file that the report was to go to")
+    }
   }
 
   summary = report.summary(playground, samples, day, answer)
-  if prints_picture { return io.print_error(summary.trim_end()) }
-  io.write_stdout(summary) catch e { fail lost_output("{e}") }
+  if not prints_picture {
+    io.write_stdout(summary) catch e { fail lost_output("{e}") }
+  } else if Stderr.write(summary) is :failed(reason) {
+    fail lost_output("{io.Error { path: "standard error", reason }}")
+  }
 }
 
 fn main() -> u8 {
