@@ -1,9 +1,7 @@
 # Notes
 
 ## Open questions about the spec
-- Should a bare tree still keep a bench away? The ticket says to leave it out for that date, but its
-  trunk and any low branches are still there, and rule 3 says that a bench never overlaps an
-  obstacle. So it's left out of the shade alone, and blocks just the ground that it does in leaf.
+None.
 
 ## Rules that must always hold
 1. For every ground cell, sunny and shaded minutes add up to the day's sampled daylight.
@@ -50,6 +48,7 @@
 - On any other date, the plan's or a season's, the tree casts no shadow, not even its trunk's. It's
   named for a spot only for its shade while in leaf, but that's a share of all the judged dates.
   A day that runs past midnight is in leaf or bare as a whole, by the date of its noon.
+- A bare tree blocks just the ground that it does in leaf.
 - Any other form of `leaves`, a day that no year has, or `leaves` on a building or a wall is refused
   by naming the line and `leaves`.
 - In a name, `at`, `from` or `to` counts as after a colon only if that word itself is, so
