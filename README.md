@@ -183,14 +183,14 @@ Proved of a season:
 Proved of saving:
 - The picture is saved only after a check that its file isn't the plan. Another program could still
   swap the files between the check and the save.
-- Apart from `--help`, exit 0 comes only after the system has taken the whole report, and a picture
-  if you asked for one. That they then arrive where you sent them is only tested. If the shell opens
-  one file twice, as in `> day.svg 2> day.svg`, the report can overwrite the picture's start.
+- Once the options are accepted, exit 0 comes only if writing the report succeeded, and so did saving
+  any picture. That both arrive whole where you sent them is only tested. If the shell opens one file
+  twice, as in `> day.svg 2> day.svg`, the report can overwrite the picture's start.
 
 Only tested:
 - The sun's position and the length of the day, against known values.
-- The two warnings: their wording, the picture's copies of them, and that each comes only once, and
-  only when it should.
+- The two warnings: their wording, their printing, the picture's copies of them, and that each comes
+  only once, and only when it should. The wording of the messages that there's no room.
 - Which cells a shadow covers, against a model that follows rays, and the shape of a treetop.
 - Reading the plan and the options, the sunniest ground, which spots come after the first, the gap
   between them, the order of the names, the lines that go with shared names, and the report's text.

@@ -77,6 +77,7 @@ fn run(options: Options) {
   // This is asked first, since saving replaces the file.
   prints_picture = options.out is some(file) and is_stream(file.path(), "/dev/stdout")
   if options.out is some(file) {
+    // A report that's written to a file that was replaced can't be read, though the write succeeds.
     has_report_too = prints_picture and is_stream(file.path(), "/dev/stderr")
     save_picture(file.path(), options.plan.path(), page.draw(playground, cells, samples, answer))
     if has_report_too and not is_stream(file.path(), "/dev/stderr") {
