@@ -1,5 +1,4 @@
 import random
-import extra/ucd/breaks
 import ./model
 import ./model_report
 
@@ -118,18 +117,21 @@ test "whatever follows an obstacle on its line, it's read as written or refused"
   }
 }
 
-// Unicode has no line ends beyond its first 12,288 characters.
-fn characters() -> List<Text> { List.filled_by(0x3000, code => "{Char(u32(code))}") }
-
-// By Unicode's own tables, and not by the reader's. The end of the text is always one break.
-fn ends_line(character: Str) -> Bool {
-  breaks.line_segments("a{character}b").filter(part => part.break_kind is :mandatory).size == 2
-}
-
-const line_ends: List<Text> = characters().filter(ends_line) + ["\r\n"]
+// Where Unicode's rules (UAX #14) say that a line must break.
+const line_ends: List<Text> = [
+  "\n",
+  "\u{b}",
+  "\u{c}",
+  "\r",
+  "\r\n",
+  "\u{85}",
+  "\u{2028}",
+  "\u{2029}",
+]
 
 test "a comment ends just where Unicode ends a line" {
-  for character in characters() {
+  for code in 0..0x3000 {
+    character = "{Char(u32(code))}"
     playground = read("{heading}# the oak{character}tree Oak: at 5,5 radius 2 height 6")
     expect playground.obstacles.size == Int(line_ends.has(character))
   }
