@@ -115,9 +115,12 @@ test "a question with no answer ends with 1" with scenarios {
   with_yard(() => {
     expect run_command("yard --bench 2x1 --hours 22-24")
       == CommandResult { exit_code: 1, stderr: "shadows: the sun is down for all of those hours\n" }
-    expect run_command("yard --bench 2x0.5 --hours 11-15 --cell 1") == CommandResult {
-      exit_code: 1,
-      stderr: "shadows: the bench is too narrow to cover the middle of a cell. Use a smaller --cell\n",
+    write_file("plan", bare_ground)
+    for start in ["yard --hours 11-15", "plan --hours 11-13"] {
+      expect run_command("{start} --bench 2x0.5 --cell 1") == CommandResult {
+        exit_code: 1,
+        stderr: "shadows: the bench is too narrow to cover the middle of a cell. Use a smaller --cell\n",
+      }
     }
 
     expect run_command("yard --bench 9x9 --hours 11-15") == no_room_at_corners("0.25")
@@ -166,6 +169,9 @@ test "the picture never replaces the plan" with scenarios {
   with_yard(() => {
     expect run_command("yard -o ./yard") == refused("--out would overwrite the plan")
     expect read_file("yard") == yard
+    write_file("plan", bare_ground)
+    expect run_command("plan --out ./plan") == refused("--out would overwrite the plan")
+    expect read_file("plan") == bare_ground
     expect run_command("yard -o nowhere/day.svg").exit_code == 3
   })
 }
@@ -1417,5 +1423,120 @@ test "with no spot, the cell is named unless the bench is too big for the empty 
           stderr: "shadows: there's no room for a bench of that size\n",
         }
       }
+  })
+}
+
+test "a yard that's nowhere sunny all day has its sunniest ground's shade" with scenarios {
+  with_yard(() => {
+    write_file(
+      "plan",
+      """
+        latitude 51.5
+        date 2027-06-21
+        ground 4x3
+        wall Wall: from -3,-0.5 to 7,-0.5 height 4
+        tree Ash: at 6,2 radius 2 height 7
+        """,
+    )
+    expect run_command("plan") == CommandResult {
+      stdout: """
+        Shadows across the playground, 21 June 2027, 51.5° north
+        The sun is up from 03:48 to 20:12 (984 minutes), and reaches 62°.
+        The sunniest ground has 943 minutes of sun and 41 of shade.
+
+        """,
+    }
+  })
+}
+
+test "five spots are suggested, either way round and at least --apart from each other"
+    with scenarios {
+  with_yard(() => {
+    write_file(
+      "plan",
+      """
+        title Yard
+        latitude 51.5
+        date 2027-06-21
+        noon 12:00
+        north 0
+        ground 5x5
+        building Gym: at -4,-1 size 4x6 height 3
+        """,
+    )
+    expect run_command("plan --bench 2x1 --hours 13-16 --apart 0.5") == CommandResult {
+      stdout: """
+        Yard, 21 June 2027, 51.5° north
+        The sun is up from 03:48 to 20:12 (984 minutes), and reaches 62°.
+        The sunniest ground has 977 minutes of sun and 7 of shade.
+
+        Shadiest spots for 2 × 1 m, from 13:00 to 16:00 (180 minutes of daylight):
+        1. 99.3% shade at x 0 to 1, y 0.6 to 2.6
+             Gym: 99.3%, within 13:00 to 16:00
+        2. 86.8% shade at x 0 to 2, y 3.1 to 4.1
+             Gym: 86.8%, within 13:00 to 16:00
+        3. 56.7% shade at x 1.5 to 2.5, y 0.4 to 2.4
+             Gym: 56.7%, within 13:50 to 16:00
+        4. 25.4% shade at x 2.5 to 3.5, y 2.9 to 4.9
+             Gym: 25.4%, within 14:51 to 16:00
+        5. 12.1% shade at x 3 to 4, y 0 to 2
+             Gym: 12.1%, within 15:17 to 16:00
+
+        """,
+    }
+  })
+}
+
+test "a bench isn't put under the low top of a bare tree" with scenarios {
+  with_yard(() => {
+    write_file(
+      "plan",
+      """
+        title Yard
+        latitude 51.5
+        date 2027-04-15
+        noon 12:00
+        north 0
+        ground 4x3
+        building Hall: at 0,-3 size 4x3 height 2.5
+        tree Hazel: at 1.8,1.2 radius 1.2 height 3 trunk 0.2 leaves 05-01..10-31
+        """,
+    )
+    expect run_command("plan --bench 1x1 --hours 11-14 --spots 1") == CommandResult {
+      stdout: """
+        Yard, 15 April 2027, 51.5° north
+        The sun is up from 05:10 to 18:50 (820 minutes), and reaches 48°.
+        The sunniest ground has 820 minutes of sun and 0 of shade.
+
+        Shadiest spots for 1 × 1 m, from 11:00 to 14:00 (180 minutes of daylight):
+        1. 96.8% shade at x 3 to 4, y 0 to 1
+             Hall: 96.8%, within 11:00 to 14:00
+
+        """,
+    }
+  })
+}
+
+const bare_ground = "latitude 51.5\ndate 2027-06-21\nground 6x4\n"
+
+test "each fault in a name has its own message" with scenarios {
+  with_yard(() => {
+    (line, message) = each(
+      (
+        "tree Oak: at B2: at 3,2 radius 2 height 7",
+        "there's a colon after the measurements. Give each obstacle or comment its own line",
+      ),
+      (
+        "tree Oak: at 3,2 radius 2 height 7 leaves: 05-01..10-31",
+        "leaves should be two days of the year as MM-DD..MM-DD, such as 05-01..10-31, with no colon",
+      ),
+      (
+        "tree Oak: trunk .5: at 3,2 radius 2 height 7",
+        "the name has \"trunk .5\" in it. Measurements go after the last colon",
+      ),
+    )
+
+    write_file("plan", "{bare_ground}{line}\n")
+    expect run_command("plan") == refused("plan: line 4: {message}")
   })
 }

@@ -331,3 +331,17 @@ test "a word that only has a number further on doesn't make a measurement" {
   name = "Oak: {each("size", "trunk", "to")} {each("B2", "..5", "+-2", "(3)")}"
   expect read("{heading}tree {name}: at 5,5 radius 2 height 6").obstacles[0].name.written == name
 }
+
+test "a line with several faults is refused for the one that best explains it" {
+  (rest, message) = each(
+    ("at 1,1 radius 2 leaves: height 6", "leaves should be {leaf_days}, with no colon"),
+    ("trunk 1 leaves 05:01..10-31", "leaves should be {leaf_days}, with no colon"),
+    ("leaves 05-01..10-31 trunk 1 height 6: at 1,1", "there's a colon after the measurements"),
+    ("trunk 1 leaves: at 1,1 leaves May", "the name has \"trunk 1\" in it"),
+    ("at:1,1 radius 2: height 6", "the name has \"at 1,1\" in it"),
+    ("at 1, radius 2 radius 3 leaves May", "leaves should be {leaf_days}, not \"May\""),
+    ("at 1,1 at 2, radius", "at should be {a_point}, not \"2,\""),
+  )
+
+  expect complaint("{heading}tree Oak: {rest}").starts_with("line 4: {message}")
+}
