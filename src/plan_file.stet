@@ -1,84 +1,12 @@
 // Reads a plan from the text that README.md describes.
 import time
 import ./clock
-import ./leaves { Leaves }
-import ./measure { Extent, Length, Point, Rect }
-import ./plan { Bearing, Name, Obstacle, Plan, Shape, Tree, Wall }
+import ./plan { Bearing, Name, Obstacle, Plan }
+import ./plan_file/fields { Fields, mistake }
+import ./plan_file/measurements { Kind, leaf_days }
 import ./sun
 
-const default_wall_thickness = 200
-const default_trunk = 400
 const midday = 12 * 60
-
-// What's wrong with a plan, in words for its author.
-pub data Mistake { message: Text }
-
-fn mistake(message: Str) -> Mistake { Mistake { message } }
-
-fn wrong_value(name: Str, wanted: Str, text: Str) -> Mistake {
-  mistake("{name} should be {wanted}, not \"{text}\"")
-}
-
-// Named values, such as "height 7". Each is removed as it's read, so what's left was misspelled.
-type Fields { unread: Map<Text, Text> = Map() }
-
-fn Fields.add(edit self, name: Str, value: Str) {
-  if @unread.has(name) { fail mistake("{name} is given twice") }
-  @unread[name] = value
-}
-
-fn Fields.optional<T: Plain>(edit self, name: Str, wanted: Str, read: fn(Str) -> T?) -> T? {
-  text = try @unread.swap_remove(name)
-  read(text) else fail wrong_value(name, wanted, text)
-}
-
-fn Fields.required<T: Plain>(edit self, name: Str, wanted: Str, read: fn(Str) -> T?) -> T {
-  @optional(name, wanted, read) else fail mistake("{name} is missing. It should be {wanted}")
-}
-
-const a_length = "metres from 0.001 to 10000, such as 2.5"
-
-fn Fields.length(edit self, name: Str) -> Length { @required(name, a_length, measure.read_length) }
-
-fn Fields.length_or(edit self, name: Str, usual: Length) -> Length {
-  @optional(name, a_length, measure.read_length) else usual
-}
-
-const a_point = "X,Y in metres from -10000 to 10000, such as 12,3.5"
-
-fn Fields.point(edit self, name: Str) -> Point { @required(name, a_point, measure.read_point) }
-
-fn Fields.extent(edit self, name: Str) -> Extent {
-  @required(name, "WIDTHxDEPTH in metres up to 10000, such as 30x20", measure.read_extent)
-}
-
-const leaf_days = "two days of the year as MM-DD..MM-DD, such as 05-01..10-31"
-
-type Kind = building | wall | tree
-
-fn read_shape(kind: Kind, edit fields: Fields) -> Shape {
-  match kind {
-    :building => {
-      corner = fields.point("at")
-      size = fields.extent("size")
-      :building(Rect { left: corner.x, bottom: corner.y, width: size.width, depth: size.depth })
-    }
-    :wall => {
-      start = fields.point("from")
-      end = fields.point("to")
-      if start == end { fail mistake("the wall ends where it starts") }
-      :wall(Wall { start, end, thickness: fields.length_or("thickness", default_wall_thickness) })
-    }
-    :tree => {
-      centre = fields.point("at")
-      radius = fields.length("radius")
-      trunk = fields.length_or("trunk", min(default_trunk, radius))
-      if trunk > 2 * radius { fail mistake("the trunk is wider than the treetop") }
-      in_leaf = fields.optional("leaves", leaf_days, text => Leaves.read(text))
-      :tree(Tree { centre, radius, trunk, leaves: in_leaf })
-    }
-  }
-}
 
 // Whether there's a position or a height in it, which every obstacle has.
 fn has_measurements(text: Str) -> Bool {
@@ -94,46 +22,10 @@ fn has_measurements(text: Str) -> Bool {
   false
 }
 
-// Joins a position's "5," to the word after it, unless that could name the next measurement. One
-// with no Y is refused at once, since the words after it may not pair up.
-fn join_position(name: Str, start: Str, next: Str?) -> Text {
-  position = if next is some(y) and not y[0].is_letter() { start + y } else { start }
-  if position.ends_with(",") { fail wrong_value(name, a_point, position) }
-  position
-}
-
-fn starts_with_digit(text: Str) -> Bool { text.trim().get(0) is some(byte) and byte.is_digit() }
-
-// Wrong leaves are refused before the words are paired up, since a day that's missing or stands
-// apart would put the blame on some later word.
-fn check_leaves(words: [Str]) {
-  at = words.find("leaves") else return
-  rest = words[at + 1..]
-  days = rest.find_where(word => not starts_with_digit(word)) else rest.size
-  text = rest.first_items(max(days, 1)).join(" ")
-  if Leaves.read(text) is none { fail wrong_value("leaves", leaf_days, text) }
-}
-
-// Reads measurements, such as "at 5, 3 height 9".
-fn read_fields(text: Str) -> Fields {
-  check_leaves(text.words().list())
-  var fields = Fields {}, words = text.words()
-  while words.next() is some(name) {
-    value = words.next() else fail mistake("\"{name}\" has no value after it")
-    if name is "at" | "from" | "to" and value.ends_with(",") {
-      fields.add(name, join_position(name, value, words.next()))
-    } else {
-      fields.add(name, value)
-    }
-  }
-
-  fields
-}
-
 // Such as 3, .5 or +2.
 fn starts_with_number(word: Str) -> Bool {
   unsigned = word.strip_prefix("+") else word.trim_prefix("-")
-  starts_with_digit(unsigned.trim_prefix("."))
+  measurements.starts_like_a_day(unsigned.trim_prefix("."))
 }
 
 // A measurement in a name would go unused. But a position before its first colon only describes the
@@ -162,7 +54,7 @@ fn read_obstacle(kind: Kind, text: Str, line_number: Int) -> Obstacle {
   // and no measurement's name is a number.
   between_colons = name.cut(':').1 else ""
   if between_colons.words().list().last_items(2).has("leaves")
-      and (has_measurements(between_colons) or starts_with_digit(after_name else "")) {
+      and (has_measurements(between_colons) or measurements.starts_like_a_day(after_name else "")) {
     fail mistake("leaves should be {leaf_days}, with no colon")
   }
 
@@ -173,10 +65,7 @@ fn read_obstacle(kind: Kind, text: Str, line_number: Int) -> Obstacle {
   }
 
   check_name(name)
-  var fields = read_fields(after_name else "")
-  shape = read_shape(kind, edit fields)
-  height = fields.length("height")
-  if fields.unread.keys() is [extra, ..] { fail mistake("a {kind.name} has no \"{extra}\"") }
+  (shape, height) = measurements.read(kind, after_name else "")
   Obstacle { name: Name { written: name.trim(), line: line_number }, height, shape }
 }
 

@@ -1,6 +1,10 @@
 import random
+import ./leaves { Leaves }
+import ./measure { Extent, Point, Rect }
 import ./model
 import ./model_report
+import ./plan { Tree, Wall }
+import ./plan_file/fields { Mistake, a_length, a_point }
 
 const heading = "latitude 51.5\ndate 2027-06-21\nground 30x20\n"
 
