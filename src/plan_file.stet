@@ -3,70 +3,17 @@ import time
 import ./clock
 import ./plan { Bearing, Name, Obstacle, Plan }
 import ./plan_file/fields { Fields, mistake }
-import ./plan_file/measurements { Kind, leaf_days }
+import ./plan_file/measurements { Kind }
+import ./plan_file/names
 import ./sun
 
 const midday = 12 * 60
 
-// Whether there's a position or a height in it, which every obstacle has.
-fn has_measurements(text: Str) -> Bool {
-  var previous: Str = ""
-  for word in text.words() {
-    if previous is "at" | "from" | "height" and word.bytes.any(byte => byte.is_digit()) {
-      return true
-    }
-
-    previous = word
-  }
-
-  false
-}
-
-// Such as 3, .5 or +2.
-fn starts_with_number(word: Str) -> Bool {
-  unsigned = word.strip_prefix("+") else word.trim_prefix("-")
-  measurements.starts_like_a_day(unsigned.trim_prefix("."))
-}
-
-// A measurement in a name would go unused. But a position before its first colon only describes the
-// obstacle, as in "Oak at 5,5".
-fn check_name(name: Str) {
-  spaced = name.replace(":", " ")
-  words = spaced.words().list()
-  before_colon = name.cut(':').0.words().count()
-  for at, word in words {
-    is_measurement = word is "size" | "radius" | "height" | "thickness" | "trunk" | "leaves"
-      or (word is "at" | "from" | "to" and at >= before_colon)
-    if is_measurement and words.get(at + 1) is some(value) and starts_with_number(value) {
-      fail mistake("the name has \"{word} {value}\" in it. Measurements go after the last colon")
-    }
-  }
-}
-
-// Reads what follows the kind, such as "Old oak: at 5,5 radius 3 height 9". A name may have colons.
+// Reads what follows the kind, such as "Old oak: at 5,5 radius 3 height 9".
 fn read_obstacle(kind: Kind, text: Str, line_number: Int) -> Obstacle {
-  (name, after_name) = text.cut_last(':')
-  if name.is_blank() or after_name is none {
-    fail mistake("a {kind.name} needs a name, and then a colon")
-  }
-
-  // A colon in a tree's leaves looks like the end of its name. But no name has measurements in it,
-  // and no measurement's name is a number.
-  between_colons = name.cut(':').1 else ""
-  if between_colons.words().list().last_items(2).has("leaves")
-      and (has_measurements(between_colons) or measurements.starts_like_a_day(after_name else "")) {
-    fail mistake("leaves should be {leaf_days}, with no colon")
-  }
-
-  if has_measurements(between_colons) {
-    fail mistake(
-      "there's a colon after the measurements. Give each obstacle or comment its own line"
-    )
-  }
-
-  check_name(name)
-  (shape, height) = measurements.read(kind, after_name else "")
-  Obstacle { name: Name { written: name.trim(), line: line_number }, height, shape }
+  (name, rest) = names.split(kind, text)
+  (shape, height) = measurements.read(kind, rest)
+  Obstacle { name: Name { written: name, line: line_number }, height, shape }
 }
 
 type Setting = title | latitude | date | noon | north | ground

@@ -5,6 +5,7 @@ import ./model
 import ./model_report
 import ./plan { Tree, Wall }
 import ./plan_file/fields { Mistake, a_length, a_point }
+import ./plan_file/measurements { leaf_days }
 
 const heading = "latitude 51.5\ndate 2027-06-21\nground 30x20\n"
 
