@@ -545,12 +545,7 @@ test "the report and the picture warn just if the bench is under 10 cells across
         expect printed[5].starts_with("1. 0% shade")
           and printed[6..].join("|") == warnings.join("|")
 
-        picture = viewer.parse(read_file("day.svg") else panic("it was saved"))
-        shown = picture.scene(none).shapes.filter(shape => shape.text.contains("rough"))
-        expect shown.map(shape => shape.text) == warnings
-        page_height = picture.children[0].attributes["viewBox"].words().list()[3].to_float()
-          else panic("it's a number")
-        expect shown.all(shape => shape.point().y + 14.0 <= page_height)
+        expect_warnings(read_file("day.svg") else panic("it was saved"), warnings)
       })
     }
   }
@@ -943,9 +938,9 @@ test "a chart names each of its months, in its place and clear of the next" (see
   last = Date.from_day_number(first.day_number() + days - 1)
   with_yard(() => {
     question = "--bench 1x1 --cell 1 --hours 12-13 --season {first}..{last} --every 366"
-    picture = viewer.parse(picture_of("latitude 66\ndate 2027-12-21\nground 1x1", question))
-    scene = picture.scene(none)
-    chart = reading.charts(scene)[0]
+    svg = picture_of("latitude 66\ndate 2027-12-21\nground 1x1", question)
+    picture = viewer.parse(svg)
+    chart = reading.charts(picture.scene(none))[0]
     (names, months) = (chart.months(), first.through(last).chunks_by(date => date.month))
     expect names.map(name => name.text)
       == months.map(month => zone.format("%b", month[0].start_of_day()))
@@ -958,16 +953,9 @@ test "a chart names each of its months, in its place and clear of the next" (see
       if at > 0 { expect name.point().x - names[at - 1].point().x > 23.0 }
     }
 
-    // The warning comes below the names, and on the page.
-    warning =
-      scene.shapes.first_where(shape => shape.text.contains("rough")) else panic("it's rough")
-    [_, _, width, height] = picture.children[0].attributes["viewBox"].words()
-        .filter_map(word => word.to_float())
-      else panic("there are four numbers")
-    expect names.all(
-      name => name.point().x + 11.0 < width and name.point().y + 14.0 < warning.point().y
-    )
-    expect warning.point().y + 14.0 <= height
+    // The names are on the page, and the warning has a row below them.
+    expect names.all(name => name.point().x + 11.0 < reading.page_of(picture).width)
+    expect_warnings(svg, [rough_warning(1000)])
   })
 }
 
@@ -1284,8 +1272,7 @@ test "shade from a low fence comes with a warning, in the report and in the pict
           """,
       }
 
-    svg = read_file("day.svg") else panic("it was saved")
-    expect viewer.parse(svg).scene(none).texts().has(low_warning)
+    expect_warnings(read_file("day.svg") else panic("it was saved"), [low_warning])
   })
 }
 
@@ -1332,18 +1319,17 @@ test "a low hedge at a season's second spot is warned of, before the rough share
 // own.
 fn expect_warnings(svg: Str, warnings: [Text]) {
   picture = viewer.parse(svg)
-  [_, _, width, height] = picture.children[0].attributes["viewBox"].words()
-      .filter_map(word => word.to_float())
-    else panic("there are four numbers")
-  texts = picture.scene(none).shapes.filter(shape => shape.tag == "text" and shape.clips.is_empty())
+  (page, shapes) = (reading.page_of(picture), picture.scene(none).shapes)
+  shown = shapes.filter(shape => shape.text == low_warning or shape.text.contains("rough"))
+  expect shown.map(shape => shape.text) == warnings
+
+  texts = shapes.filter(shape => shape.tag == "text" and shape.clips.is_empty())
   rows = texts.sorted_by(shape => shape.point().y)
-  (above, last) = (rows[..rows.size - warnings.size], rows[rows.size - warnings.size..])
-  expect last.map(row => row.text) == warnings
-  expect not above.any(row => row.text == low_warning or row.text.contains("rough"))
-  for at in above.size..rows.size {
+  expect rows.last_items(warnings.size).map(row => row.text) == warnings
+  for at in rows.size - warnings.size..rows.size {
     start = rows[at].point()
-    expect rows[at - 1].point().y + 20.0 <= start.y and start.y + 14.0 <= height
-    expect start.x + reading.text_width(rows[at].text, 14.0, is_bold: true) <= width
+    expect rows[at - 1].point().y + 20.0 <= start.y and start.y + 14.0 <= page.height
+    expect start.x + reading.text_width(rows[at].text, 14.0, is_bold: true) <= page.width
   }
 }
 

@@ -409,7 +409,5 @@ test "whatever the names, the title stops short of the clock and the list of the
     else panic("a spot has its share and its names")
   left_out = count - row.text.count("%")
   expect left_out < count and (left_out == 0 or row.text.ends_with(", and {left_out} more"))
-  page_edge = picture.children[0].attributes["viewBox"].words().list()[2].to_float()
-    else panic("it's a number")
-  expect row.point().x + reading.text_width(row.text, 14.0) <= page_edge
+  expect row.point().x + reading.text_width(row.text, 14.0) <= reading.page_of(picture).width
 }

@@ -1,6 +1,15 @@
 // Reads the picture as a person would, by what's drawn in it and not by the program's constants.
 import /src/measure { Extent }
-import ./viewer { Pixel, Scene, Shape }
+import ./viewer { Element, Pixel, Scene, Shape }
+
+// In pixels.
+pub data Page { width: F64, height: F64 }
+
+pub fn page_of(picture: Element) -> Page {
+  numbers = picture.children[0].attributes["viewBox"].words().filter_map(word => word.to_float())
+  [_, _, width, height] = numbers else panic("there are four numbers")
+  Page { width, height }
+}
 
 // Where the ground is drawn. `corner` is its bottom left, and `scale` is in pixels per millimetre.
 pub data Panel { corner: Pixel, scale: F64 }
