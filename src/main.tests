@@ -13,36 +13,14 @@ import ./picture/viewer
 import ./plan { Plan }
 import ./season { Season, Span }
 import ./sun
+import ./command/plans { arctic, bare_ground, equator, fenced, fenced_report, yard, yard_summary }
+import ./command/running { refused }
 
-const yard = """
-  title Yard
-  latitude 51.5
-  date 2027-06-21
-  ground 12x10
-  building Hall: at 0,0 size 6x3 height 6
-  tree Oak: at 9,5 radius 2.5 height 7
-  """
-
-fn with_yard(scene: fn()) {
-  scenarios.run(main, autostart: false, files: [("yard", yard)], scene)
+pub fn with_files(files: [(Str, [u8])], scene: fn()) {
+  scenarios.run(main, autostart: false, files: files, scene)
 }
 
-fn refused(message: Str) -> CommandResult {
-  CommandResult { exit_code: 2, stderr: "shadows: {message}\n" }
-}
-
-const yard_summary = """
-  Yard, 21 June 2027, 51.5° north
-  The sun is up from 03:48 to 20:12 (984 minutes), and reaches 62°.
-  The sunniest ground has 984 minutes of sun and 0 of shade.
-
-  """
-
-test "it sums up the day" with scenarios {
-  with_yard(() => {
-    expect run_command("yard") == CommandResult { stdout: yard_summary }
-  })
-}
+fn with_yard(scene: fn()) { with_files([("yard", yard)], scene) }
 
 test "a plan that's missing or wrong is refused" with scenarios {
   with_yard(() => {
@@ -59,17 +37,6 @@ test "a cell size that can't be used is refused" with scenarios {
       == refused("the ground has over 4,000,000 cells. Use a larger --cell")
   })
 }
-
-// At the equator on an equinox, the afternoon sun sinks due west by a degree every 4 minutes. The
-// cell beside the shed has its middle 0.5 m out, which a 2 m wall shades from atan(0.25) = 14.04
-// degrees on. That's from 12:56, or 64 of the 120 minutes.
-const equator = """
-  title Equator
-  latitude 0
-  date 2027-03-20
-  ground 4x1
-  building Shed: at 0,-5 size 2x11 height 2
-  """
 
 fn ranking_for(plan_text: Str, arguments: Str) -> Text {
   write_file("plan", plan_text)
@@ -324,57 +291,11 @@ test "a little shade isn't called 0%, and a little sun isn't called 100%" with s
   })
 }
 
-// One more row or column would have its middles 4.125 m out.
-test "the sunniest ground isn't beyond the ground's edge" with scenarios {
-  with_yard(() => {
-    size = each("4.1x4", "4x4.1")
-    write_file(
-      "plan",
-      "latitude 50\ndate 2027-06-21\nground {size}\nbuilding Hall: at 0,0 size {size} height 5",
-    )
-    expect run_command("plan").stdout.ends_with("has 0 minutes of sun and 968 of shade.\n")
-  })
-}
-
-test "the sunniest ground is the one that rays find" with scenarios {
-  var rng = random.new(each(0..20))
-  playground = Plan { ..model.random_plan(edit rng), ground: Extent { width: 4300, depth: 3700 } }
-  samples = sun.daylight(playground.latitude, playground.date, playground.noon)
-  var least = samples.size
-  for x in 500..4300 by 1000 {
-    for y in 500..3700 by 1000 {
-      least = min(least, model.shaded_minutes(playground, samples, x, y))
-    }
-  }
-
-  with_yard(() => {
-    write_file("plan", model_report.plan_text(playground))
-    (sunny, shaded) = ((samples.size - least).with_commas(), least.with_commas())
-    expect run_command("plan --cell 1").stdout
-      .ends_with("has {sunny} minutes of sun and {shaded} of shade.\n")
-  })
-}
-
 test "no picture is saved if there's no spot to suggest" with scenarios {
   with_yard(() => {
     write_file("day.svg", "yesterday's")
     expect run_command("yard -o day.svg --bench 9x9 --hours 11-15").exit_code == 1
     expect read_file("day.svg") == "yesterday's"
-  })
-}
-
-test "the headings give a southern latitude, the midnight sun and the bench's size" with scenarios {
-  with_yard(() => {
-    write_file("plan", "title Base\nlatitude -77.8\ndate 2027-12-21\nground 2x1")
-    expect run_command("plan --bench 2x0.9 --hours 23:59-24").stdout == """
-      Base, 21 December 2027, 77.8° south
-      The sun is up all day (1,440 minutes), and reaches 36°.
-      The sunniest ground has 1,440 minutes of sun and 0 of shade.
-
-      Shadiest spots for 2 × 0.9 m, from 23:59 to 24:00 (1 minute of daylight):
-      1. 0% shade at x 0 to 2, y 0 to 0.9
-
-      """
   })
 }
 
@@ -385,14 +306,6 @@ test "options that are left out have the values that README.md gives" with scena
       == ranking_for(yard, "{question} --spots 5 --apart 2 --cell 0.05")
     expect picture_of(yard) == picture_of(yard, "--cell 0.25")
     expect run_command("--help").stdout.contains("0.25 by default, or 0.1 or 0.05 to suit a bench")
-  })
-}
-
-test "a title or a name can't send control characters to the terminal" with scenarios {
-  with_yard(() => {
-    write_file("plan", equator.replace("Equator", "\u{1b}[2J").replace("Shed", "\u{1b}[2J"))
-    printed = run_command("plan --cell 1 --bench 1x1 --hours 12-14").stdout
-    expect printed.count("[2J") == 2 and not printed.contains("\u{1b}")
   })
 }
 
@@ -431,30 +344,6 @@ test "long names don't push a spot's shares off the picture" with scenarios {
     svg = picture_of(equator + sheds.join(""), "--cell 1 --bench 1x1 --hours 12-14")
     expect svg.contains(">Shed 53.3%, The long garage on Elm Road 53.3%, and 1 more<")
   })
-}
-
-const fenced = """
-  title Yard
-  latitude 40
-  date 2027-06-21
-  noon 12:00
-  north 0
-  ground 4x2
-  wall Fence: from 0,-0.1 to 4,-0.1 height 1.8 thickness 0.2
-  """
-
-fn fenced_report(size: Str, share: Str, place: Str) -> Text {
-  """
-    Yard, 21 June 2027, 40° north
-    The sun is up from 04:35 to 19:25 (890 minutes), and reaches 73°.
-    The sunniest ground has 890 minutes of sun and 0 of shade.
-
-    Shadiest spots for {size} m, from 11:00 to 14:00 (180 minutes of daylight):
-    1. {share} shade at {place}
-         Fence: {share}, within 11:00 to 14:00
-    {low_warning}
-
-    """
 }
 
 test "a bench with its front in the sun isn't called 100% shade" with scenarios {
@@ -614,17 +503,6 @@ test "a position may have spaces after its comma, but needs its Y" with scenario
   })
 }
 
-test "every count of minutes has its comma, in the report and in the picture" with scenarios {
-  with_yard(() => {
-    indoors = "latitude 65.5\ndate 2027-06-21\nground 2x2\nbuilding Hall: at 0,0 size 2x2 height 5"
-    texts = viewer.parse(picture_of(indoors)).scene(none).texts()
-    daylight = "The sun is up from 01:12 to 22:48 (1,296 minutes), and reaches 48°."
-    expect texts.has(daylight) and texts.join("|").contains("|960|1,080|1,200|")
-    expect run_command("plan").stdout
-      .ends_with("{daylight}\nThe sunniest ground has 0 minutes of sun and 1,296 of shade.\n")
-  })
-}
-
 test "a season that's wrong, or has no bench, is refused by its option's name" with scenarios {
   with_yard(() => {
     (question, may) = ("--bench 2x1 --hours 11-14", "--season 2027-05-01..2027-05-31")
@@ -644,16 +522,6 @@ test "a season that's wrong, or has no bench, is refused by its option's name" w
     }
   })
 }
-
-const arctic = """
-  title Yard
-  latitude 69.6
-  date 2027-06-21
-  noon 12:00
-  north 0
-  ground 6x5
-  building Hut: at 1,0 size 2x1.5 height 0.9
-  """
 
 test "a season whose dates are all dark ends with 1, though the plan's date isn't" with scenarios {
   with_yard(() => {
@@ -1412,29 +1280,6 @@ test "with no spot, the cell is named unless the bench is too big for the empty 
   })
 }
 
-test "a yard that's nowhere sunny all day has its sunniest ground's shade" with scenarios {
-  with_yard(() => {
-    write_file(
-      "plan",
-      """
-        latitude 51.5
-        date 2027-06-21
-        ground 4x3
-        wall Wall: from -3,-0.5 to 7,-0.5 height 4
-        tree Ash: at 6,2 radius 2 height 7
-        """,
-    )
-    expect run_command("plan") == CommandResult {
-      stdout: """
-        Shadows across the playground, 21 June 2027, 51.5° north
-        The sun is up from 03:48 to 20:12 (984 minutes), and reaches 62°.
-        The sunniest ground has 943 minutes of sun and 41 of shade.
-
-        """,
-    }
-  })
-}
-
 test "five spots are suggested, either way round and at least --apart from each other"
     with scenarios {
   with_yard(() => {
@@ -1502,8 +1347,6 @@ test "a bench isn't put under the low top of a bare tree" with scenarios {
     }
   })
 }
-
-const bare_ground = "latitude 51.5\ndate 2027-06-21\nground 6x4\n"
 
 test "each fault in a name has its own message" with scenarios {
   with_yard(() => {
