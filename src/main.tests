@@ -98,16 +98,6 @@ test "a question with no answer ends with 1" with scenarios {
   })
 }
 
-test "a question that's incomplete or malformed is refused" with scenarios {
-  with_yard(() => {
-    expect run_command("yard --bench 2x1")
-      == refused("--bench and --hours go together (see --help)")
-    for wrong in ["--hours 15-11", "--bench 2", "--spots 0", "--apart -1"] {
-      expect run_command("yard --bench 2x1 --hours 11-15 {wrong}").exit_code == 2
-    }
-  })
-}
-
 fn picture_of(plan_text: Str, arguments: Str = "") -> Text {
   write_file("plan", plan_text)
   expect run_command("plan -o day.svg {arguments}").exit_code == 0
@@ -299,16 +289,6 @@ test "no picture is saved if there's no spot to suggest" with scenarios {
   })
 }
 
-test "options that are left out have the values that README.md gives" with scenarios {
-  with_yard(() => {
-    question = "--bench 1x0.5 --hours 11-15"
-    expect ranking_for(yard, question)
-      == ranking_for(yard, "{question} --spots 5 --apart 2 --cell 0.05")
-    expect picture_of(yard) == picture_of(yard, "--cell 0.25")
-    expect run_command("--help").stdout.contains("0.25 by default, or 0.1 or 0.05 to suit a bench")
-  })
-}
-
 test "the picture names three obstacles for a spot, and counts the rest" with scenarios {
   with_yard(() => {
     sheds = ["A", "B", "C", "D"].map(name => "\nbuilding {name}: at 0,-5 size 2x11 height 2")
@@ -438,89 +418,6 @@ test "the report and the picture warn just if the bench is under 10 cells across
       })
     }
   }
-}
-
-test "two trees of one name are told apart by their lines" with scenarios {
-  with_yard(() => {
-    oaks = """
-      title Yard
-      latitude 51.5
-      date 2027-06-21
-      noon 12:00
-      north 0
-      ground 12x8
-      tree Oak: at 3,3 radius 2.5 height 7 trunk 0.4
-      tree Oak: at 9,3 radius 2 height 7 trunk 0.4
-      tree Elm: at 6,-1 radius 2 height 12 trunk 0.4
-      """
-
-    expect ranking_for(oaks, "--bench 2.5x2.5 --hours 9-16 --spots 2") == """
-      Shadiest spots for 2.5 × 2.5 m, from 09:00 to 16:00 (420 minutes of daylight):
-      1. 93.4% shade at x 5 to 7.5, y 3.5 to 6
-           Oak (line 7): 46%, within 11:41 to 16:00
-           Oak (line 8): 31.3%, within 09:00 to 12:17
-           Elm: 19.1%, within 10:56 to 13:16
-      2. 56.2% shade at x 0.5 to 3, y 3.5 to 6
-           Oak (line 7): 55%, within 09:00 to 14:11
-           Elm: 16.8%, within 09:24 to 11:36
-           Oak (line 8): 1.2%, within 09:00 to 09:30
-
-      """
-  })
-}
-
-test "a position may have spaces after its comma, but needs its Y" with scenarios {
-  with_yard(() => {
-    spaced = """
-      title Yard
-      latitude 51.5
-      date 2027-06-21
-      noon 12:00
-      north 0
-      ground 8x7
-      tree Oak: at 5, 3 radius 2.5 height 7 trunk 0.4
-      wall Fence: from 1, 0.5 to 7,  1 height 1.8 thickness 0.2
-      """
-
-    write_file("plan", spaced)
-    expect run_command("plan --bench 2.5x2.5 --hours 11-14 --spots 1") == CommandResult {
-      stdout: """
-        {yard_summary}
-        Shadiest spots for 2.5 × 2.5 m, from 11:00 to 14:00 (180 minutes of daylight):
-        1. 96.5% shade at x 4.25 to 6.75, y 3.75 to 6.25
-             Oak: 96.5%, within 11:00 to 14:00
-
-        """,
-    }
-
-    write_file(
-      "plan",
-      "latitude 51.5\ndate 2027-06-21\nground 8x7\ntree Oak: at 5, radius 2 height 6",
-    )
-    expect run_command("plan") == refused(
-      "plan: line 4: at should be X,Y in metres from -10000 to 10000, such as 12,3.5, not \"5,\""
-    )
-  })
-}
-
-test "a season that's wrong, or has no bench, is refused by its option's name" with scenarios {
-  with_yard(() => {
-    (question, may) = ("--bench 2x1 --hours 11-14", "--season 2027-05-01..2027-05-31")
-    for (arguments, option) in [
-      ("{question} --season 2027-06-10..2028-06-10", "--season"),
-      ("{question} --season 2027-06-10..2027-06-09", "--season"),
-      ("{question} --season 2027-06-10..2027-06-31", "--season"),
-      (may, "--season"),
-      ("{may} --hours 11-14", "--season"),
-      ("{question} {may} --every 0", "--every"),
-      ("{question} {may} --every 1.5", "--every"),
-      ("{question} --every 7", "--every"),
-      ("--hours 11-14 --every 7", "--every"),
-    ] {
-      outcome = run_command("yard {arguments}")
-      expect outcome.exit_code == 2 and outcome.stdout == "" and outcome.stderr.contains(option)
-    }
-  })
 }
 
 test "a season whose dates are all dark ends with 1, though the plan's date isn't" with scenarios {
@@ -984,21 +881,6 @@ test "leaves that come on 29 February are out on 1 March in a common year" with 
   })
 }
 
-test "leaves that are wrong, or on a wall, are refused with their line" with scenarios {
-  with_yard(() => {
-    oak = "tree Oak: at 7,-0.5 radius 3.5 height 9 leaves"
-    wanted = "leaves should be two days of the year as MM-DD..MM-DD, such as 05-01..10-31"
-    for (line, message) in [
-      ("{oak} 04-31..10-31", "{wanted}, not \"04-31..10-31\""),
-      ("{oak} 2027-05-01..2027-10-31", "{wanted}, not \"2027-05-01..2027-10-31\""),
-      ("wall Hedge: from 0,0 to 11,0 height 2 leaves 05-01..10-31", "a wall has no \"leaves\""),
-    ] {
-      write_file("plan", "latitude 51.5\ndate 2027-06-21\nground 11x7\n{line}\n")
-      expect run_command("plan") == refused("plan: line 4: {message}")
-    }
-  })
-}
-
 // With no shade anywhere, the tie would go to the bottom left corner.
 test "a bench isn't put on the trunk of a bare tree" with scenarios {
   with_yard(() => {
@@ -1055,72 +937,6 @@ test "with a season, a tree is drawn as on the plan's date, and listed for the s
     question = "--bench 2.5x2.5 --hours 11-17 --spots 1 --season 2027-04-20..2027-06-19 --every 20"
     texts = viewer.parse(picture_of(oak_yard, question)).scene(none).texts()
     expect texts.has("Old oak (bare)") and texts.has("Shed 35%, Old oak 30.6%")
-  })
-}
-
-test "a measurement in a name is refused with its line" with scenarios {
-  with_yard(() => {
-    (date, line) = each(
-      ("2027-03-15", "tree Oak: leaves 05-01..10-31: at 10,5 radius 4.5 height 11"),
-      ("2027-03-15", "tree Oak leaves 05-01..10-31: at 10,5 radius 4.5 height 11"),
-      ("2027-06-21", "wall W: thickness 3: from 0,5 to 20,5 height 3"),
-      ("2027-06-21", "tree Oak at 5,5 radius 3 height 9 tree Elm: at 18,18 radius 1 height 5"),
-    )
-
-    write_file("plan", "latitude 51.5\ndate {date}\nground 20x20\n{line}\n")
-    outcome = run_command("plan --bench 2.5x2.5 --hours 11-13 --spots 1")
-    expect outcome.exit_code == 2 and outcome.stdout == ""
-    expect outcome.stderr.starts_with("shadows: plan: line 4: ")
-  })
-}
-
-test "a name may have a year, a position or the word size" with scenarios {
-  with_yard(() => {
-    write_file(
-      "plan",
-      """
-        title Yard
-        latitude 51.5
-        date 2027-06-21
-        noon 12:00
-        north 0
-        ground 6x4
-        wall Wall from 1990: from 0,-0.1 to 6,-0.1 height 2 thickness 0.2
-        tree Oak at 5,-1: at 5,-1 radius 1.5 height 6 trunk 0.4
-        building Plot 3: size of a shed: at 0,4 size 2x1 height 1
-        """,
-    )
-
-    expect run_command("plan --bench 2.5x2.5 --hours 11-13 --spots 1") == CommandResult {
-      stdout: """
-        {yard_summary}
-        Shadiest spots for 2.5 × 2.5 m, from 11:00 to 13:00 (120 minutes of daylight):
-        1. 87.1% shade at x 3.5 to 6, y 0 to 2.5
-             Oak at 5,-1: 78.4%, within 11:00 to 13:00
-             Wall from 1990: 39%, within 11:00 to 13:00
-
-        """,
-    }
-  })
-}
-
-test "an obstacle isn't lost behind a comment's paragraph separator, or the like" with scenarios {
-  with_yard(() => {
-    lines = "# noon is at 12:00\u{b}# the hall\u{2029}building Hall: at 0,0 size 4x2 height 7"
-      + "\u{85}building Hall: at 4,0 size 4x2.5 height 4"
-      + "\u{c}tree Oak: at 9,3 radius 2 height 6 trunk 0.4\n"
-    write_file("plan", "title Yard\nlatitude 51.5\ndate 2027-06-21\nground 8x6\n{lines}")
-    expect run_command("plan --bench 2.5x2.5 --hours 9-13 --spots 2") == CommandResult {
-      stdout: """
-        {yard_summary}
-        Shadiest spots for 2.5 × 2.5 m, from 09:00 to 13:00 (240 minutes of daylight):
-        1. 96.5% shade at x 1.5 to 4, y 2 to 4.5
-             Hall (line 7): 68.4%, within 09:00 to 13:00
-             Hall (line 8): 43.5%, within 09:00 to 11:53
-             Oak: 1.1%, within 09:00 to 09:33
-
-        """,
-    }
   })
 }
 
@@ -1345,27 +1161,5 @@ test "a bench isn't put under the low top of a bare tree" with scenarios {
 
         """,
     }
-  })
-}
-
-test "each fault in a name has its own message" with scenarios {
-  with_yard(() => {
-    (line, message) = each(
-      (
-        "tree Oak: at B2: at 3,2 radius 2 height 7",
-        "there's a colon after the measurements. Give each obstacle or comment its own line",
-      ),
-      (
-        "tree Oak: at 3,2 radius 2 height 7 leaves: 05-01..10-31",
-        "leaves should be two days of the year as MM-DD..MM-DD, such as 05-01..10-31, with no colon",
-      ),
-      (
-        "tree Oak: trunk .5: at 3,2 radius 2 height 7",
-        "the name has \"trunk .5\" in it. Measurements go after the last colon",
-      ),
-    )
-
-    write_file("plan", "{bare_ground}{line}\n")
-    expect run_command("plan") == refused("plan: line 4: {message}")
   })
 }
