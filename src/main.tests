@@ -6,15 +6,13 @@ import server/scenarios { CommandResult, read_file, run_command, write_file }
 import ./bench { Shortlist }
 import ./clock { Hours }
 import ./measure { Extent }
-import ./model
-import ./model_report { Search, clock_time, low_warning, metres, rough_warning }
+import ./model_report { Search, low_warning, metres, rough_warning }
 import ./picture/reading
 import ./picture/viewer
-import ./plan { Plan }
 import ./season { Season, Span }
-import ./sun
 import ./command/plans { arctic, bare_ground, equator, fenced, fenced_report, yard, yard_summary }
 import ./command/running { refused }
+import ./command/searches { arguments_for, random_search, random_season_search }
 
 pub fn with_files(files: [(Str, [u8])], scene: fn()) {
   scenarios.run(main, autostart: false, files: files, scene)
@@ -30,52 +28,9 @@ test "a plan that's missing or wrong is refused" with scenarios {
   })
 }
 
-test "a cell size that can't be used is refused" with scenarios {
-  with_yard(() => {
-    expect run_command("yard --cell 0").exit_code == 2
-    expect run_command("yard --cell 0.001")
-      == refused("the ground has over 4,000,000 cells. Use a larger --cell")
-  })
-}
-
 fn ranking_for(plan_text: Str, arguments: Str) -> Text {
   write_file("plan", plan_text)
   run_command("plan {arguments}").stdout.cut_text("\n\n").1 else panic("there's a ranking")
-}
-
-test "a ranking that can be worked out by hand" with scenarios {
-  with_yard(() => {
-    expect ranking_for(equator, "--cell 1 --bench 1x1 --hours 12-14 --apart 0") == """
-      Shadiest spots for 1 × 1 m, from 12:00 to 14:00 (120 minutes of daylight):
-      1. 53.3% shade at x 2 to 3, y 0 to 1
-           Shed: 53.3%, within 12:56 to 14:00
-      2. 0% shade at x 3 to 4, y 0 to 1
-      {rough_warning(1000)}
-
-      """
-  })
-}
-
-test "a second shadow in the same place adds no shade, and hours are by the clock" with scenarios {
-  with_yard(() => {
-    twice = "{equator}\nnoon 13:00\nwall Fence: from 1.9,-5 to 1.9,6 height 2"
-    expect ranking_for(twice, "--cell 1 --bench 1x1 --hours 13-15 --spots 1") == """
-      Shadiest spots for 1 × 1 m, from 13:00 to 15:00 (120 minutes of daylight):
-      1. 53.3% shade at x 2 to 3, y 0 to 1
-           Shed: 53.3%, within 13:56 to 15:00
-           Fence: 53.3%, within 13:56 to 15:00
-      {rough_warning(1000)}
-
-      """
-  })
-}
-
-test "night isn't counted as shade" with scenarios {
-  with_yard(() => {
-    expect ranking_for(equator, "--cell 1 --bench 1x1 --hours 0-7").ends_with(
-      "(60 minutes of daylight):\n1. 0% shade at x 2 to 3, y 0 to 1\n{rough_warning(1000)}\n"
-    )
-  })
 }
 
 test "a question with no answer ends with 1" with scenarios {
@@ -141,86 +96,6 @@ test "the picture marks the best spot on both panels, and says what shades it" w
   })
 }
 
-// The bench ends partway through a cell whose middle is inside the building.
-test "a building on the side away from the sun isn't said to give shade" with scenarios {
-  with_yard(() => {
-    terrace = "latitude 50\ndate 2027-03-20\nground 2x1\nbuilding Hall: at 0,0.6 size 2x5 height 5"
-    expect ranking_for(terrace, "--cell 0.25 --bench 2x0.6 --hours 11-13")
-      .ends_with("daylight):\n1. 0% shade at x 0 to 2, y 0 to 0.6\n{rough_warning(250)}\n")
-  })
-}
-
-// Noon may be at any time, so the day may run past midnight.
-fn random_search(seed: Int) -> Search {
-  var rng = random.new(u64(seed))
-  playground = model.random_plan(edit rng)
-  noon = rng.below(1440)
-  start = max(0, noon - rng.below(400))
-  hours = if seed % 5 == 0 {
-    Hours { start: 0, end: 1440 }
-  } else {
-    Hours { start, end: min(1440, start + 1 + rng.below(500)) }
-  }
-
-  size = Extent { width: 500 + 100 * rng.below(20), depth: 500 + 100 * rng.below(10) }
-  shortlist = Shortlist { count: 1 + rng.below(5), gap: 200 * rng.below(10) }
-  question = advice.Question { size, hours, shortlist }
-  var obstacles = playground.obstacles
-  for edit obstacle in obstacles { obstacle.name.written = ["Oak", "oak", "Elm"][rng.below(3)] }
-  Search { playground: Plan { ..playground, noon, obstacles }, cell: 800, question }
-}
-
-fn arguments_for(search: Search) -> Text {
-  advice.Question { size, hours, shortlist, season } = search.question
-  "--cell {metres(search.cell)} --bench {metres(size.width)}x{metres(size.depth)}"
-    + " --hours {clock_time(hours.start)}-{clock_time(hours.end)}"
-    + " --spots {shortlist.count} --apart {metres(shortlist.gap)}"
-    + if season is some(judged) { " --season {judged.span} --every {judged.step}" } else { "" }
-}
-
-// It has up to five dates, and sometimes begins with the plan's own.
-fn random_season_search(seed: Int) -> Search {
-  var search = random_search(seed), rng = random.new(u64(1000 + seed))
-  start = search.playground.date.day_number() + [0, rng.below(400) - 200][rng.below(2)]
-  length = rng.below([1, 40, 366, 366][rng.below(4)])
-  span = Span { first: Date.from_day_number(start), last: Date.from_day_number(start + length) }
-  search.question.season = Season { span, step: 1 + length / 4 + rng.below(1 + length / 4) }
-  search
-}
-
-fn expect_ranking(search: Search) {
-  with_yard(() => {
-    write_file("plan", model_report.plan_text(search.playground))
-    outcome = run_command("plan {arguments_for(search)}")
-    if search.wanted().is_empty() {
-      expect outcome.exit_code == 1 and outcome.stdout == ""
-      return
-    }
-
-    lines = outcome.stdout.lines()
-    expect lines[4].contains("({search.wanted().size.with_commas()} minute")
-    expect lines[5..].join("\n") == search.ranking().join("\n")
-  })
-}
-
-test "the ranking is the one that rays and a plain search give" with scenarios {
-  search = if each(false, true) {
-    random_season_search(each(0..24))
-  } else {
-    random_search(each(0..40))
-  }
-
-  expect_ranking(search)
-}
-
-test "so is the ranking with trees that are bare on some of the dates" with scenarios {
-  seed = each(0..16)
-  var search = if each(false, true) { random_season_search(seed) } else { random_search(seed) }
-  var rng = random.new(u64(2000 + seed))
-  search.playground = model.with_leafy_trees(search.playground, search.dates(), edit rng)
-  expect_ranking(search)
-}
-
 test "the picture marks and lists the same spots, with the same shares" with scenarios {
   search = if each(false, true) {
     random_season_search(each(0..8))
@@ -263,24 +138,6 @@ test "the picture marks and lists the same spots, with the same shares" with sce
   })
 }
 
-// A low kerb shades a few cells of the 200, in the day's last few minutes.
-test "a little shade isn't called 0%, and a little sun isn't called 100%" with scenarios {
-  with_yard(() => {
-    field = "latitude 0\ndate 2027-03-20\nground 20x10\n"
-    kerb = "{field}building Kerb: at -1,0 size 1x1 height 0.01"
-    expect ranking_for(kerb, "--cell 1 --bench 20x10 --hours 6-18").lines()[1..] == [
-      "1. under 0.1% shade at x 0 to 20, y 0 to 10",
-      "     Kerb: under 0.1%, within 17:55 to 18:00",
-      low_warning,
-    ]
-
-    // The shadow reaches the last cells' middles, 19.5 m out, at 15:00.
-    cliff = "{field}building Cliff: at -1,-50 size 1x100 height 19.5"
-    expect ranking_for(cliff, "--cell 1 --bench 20x10 --hours 14:59-18").contains("1. 99.9% shade")
-    expect ranking_for(cliff, "--cell 1 --bench 20x10 --hours 15-18").contains("1. 100% shade")
-  })
-}
-
 test "no picture is saved if there's no spot to suggest" with scenarios {
   with_yard(() => {
     write_file("day.svg", "yesterday's")
@@ -294,18 +151,6 @@ test "the picture names three obstacles for a spot, and counts the rest" with sc
     sheds = ["A", "B", "C", "D"].map(name => "\nbuilding {name}: at 0,-5 size 2x11 height 2")
     svg = picture_of(equator + sheds.join(""), "--cell 1 --bench 1x1 --hours 12-14")
     expect svg.contains(">Shed 53.3%, A 53.3%, B 53.3%, and 2 more<")
-  })
-}
-
-// The only cell's middle would be 12.5 m out.
-test "ground with no cell's middle on it isn't given the sun of a point beyond it" with scenarios {
-  with_yard(() => {
-    write_file(
-      "plan",
-      "latitude 50\ndate 2027-06-21\nground 4x4\nbuilding Hall: at 0,0 size 4x4 height 5",
-    )
-    expect run_command("plan --cell 25")
-      == refused("the ground is too narrow to hold the middle of a cell. Use a smaller --cell")
   })
 }
 
@@ -326,69 +171,12 @@ test "long names don't push a spot's shares off the picture" with scenarios {
   })
 }
 
-test "a bench with its front in the sun isn't called 100% shade" with scenarios {
-  with_yard(() => {
-    write_file("plan", fenced)
-    expect run_command("plan --bench 1.8x0.6 --hours 11-14 --spots 1")
-      == CommandResult { stdout: fenced_report("1.8 × 0.6", "85.6%", "x 1.1 to 2.9, y 0 to 0.6") }
-    expect run_command("plan --bench 1.5x1 --hours 11-14 --spots 1")
-      == CommandResult { stdout: fenced_report("1.5 × 1", "49.3%", "x 1.2 to 2.7, y 0 to 1") }
-  })
-}
-
 test "a --cell that's too coarse for the bench is obeyed, with a warning" with scenarios {
   with_yard(() => {
     write_file("plan", fenced)
     report = fenced_report("1.8 × 0.6", "100%", "x 1 to 2.8, y 0 to 0.6")
     expect run_command("plan --bench 1.8x0.6 --hours 11-14 --spots 1 --cell 0.25")
       == CommandResult { stdout: "{report}{rough_warning(250)}\n" }
-  })
-}
-
-// The bench fills the ground, so there's one spot. The fence is so long that its shadow's edge runs
-// straight along the bench, and rays from each millimetre across it find its true share.
-test "behind any fence, a share is within 10 points of the shade on the whole bench" (seed: u32)
-    with scenarios {
-  var rng = random.new(seed)
-  depth = 500 + rng.below(2500)
-  (latitude, height) = (35 + rng.below(20), 500 + rng.below(3000))
-  text = """
-    latitude {latitude}
-    date 2027-06-21
-    ground 3x{metres(depth)}
-    wall Fence: from -500,-0.1 to 500,-0.1 height {metres(height)}
-    """
-
-  playground = plan_file.read(text)
-  midday = sun.daylight(playground.latitude, playground.date, playground.noon)
-    .filter(sample => 720 <= sample.minute < 725)
-  var shade = 0
-  for y in 1..=depth { shade += model.shaded_minutes(playground, midday, 1500, y) }
-
-  with_yard(() => {
-    ranking = ranking_for(text, "--bench 3x{metres(depth)} --hours 12-12:05")
-    share = ranking.lines()[1].trim_prefix("1. ").cut('%').0.to_float() else panic("it's a number")
-    expect share.is_near(100.0 * F64(shade) / F64(depth * midday.size), 10.0)
-  })
-}
-
-// Some of these grounds are too narrow for a 0.25 m cell.
-test "with no --cell, the whole run is as if the one that suits the bench had been given" (
-  seed: u32,
-) with scenarios {
-  var rng = random.new(seed)
-  side = [999, 1000, 2499, 2500, 1 + rng.below(125), 1 + rng.below(3000)][rng.below(6)]
-  longer = side + rng.below(500)
-  (width, depth) = if rng.below(2) == 0 { (side, longer) } else { (longer, side) }
-  ground = Extent { width: width + rng.below(1000), depth: depth + rng.below(1 + depth) }
-  playground = Plan { ..model.random_plan(edit rng), ground }
-  cell = model_report.chosen_cell(ground, Extent { width, depth })
-  question = "--bench {metres(width)}x{metres(depth)} --hours 11-13"
-  with_yard(() => {
-    write_file("plan", model_report.plan_text(playground))
-    expect run_command("plan -o chosen.svg {question}")
-      == run_command("plan -o given.svg {question} --cell {metres(cell)}")
-    expect read_file("chosen.svg") == read_file("given.svg")
   })
 }
 
@@ -1093,44 +881,6 @@ test "with no spot, the cell is named unless the bench is too big for the empty 
           stderr: "shadows: there's no room for a bench of that size\n",
         }
       }
-  })
-}
-
-test "five spots are suggested, either way round and at least --apart from each other"
-    with scenarios {
-  with_yard(() => {
-    write_file(
-      "plan",
-      """
-        title Yard
-        latitude 51.5
-        date 2027-06-21
-        noon 12:00
-        north 0
-        ground 5x5
-        building Gym: at -4,-1 size 4x6 height 3
-        """,
-    )
-    expect run_command("plan --bench 2x1 --hours 13-16 --apart 0.5") == CommandResult {
-      stdout: """
-        Yard, 21 June 2027, 51.5° north
-        The sun is up from 03:48 to 20:12 (984 minutes), and reaches 62°.
-        The sunniest ground has 977 minutes of sun and 7 of shade.
-
-        Shadiest spots for 2 × 1 m, from 13:00 to 16:00 (180 minutes of daylight):
-        1. 99.3% shade at x 0 to 1, y 0.6 to 2.6
-             Gym: 99.3%, within 13:00 to 16:00
-        2. 86.8% shade at x 0 to 2, y 3.1 to 4.1
-             Gym: 86.8%, within 13:00 to 16:00
-        3. 56.7% shade at x 1.5 to 2.5, y 0.4 to 2.4
-             Gym: 56.7%, within 13:50 to 16:00
-        4. 25.4% shade at x 2.5 to 3.5, y 2.9 to 4.9
-             Gym: 25.4%, within 14:51 to 16:00
-        5. 12.1% shade at x 3 to 4, y 0 to 2
-             Gym: 12.1%, within 15:17 to 16:00
-
-        """,
-    }
   })
 }
 
