@@ -6,13 +6,14 @@ import server/scenarios { CommandResult, read_file, run_command, write_file }
 import ./bench { Shortlist }
 import ./clock { Hours }
 import ./measure { Extent }
-import ./model_report { Search, low_warning, metres, rough_warning }
+import ./model_report { Search, low_warning, rough_warning }
 import ./picture/reading
 import ./picture/viewer
 import ./season { Season, Span }
-import ./command/plans { arctic, bare_ground, equator, fenced, fenced_report, yard, yard_summary }
+import ./command/plans { arctic, bare_ground, equator, yard }
 import ./command/running { refused }
 import ./command/searches { arguments_for, random_search, random_season_search }
+import ./command/warnings { expect_warnings }
 
 pub fn with_files(files: [(Str, [u8])], scene: fn()) {
   scenarios.run(main, autostart: false, files: files, scene)
@@ -31,26 +32,6 @@ test "a plan that's missing or wrong is refused" with scenarios {
 fn ranking_for(plan_text: Str, arguments: Str) -> Text {
   write_file("plan", plan_text)
   run_command("plan {arguments}").stdout.cut_text("\n\n").1 else panic("there's a ranking")
-}
-
-test "a question with no answer ends with 1" with scenarios {
-  with_yard(() => {
-    expect run_command("yard --bench 2x1 --hours 22-24")
-      == CommandResult { exit_code: 1, stderr: "shadows: the sun is down for all of those hours\n" }
-    write_file("plan", bare_ground)
-    for start in ["yard --hours 11-15", "plan --hours 11-13"] {
-      expect run_command("{start} --bench 2x0.5 --cell 1") == CommandResult {
-        exit_code: 1,
-        stderr: "shadows: the bench is too narrow to cover the middle of a cell. Use a smaller --cell\n",
-      }
-    }
-
-    expect run_command("yard --bench 9x9 --hours 11-15") == no_room_at_corners("0.25")
-    expect run_command("yard --bench 11x11 --hours 11-15") == CommandResult {
-      exit_code: 1,
-      stderr: "shadows: there's no room for a bench of that size\n",
-    }
-  })
 }
 
 fn picture_of(plan_text: Str, arguments: Str = "") -> Text {
@@ -168,52 +149,6 @@ test "long names don't push a spot's shares off the picture" with scenarios {
     sheds = names.map(name => "\nbuilding {name}: at 0,-5 size 2x11 height 2")
     svg = picture_of(equator + sheds.join(""), "--cell 1 --bench 1x1 --hours 12-14")
     expect svg.contains(">Shed 53.3%, The long garage on Elm Road 53.3%, and 1 more<")
-  })
-}
-
-test "a --cell that's too coarse for the bench is obeyed, with a warning" with scenarios {
-  with_yard(() => {
-    write_file("plan", fenced)
-    report = fenced_report("1.8 × 0.6", "100%", "x 1 to 2.8, y 0 to 0.6")
-    expect run_command("plan --bench 1.8x0.6 --hours 11-14 --spots 1 --cell 0.25")
-      == CommandResult { stdout: "{report}{rough_warning(250)}\n" }
-  })
-}
-
-test "the report and the picture warn just if the bench is under 10 cells across" (seed: u32)
-    with scenarios {
-  var rng = random.new(seed)
-  for is_given in [true, false] {
-    cell = if is_given { 1 + rng.below(400) } else { 50 }
-    for side in [10 * cell - 1, 10 * cell, cell + rng.below(18 * cell)] {
-      longer = side + rng.below(10 * cell)
-      size = if rng.below(2) == 0 {
-        Extent { width: side, depth: longer }
-      } else {
-        Extent { width: longer, depth: side }
-      }
-
-      option = if is_given { "--cell {metres(cell)}" } else { "" }
-      warnings: List<Text> = if side < 10 * cell { [rough_warning(cell)] } else { [] }
-      with_yard(() => {
-        write_file("plan", "latitude 66\ndate 2027-12-21\nground {size}")
-        printed =
-          run_command("plan -o day.svg --bench {size} --hours 11-13 {option}").stdout.lines()
-        expect printed[5].starts_with("1. 0% shade")
-          and printed[6..].join("|") == warnings.join("|")
-
-        expect_warnings(read_file("day.svg") else panic("it was saved"), warnings)
-      })
-    }
-  }
-}
-
-test "a season whose dates are all dark ends with 1, though the plan's date isn't" with scenarios {
-  with_yard(() => {
-    write_file("plan", arctic)
-    winter = "--season 2027-12-01..2028-01-10"
-    expect run_command("plan --bench 2.5x2.5 --hours 10-14 --spots 1 {winter}")
-      == CommandResult { exit_code: 1, stderr: "shadows: the sun is down for all of those hours\n" }
   })
 }
 
@@ -725,162 +660,6 @@ test "with a season, a tree is drawn as on the plan's date, and listed for the s
     question = "--bench 2.5x2.5 --hours 11-17 --spots 1 --season 2027-04-20..2027-06-19 --every 20"
     texts = viewer.parse(picture_of(oak_yard, question)).scene(none).texts()
     expect texts.has("Old oak (bare)") and texts.has("Shed 35%, Old oak 30.6%")
-  })
-}
-
-test "shade from a low fence comes with a warning, in the report and in the picture"
-    with scenarios {
-  with_yard(() => {
-    write_file("plan", fenced.replace("latitude 40", "latitude 51.5").replace("1.8", "1.3"))
-    expect run_command("plan --bench 1.8x0.6 --hours 11-13 --spots 1 --out day.svg")
-      == CommandResult {
-        stdout: """
-          {yard_summary}
-          Shadiest spots for 1.8 × 0.6 m, from 11:00 to 13:00 (120 minutes of daylight):
-          1. 100% shade at x 1.1 to 2.9, y 0 to 0.6
-               Fence: 100%, within 11:00 to 13:00
-          {low_warning}
-
-          """,
-      }
-
-    expect_warnings(read_file("day.svg") else panic("it was saved"), [low_warning])
-  })
-}
-
-test "a low hedge at a season's second spot is warned of, before the rough shares" with scenarios {
-  with_yard(() => {
-    write_file(
-      "plan",
-      """
-        title Yard
-        latitude 51.5
-        date 2027-06-21
-        noon 12:00
-        north 0
-        ground 10x3
-        building Hall: at 0,-3 size 3x3 height 6
-        wall Hedge: from 6,-0.1 to 10,-0.1 height 0.9 thickness 0.2
-        """,
-    )
-
-    question = "--bench 2x1 --hours 11-13 --spots 2 --cell 0.5"
-    expect run_command("plan {question} --season 2027-05-01..2027-06-30 --every 30")
-      == CommandResult {
-        stdout: """
-          {yard_summary}
-          Shadiest spots for 2 × 1 m, from 11:00 to 13:00 (360 minutes of daylight):
-          Season: 1 May 2027 to 30 June 2027, on 3 dates.
-          1. 100% shade at x 0.5 to 2.5, y 0 to 1
-             Least on 1 May 2027: 100%
-             By month: May 100%, June 100%
-               Hall: 100%, within 11:00 to 13:00
-          2. 50% shade at x 6 to 8, y 0 to 1
-             Least on 1 May 2027: 50%
-             By month: May 50%, June 50%
-               Hedge: 50%, within 11:00 to 13:00
-          {low_warning}
-          {rough_warning(500)}
-
-          """,
-      }
-  })
-}
-
-// The picture's list ends with just these warnings, each whole, on the page and on a row of its
-// own.
-fn expect_warnings(svg: Str, warnings: [Text]) {
-  picture = viewer.parse(svg)
-  (page, shapes) = (reading.page_of(picture), picture.scene(none).shapes)
-  shown = shapes.filter(shape => shape.text == low_warning or shape.text.contains("rough"))
-  expect shown.map(shape => shape.text) == warnings
-
-  texts = shapes.filter(shape => shape.tag == "text" and shape.clips.is_empty())
-  rows = texts.sorted_by(shape => shape.point().y)
-  expect rows.last_items(warnings.size).map(row => row.text) == warnings
-  for at in rows.size - warnings.size..rows.size {
-    start = rows[at].point()
-    expect rows[at - 1].point().y + 20.0 <= start.y and start.y + 14.0 <= page.height
-    expect start.x + reading.text_width(rows[at].text, 14.0, is_bold: true) <= page.width
-  }
-}
-
-test "there's one warning just if the report names something under 2 m high, of any kind"
-    with scenarios {
-  seed = each(0..16)
-  var search = if each(false, true) { random_season_search(seed) } else { random_search(seed) }
-  var rng = random.new(u64(3000 + seed))
-  search.cell = [50, 800][rng.below(2)]
-  for edit obstacle in search.playground.obstacles {
-    obstacle.height = [1999, 1 + rng.below(1999), 2000, 2000 + rng.below(8000)][rng.below(4)]
-    obstacle.name.written = if obstacle.height < 2000 { "Low" } else { "High" }
-  }
-
-  if search.wanted().is_empty() { return }
-  with_yard(() => {
-    text = model_report.plan_text(search.playground)
-    lines = ranking_for(text, "-o day.svg {arguments_for(search)}").lines()
-    var warnings = List<Text>()
-    if lines.any(line => line.starts_with("     Low")) { warnings.push(low_warning) }
-    if search.cell == 800 { warnings.push(rough_warning(800)) }
-    expect lines.last_items(warnings.size).join("\n") == warnings.join("\n")
-    expect not lines[..lines.size - warnings.size].has(low_warning)
-    expect_warnings(read_file("day.svg") else panic("it was saved"), warnings)
-  })
-}
-
-test "the picture warns of something low that its list has no room to name" with scenarios {
-  with_yard(() => {
-    sheds = ["A", "B"].map(name => "\nbuilding {name}: at 0,-5 size 2x11 height 2")
-    kerb = "\nbuilding Kerb: at 0,-5 size 2x11 height 1"
-    svg = picture_of(equator + sheds.join("") + kerb, "--cell 1 --bench 1x1 --hours 12-14")
-    expect svg.contains(">Shed 53.3%, A 53.3%, B 53.3%, and 1 more<")
-    expect_warnings(svg, [low_warning, rough_warning(1000)])
-  })
-}
-
-fn no_room_at_corners(cell: Str) -> CommandResult {
-  CommandResult {
-    exit_code: 1,
-    stderr: "shadows: there's no room for a bench of that size at the corners of {cell} m cells."
-      + " A smaller --cell may find some\n",
-  }
-}
-
-test "if there's room only between the grid's corners, a smaller --cell is suggested"
-    with scenarios {
-  with_yard(() => {
-    wall = "wall W: from 0,0 to 0,10 height 2"
-    write_file("plan", "latitude 51.5\ndate 2027-06-21\nground 2.7x10\n{wall}\n")
-    question = "--bench 2.5x2.5 --hours 11-13 --spots 1"
-    expect run_command("plan {question}") == no_room_at_corners("0.25")
-    expect run_command("plan {question} --cell 0.1").exit_code == 0
-  })
-}
-
-// The ground is all built over, and each of its sides is about as long as one of the bench's.
-test "with no spot, the cell is named unless the bench is too big for the empty ground" (seed: u32)
-    with scenarios {
-  var rng = random.new(seed)
-  size = Extent { width: 300 + rng.below(3000), depth: 300 + rng.below(3000) }
-  like = [size, size.turned()][rng.below(2)]
-  ground = Extent { width: like.width + rng.below(3) - 1, depth: like.depth + rng.below(3) - 1 }
-  is_given = rng.below(2) == 0
-  cell = if is_given { 100 + rng.below(400) } else { model_report.chosen_cell(ground, size) }
-  option = if is_given { "--cell {metres(cell)}" } else { "" }
-  fits = [size, size.turned()].any(way => way.width <= ground.width and way.depth <= ground.depth)
-  with_yard(() => {
-    hall = "building Hall: at 0,0 size {ground} height 3"
-    write_file("plan", "latitude 66\ndate 2027-12-21\nground {ground}\n{hall}")
-    expect run_command("plan --bench {size} --hours 11-13 {option}")
-      == if fits {
-        no_room_at_corners("{metres(cell)}")
-      } else {
-        CommandResult {
-          exit_code: 1,
-          stderr: "shadows: there's no room for a bench of that size\n",
-        }
-      }
   })
 }
 
