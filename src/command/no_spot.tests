@@ -42,7 +42,7 @@ test "if there's room only between the grid's corners, a smaller --cell is sugge
   wall = "wall W: from 0,0 to 0,10 height 2"
   text = "latitude 51.5\ndate 2027-06-21\nground 2.7x10\n{wall}\n"
   question = "--bench 2.5x2.5 --hours 11-13 --spots 1"
-  expect run_plan(text, "{question}") == no_room_at_corners("0.25")
+  expect run_plan(text, question) == no_room_at_corners("0.25")
   expect run_plan(text, "{question} --cell 0.1").exit_code == 0
 }
 

@@ -36,7 +36,7 @@ test "a season that's wrong, or has no bench, is refused by its option's name" {
     ("{question} --every 7", "--every"),
     ("--hours 11-14 --every 7", "--every"),
   ] {
-    outcome = run_plan(yard, "{arguments}")
+    outcome = run_plan(yard, arguments)
     expect outcome.exit_code == 2 and outcome.stdout == "" and outcome.stderr.contains(option)
   }
 }
