@@ -34,16 +34,6 @@ pub data Advice {
 
 pub type NoAdvice = dark | too_narrow | no_room | no_room_at_corners(cell: Length)
 
-pub fn NoAdvice.message(self) -> Text {
-  match self {
-    :dark => "the sun is down for all of those hours"
-    :too_narrow => "the bench is too narrow to cover the middle of a cell. Use a smaller --cell"
-    :no_room => "there's no room for a bench of that size"
-    :no_room_at_corners(cell) => "there's no room for a bench of that size"
-      + " at the corners of {measure.metres_text(cell)} m cells. A smaller --cell may find some"
-  }
-}
-
 // With no season, the plan's own date is the only one that's judged.
 fn Question.dates(self, playground: Plan) -> List<Date> {
   claim result == if @season is some(judged) { judged.dates() } else { [playground.date] }
@@ -372,52 +362,6 @@ pub fn ask(question: Question, playground: Plan, cells: Grid, day: SunMap) -> Ad
   Advice { question, dates: judged, daylight, cell: cells.cell, covered, suggestions }
 }
 
-// A date's shade in a season is what `ask` finds with no season, if the plan has that date.
-pub proof fn a_date_is_as_its_own_plan(
-  question: Question,
-  playground: Plan,
-  cells: Grid,
-  date: Date,
-  place: Rect,
-) {
-  require question.season is none
-
-  spec moved = Plan { ..playground, date }
-  spec alone = during(question.hours, daylight_on(moved, question.dates(moved)))
-  spec in_season = during(question.hours, playground.daylight(date))
-  claim identical(alone, in_season)
-  claim shade_of(place, moved, cells, alone) == shade_of(place, playground, cells, in_season)
-}
-
-// Nothing is named for a spot unless it's in leaf on one of the judged dates.
-pub proof fn nothing_bare_is_named(
-  named: [Provider],
-  place: Rect,
-  hours: Hours,
-  playground: Plan,
-  cells: Grid,
-  dates: [Date],
-) {
-  spec asked = during(hours, daylight_on(playground, dates))
-
-  require providers.are_right(named, place, playground, cells, asked)
-
-  claim every provider in named {
-    any obstacle in playground.obstacles {
-      provider.name == obstacle.name and any date in dates { not obstacle.is_bare(date) }
-    }
-  }
-
-  prove every sample in asked { dates.has(sample.date) }
-  prove every obstacle in playground.obstacles {
-    every sample in asked {
-      if obstacle.is_bare(sample.date) {
-        providers.shaded_by(obstacle, playground.north, cells, sample, place) == 0
-      }
-    }
-  }
-}
-
 pub fn Advice.is_rough(self) -> Bool { cell_size.is_too_coarse(@cell, @question.size) }
 
 // The ground's shade behind anything lower than this says little of a seated child's.
@@ -441,12 +385,9 @@ pub fn Advice.on_each_date(self, suggestion: Suggestion) -> List<Share> {
   })
 }
 
-// An amount of shade, in thousandths of what would cover the bench for this many minutes. It's
-// rounded down, so that 1000 means that no cell under it has any sun.
+// The share that this much shade is of what would cover the bench for this many minutes.
 pub fn Advice.thousandths(self, shade: Int, daylight: Size) -> Int {
-  spec whole = @covered * daylight
-  claim if shade >= 0 and whole > 0 { result * whole <= 1000 * shade < (result + 1) * whole }
-  claim if 0 <= shade <= whole { 0 <= result <= 1000 and (result == 1000) == (shade == whole) }
+  claim result == shares.thousandths(shade, @covered * daylight)
 
-  shade * 1000 / (@covered * daylight)
+  shares.thousandths(shade, @covered * daylight)
 }

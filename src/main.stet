@@ -70,7 +70,7 @@ fn run(options: Options) {
   var answer: Advice? = none
   if options.question() is some(question) {
     answer = advice.ask(question, playground, cells, day) catch e {
-      fail Failure { exit_code: 1, message: e.message() }
+      fail Failure { exit_code: 1, message: report.no_advice_text(e) }
     }
   }
 

@@ -1,7 +1,7 @@
 // The text that the command prints.
 import printf
 import time
-import ./advice { Advice }
+import ./advice { Advice, NoAdvice }
 import ./cell_size
 import ./clock { time_text }
 import ./measure { Rect, metres_text }
@@ -139,4 +139,14 @@ fn ranking(answer: Advice) -> Text {
 pub fn summary(playground: Plan, samples: [Sample], day: SunMap, answer: Advice?) -> Text {
   opening = heading(playground) + daylight(samples) + sunniest_ground(day)
   if answer is some(found) { opening + ranking(found) } else { opening }
+}
+
+pub fn no_advice_text(reason: NoAdvice) -> Text {
+  match reason {
+    :dark => "the sun is down for all of those hours"
+    :too_narrow => "the bench is too narrow to cover the middle of a cell. Use a smaller --cell"
+    :no_room => "there's no room for a bench of that size"
+    :no_room_at_corners(cell) => "there's no room for a bench of that size"
+      + " at the corners of {metres_text(cell)} m cells. A smaller --cell may find some"
+  }
 }

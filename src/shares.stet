@@ -1,5 +1,13 @@
-// How a spot's share changes through a season.
+// A spot's share of shade, and how it changes through a season.
 import time { Date }
+
+// It's rounded down, so that 1000 means that no cell under the spot has any sun.
+pub fn thousandths(shade: Int, whole: Int) -> Int {
+  claim if shade >= 0 and whole > 0 { result * whole <= 1000 * shade < (result + 1) * whole }
+  claim if 0 <= shade <= whole { 0 <= result <= 1000 and (result == 1000) == (shade == whole) }
+
+  shade * 1000 / whole
+}
 
 // A spot's shade and the minutes of daylight in the chosen hours, on a date or over its month.
 pub data Share { date: Date, daylight: Size, shade: Int }

@@ -155,3 +155,49 @@ proof fn providers_give_part(
     obstacle_gives_part(obstacle, place, playground, cells, samples)
   }
 }
+
+// A date's shade in a season is what `ask` finds with no season, if the plan has that date.
+pub proof fn a_date_is_as_its_own_plan(
+  question: Question,
+  playground: Plan,
+  cells: Grid,
+  date: Date,
+  place: Rect,
+) {
+  require question.season is none
+
+  spec moved = Plan { ..playground, date }
+  spec alone = during(question.hours, daylight_on(moved, question.dates(moved)))
+  spec in_season = during(question.hours, playground.daylight(date))
+  claim identical(alone, in_season)
+  claim shade_of(place, moved, cells, alone) == shade_of(place, playground, cells, in_season)
+}
+
+// Nothing is named for a spot unless it's in leaf on one of the judged dates.
+pub proof fn nothing_bare_is_named(
+  named: [Provider],
+  place: Rect,
+  hours: Hours,
+  playground: Plan,
+  cells: Grid,
+  dates: [Date],
+) {
+  spec asked = during(hours, daylight_on(playground, dates))
+
+  require providers.are_right(named, place, playground, cells, asked)
+
+  claim every provider in named {
+    any obstacle in playground.obstacles {
+      provider.name == obstacle.name and any date in dates { not obstacle.is_bare(date) }
+    }
+  }
+
+  prove every sample in asked { dates.has(sample.date) }
+  prove every obstacle in playground.obstacles {
+    every sample in asked {
+      if obstacle.is_bare(sample.date) {
+        providers.shaded_by(obstacle, playground.north, cells, sample, place) == 0
+      }
+    }
+  }
+}
