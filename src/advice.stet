@@ -9,7 +9,7 @@ import ./measure { Extent, Length, Rect }
 import ./plan { Obstacle, Plan }
 import ./providers { Provider, Tally }
 import ./season { Season }
-import ./shares { Share }
+import ./shares { Shares }
 import ./sun { Sample }
 import ./sun_map { SunMap }
 
@@ -17,19 +17,15 @@ part proofs/advice
 
 pub data Question { size: Extent, hours: Hours, shortlist: Shortlist, season: Season? = none }
 
-// `by_date` has the spot's shade on each judged date.
-pub data Suggestion { spot: Spot, providers: List<Provider>, by_date: List<Int> }
-
-// `daylight` is how many minutes the sun is up in the question's hours.
-pub data JudgedDate { date: Date, daylight: Size }
+pub data Suggestion { spot: Spot, providers: List<Provider> }
 
 pub data Advice {
   question: Question,
-  dates: List<JudgedDate>,
-  daylight: Size,  // The total on those dates.
+  daylight: Size,  // The minutes that the sun is up in the question's hours, on all judged dates.
   cell: Length,    // The side of the cells that the shade was measured on.
   covered: Int,    // How many cells the bench covers.
   suggestions: List<Suggestion>,
+  by_date: List<Shares>,  // One for each judged date.
 }
 
 pub type NoAdvice = dark | too_narrow | no_room | no_room_at_corners(cell: Length)
@@ -66,17 +62,26 @@ spec fn has_no_sun(place: Rect, playground: Plan, cells: Grid, samples: [Sample]
   }
 }
 
-// Whether these are the place's shade in those hours on each date.
-spec fn is_by_date(
-  by_date: [Int],
+// Whether these are the dates, each with its own daylight in those hours.
+spec fn has_dates(by_date: [Shares], hours: Hours, playground: Plan, dates: [Date]) -> Bool {
+  by_date.size == dates.size and every at, day in by_date {
+    day.date == dates[at] and day.daylight == during(hours, playground.daylight(dates[at])).size
+  }
+}
+
+// Whether the shade that each date has for this spot is the place's own, in those hours.
+spec fn has_shade(
+  by_date: [Shares],
+  spot: Int,
   place: Rect,
   hours: Hours,
   playground: Plan,
   cells: Grid,
-  dates: [Date],
 ) -> Bool {
-  by_date.size == dates.size and every at in 0..dates.size {
-    by_date[at] == shade_of(place, playground, cells, during(hours, playground.daylight(dates[at])))
+  every day in by_date {
+    0 <= spot < day.shade.size
+      and day.shade[spot]
+        == shade_of(place, playground, cells, during(hours, playground.daylight(day.date)))
   }
 }
 
@@ -86,23 +91,19 @@ fn wanted(hours: Hours, samples: [Sample]) -> List<Sample> {
   samples.filter(sample => hours.has(sample.minute))
 }
 
-fn with_daylight(hours: Hours, playground: Plan, dates: [Date]) -> List<JudgedDate> {
-  claim result.size == dates.size and every at, judged in result {
-    judged.date == dates[at]
-      and judged.daylight == during(hours, playground.daylight(dates[at])).size
-  }
+// How many minutes the sun is up in those hours, on all the dates.
+fn total_daylight(hours: Hours, playground: Plan, dates: [Date]) -> Size {
+  claim result == during(hours, daylight_on(playground, dates)).size
 
-  claim result.sum(judged => judged.daylight) == during(hours, daylight_on(playground, dates)).size
-
-  var all = List<JudgedDate>()
+  var minutes: Size = 0
   for at, date in dates {
-    invariant all.sum(judged => judged.daylight)
-      == during(hours, daylight_on(playground, dates[..at])).size
+    invariant minutes == during(hours, daylight_on(playground, dates[..at])).size
 
-    all.push(JudgedDate { date, daylight: wanted(hours, playground.daylight(date)).size })
+    proof next_date_follows(hours, playground, dates, at)
+    minutes += wanted(hours, playground.daylight(date)).size
   }
 
-  all
+  minutes
 }
 
 fn add_shade(edit totals: [u32], map: SunMap) {
@@ -148,65 +149,84 @@ fn total_shade(
   (in_hours, all_day)
 }
 
-// A spot's shade on the dates so far, and what gave it.
-data Progress { tally: Tally, by_date: List<Int> }
-
-spec fn Progress.is_of(
-  self,
-  place: Rect,
-  hours: Hours,
+// Whether there's a tally for each spot, which has counted just these samples.
+spec fn are_tallies(
+  tallies: [Tally],
+  spots: [Spot],
   playground: Plan,
   cells: Grid,
-  dates: [Date],
+  samples: [Sample],
 ) -> Bool {
-  opaque
-
-  @tally.place == place
-    and @tally.is_of(playground, cells)
-    and identical(@tally.counted, during(hours, daylight_on(playground, dates)))
-    and is_by_date(@by_date, place, hours, playground, cells, dates)
+  tallies.size == spots.size and every at, tally in tallies {
+    tally.place == spots[at].place
+      and tally.is_of(playground, cells)
+      and identical(tally.counted, samples)
+  }
 }
 
-// Finds what shades each spot, and its shade on each date.
+// Counts a date's minutes for every spot, and returns each one's shade in them.
+fn add_date(edit tallies: [Tally], playground: Plan, cells: Grid, samples: [Sample]) -> List<Int> {
+  proved require every tally in tallies { tally.is_of(playground, cells) }
+  claim result.size == tallies.size and every at, tally in tallies {
+    tally.place == (old tallies)[at].place
+      and tally.is_of(playground, cells)
+      and identical(tally.counted, (old tallies)[at].counted + samples)
+      and result[at] == shade_of(tally.place, playground, cells, samples)
+  }
+
+  var shade = List<Int>()
+  shade.reserve(tallies.size)
+  for at in 0..tallies.size {
+    proof minutes_give_shade(tallies[at].place, playground, cells, samples)
+    shade.push(tallies[at].add(playground, cells, samples))
+  }
+
+  shade
+}
+
+// Finds what shades each spot, and the spots' shade on each date.
 fn explain(
   spots: [Spot],
   hours: Hours,
   playground: Plan,
   cells: Grid,
   dates: [Date],
-) -> List<Suggestion> {
+) -> (List<Suggestion>, List<Shares>) {
   proved require every spot in spots { cells.holds(spot.place) }
   spec asked = during(hours, daylight_on(playground, dates))
-  claim result.size == spots.size
-  claim every at in 0..spots.size {
-    result[at].spot == spots[at]
-      and providers.are_right(result[at].providers, spots[at].place, playground, cells, asked)
-      and is_by_date(result[at].by_date, spots[at].place, hours, playground, cells, dates)
+  claim result.0.size == spots.size and has_dates(result.1, hours, playground, dates)
+  claim every at, spot in spots {
+    result.0[at].spot == spot
+      and providers.are_right(result.0[at].providers, spot.place, playground, cells, asked)
+      and has_shade(result.1, at, spot.place, hours, playground, cells)
   }
 
-  var all = spots.map(spot => Progress { tally: Tally.new(spot.place, playground), by_date: [] })
-  for edit progress in all { progress.by_date.reserve(dates.size) }
+  var tallies = spots.map(spot => Tally.new(spot.place, playground)), by_date = List<Shares>()
   for done, date in dates {
-    samples = wanted(hours, playground.daylight(date))
-    for next in 0..spots.size {
-      invariant all.size == spots.size and every at in 0..spots.size {
-        all[at].is_of(spots[at].place, hours, playground, cells, dates[..done + Int(at < next)])
-      }
-
-      proof next_date_follows(hours, playground, dates, done)
-      proof minutes_give_shade(spots[next].place, playground, cells, samples)
-      edit progress = all[next]
-      progress.by_date.push(progress.tally.add(playground, cells, samples))
+    invariant are_tallies(
+      tallies,
+      spots,
+      playground,
+      cells,
+      during(hours, daylight_on(playground, dates[..done])),
+    )
+    invariant has_dates(by_date, hours, playground, dates[..done])
+    invariant every at, spot in spots {
+      has_shade(by_date, at, spot.place, hours, playground, cells)
     }
+
+    proof next_date_follows(hours, playground, dates, done)
+    samples = wanted(hours, playground.daylight(date))
+    shade = add_date(edit tallies, playground, cells, samples)
+    by_date.push(Shares { date, daylight: samples.size, shade })
   }
 
   var suggestions = List<Suggestion>()
-  for at, progress in take all {
-    named = progress.tally.named(playground)
-    suggestions.push(Suggestion { spot: spots[at], providers: named, by_date: progress.by_date })
+  for at, tally in take tallies {
+    suggestions.push(Suggestion { spot: spots[at], providers: tally.named(playground) })
   }
 
-  suggestions
+  (suggestions, by_date)
 }
 
 // `day` is for the whole of the plan's own date.
@@ -221,23 +241,15 @@ pub fn ask(question: Question, playground: Plan, cells: Grid, day: SunMap) -> Ad
 
   // The judged dates are the question's, each with its own daylight in those hours.
   claim if succeeds {
-    result.dates.size == question.dates(playground).size and every at, judged in result.dates {
-      judged.date == question.dates(playground)[at]
-        and judged.daylight == during(question.hours, playground.daylight(judged.date)).size
-    }
+    has_dates(result.by_date, question.hours, playground, question.dates(playground))
+      and result.daylight == result.by_date.sum(one => one.daylight)
   }
 
   // A spot's shade on each date is that date's own, and the season's is their sum.
   claim if succeeds {
-    every suggestion in result.suggestions {
-      is_by_date(
-        suggestion.by_date,
-        suggestion.spot.place,
-        question.hours,
-        playground,
-        cells,
-        question.dates(playground),
-      ) and suggestion.spot.shade == suggestion.by_date.sum()
+    every at, suggestion in result.suggestions {
+      has_shade(result.by_date, at, suggestion.spot.place, question.hours, playground, cells)
+        and suggestion.spot.shade == result.by_date.sum(one => one.shade[at])
     }
   }
 
@@ -320,8 +332,7 @@ pub fn ask(question: Question, playground: Plan, cells: Grid, day: SunMap) -> Ad
   covered = cells.covered_by(question.size)
   if covered == 0 { fail NoAdvice.too_narrow }
   dates = question.dates(playground)
-  judged = with_daylight(question.hours, playground, dates)
-  daylight = judged.sum(one => one.daylight)
+  daylight = total_daylight(question.hours, playground, dates)
   if daylight == 0 { fail NoAdvice.dark }
 
   (in_hours, all_day) = total_shade(question.hours, playground, cells, dates, day)
@@ -346,20 +357,21 @@ pub fn ask(question: Question, playground: Plan, cells: Grid, day: SunMap) -> Ad
     shade_is_at_most_whole(spot.place, playground, cells, asked)
   }
 
-  suggestions = explain(spots, question.hours, playground, cells, dates)
+  (suggestions, by_date) = explain(spots, question.hours, playground, cells, dates)
   prove every suggestion in suggestions {
     every provider in suggestion.providers { 0 < provider.shade <= suggestion.spot.shade }
   } by {
     providers_give_part(suggestion.providers, suggestion.spot.place, playground, cells, asked)
   }
 
-  prove every suggestion in suggestions { suggestion.spot.shade == suggestion.by_date.sum() } by {
-    dates_add_up(
-      suggestion.by_date, suggestion.spot.place, question.hours, playground, cells, dates,
-    )
+  proof daylight_adds_up(by_date, question.hours, playground, dates)
+  prove every at, suggestion in suggestions {
+    suggestion.spot.shade == by_date.sum(one => one.shade[at])
+  } by {
+    shade_adds_up(by_date, at, suggestion.spot.place, question.hours, playground, cells, dates)
   }
 
-  Advice { question, dates: judged, daylight, cell: cells.cell, covered, suggestions }
+  Advice { question, daylight, cell: cells.cell, covered, suggestions, by_date }
 }
 
 pub fn Advice.is_rough(self) -> Bool { cell_size.is_too_coarse(@cell, @question.size) }
@@ -371,18 +383,9 @@ pub fn Advice.names_something_low(self) -> Bool {
   @suggestions.any(suggestion => suggestion.providers.any(provider => provider.height < low_height))
 }
 
-pub fn Advice.on_each_date(self, suggestion: Suggestion) -> List<Share> {
-  claim result.size == @dates.size and every at, day in result {
-    day.date == @dates[at].date
-      and day.daylight == @dates[at].daylight
-      and day.shade == suggestion.by_date[at]
-  }
-
-  List.filled_by(@dates.size, at => Share {
-    date: @dates[at].date,
-    daylight: @dates[at].daylight,
-    shade: suggestion.by_date[at],
-  })
+// The judged date on which a spot has its lowest share.
+pub fn Advice.least(self, spot: Size) -> read Shares {
+  @by_date[shares.least(@by_date, spot) else panic("there's no advice without daylight")]
 }
 
 // The share that this much shade is of what would cover the bench for this many minutes.

@@ -7,7 +7,7 @@ import ./clock { time_text }
 import ./measure { Rect, metres_text }
 import ./plan { Plan }
 import ./season { Season }
-import ./shares { Share }
+import ./shares { Shares }
 import ./sun { Sample }
 import ./sun_map { SunMap }
 
@@ -55,17 +55,18 @@ fn percentage(answer: Advice, shade: Int, daylight: Size) -> Text {
 
 pub fn share_text(answer: Advice, shade: Int) -> Text { percentage(answer, shade, answer.daylight) }
 
-pub fn least_text(answer: Advice, days: [Share]) -> Text {
-  day = days[shares.least(days) else panic("there's no advice without daylight")]
-  "Least on {date_text(day.date)}: {percentage(answer, day.shade, day.daylight)}"
+pub fn least_text(answer: Advice, spot: Size) -> Text {
+  day = answer.least(spot)
+  "Least on {date_text(day.date)}: {percentage(answer, day.shade[spot], day.daylight)}"
 }
 
-fn months_text(answer: Advice, days: [Share]) -> Text {
-  months = shares.by_month(days).map(month => {
-    "{time.month_names[month.date.month - 1]} {percentage(answer, month.shade, month.daylight)}"
+fn months_text(answer: Advice, months: [Shares], spot: Size) -> Text {
+  parts = months.map(month => {
+    share = percentage(answer, month.shade[spot], month.daylight)
+    "{time.month_names[month.date.month - 1]} {share}"
   })
 
-  "By month: {months.join(", ")}"
+  "By month: {parts.join(", ")}"
 }
 
 pub fn place_text(place: Rect) -> Text {
@@ -116,12 +117,12 @@ fn ranking(answer: Advice) -> Text {
 
   var text = "\n{question_text(answer.question)} ({answer.daylight.with_noun("minute", "minutes")} of daylight):\n"
   if answer.question.season is some(judged) { text.add("{season_text(judged)}\n") }
+  months = shares.by_month(answer.by_date)
   for at, suggestion in answer.suggestions {
     spot = suggestion.spot
     text.add("{at + 1}. {share_text(answer, spot.shade)} shade at {place_text(spot.place)}\n")
     if answer.question.season is not none {
-      days = answer.on_each_date(suggestion)
-      text.add("   {least_text(answer, days)}\n   {months_text(answer, days)}\n")
+      text.add("   {least_text(answer, at)}\n   {months_text(answer, months, at)}\n")
     }
 
     for provider in suggestion.providers {

@@ -9,33 +9,38 @@ pub fn thousandths(shade: Int, whole: Int) -> Int {
   shade * 1000 / whole
 }
 
-// A spot's shade and the minutes of daylight in the chosen hours, on a date or over its month.
-pub data Share { date: Date, daylight: Size, shade: Int }
+// The minutes of daylight in the chosen hours, on a date or over its month, and the shade that each
+// suggested spot has in them. A spot is known by its place in the ranking, counting from 0.
+pub data Shares { date: Date, daylight: Size, shade: List<Int> }
 
-pub fn Share.is_dark(self) -> Bool { @daylight == 0 }
+pub fn Shares.is_dark(self) -> Bool { @daylight == 0 }
 
-// The place of the date with the lowest share before rounding, or none if all of them are dark.
-pub fn least(days: [Share]) -> Size? {
+// The place of the date with the spot's lowest share before rounding, or none if all of them are
+// dark.
+pub fn least(days: [Shares], spot: Size) -> Size? {
   claim (result is none) == every day in days { day.daylight == 0 }
   claim if result is some(at) { at < days.size and days[at].daylight > 0 }
 
   // No date that has daylight has a lower share, and each earlier one has a higher.
   claim if result is some(at) {
     every other in 0..days.size {
-      (its, lowest) = (days[other].shade * days[at].daylight, days[at].shade * days[other].daylight)
+      (its, lowest) =
+        (days[other].shade[spot] * days[at].daylight, days[at].shade[spot] * days[other].daylight)
       days[other].daylight == 0 or its > lowest or (its == lowest and other >= at)
     }
   }
 
   // The least never promises more than the season's share does.
-  claim if result is some(at) and every day in days { day.shade >= 0 } {
-    days[at].shade * days.sum(day => day.daylight) <= days.sum(day => day.shade) * days[at].daylight
+  claim if result is some(at) and every day in days { day.shade[spot] >= 0 } {
+    days[at].shade[spot] * days.sum(day => day.daylight)
+      <= days.sum(day => day.shade[spot]) * days[at].daylight
   }
 
   var lowest: Size? = none
   for at, day in days {
     if day.is_dark() { continue }
-    if lowest is some(best) and day.shade * days[best].daylight >= days[best].shade * day.daylight {
+    if lowest is some(best)
+        and day.shade[spot] * days[best].daylight >= days[best].shade[spot] * day.daylight {
       continue
     }
 
@@ -46,13 +51,13 @@ pub fn least(days: [Share]) -> Size? {
 }
 
 // The totals of each month that has any daylight. The days are in order.
-pub fn by_month(days: [Share]) -> List<Share> {
+pub fn by_month(days: [Shares]) -> List<Shares> {
   days
     .chunks_by(day => day.date.year_month())
-    .map(month => Share {
+    .map(month => Shares {
       date: month[0].date,
       daylight: month.sum(day => day.daylight),
-      shade: month.sum(day => day.shade),
+      shade: List.filled_by(month[0].shade.size, spot => month.sum(day => day.shade[spot])),
     })
     .filter(month => not month.is_dark())
 }

@@ -3,7 +3,7 @@ import markup
 import time { Date }
 import /src/advice { Advice }
 import /src/season { Span }
-import /src/shares { Share }
+import /src/shares { Shares }
 import /src/vector { Vector }
 import ./contour
 import ./timeline { numbers_text }
@@ -42,8 +42,8 @@ fn months(span: Span) -> Html {
     """
 }
 
-fn point(day: Share, answer: Advice, span: Span) -> Vector {
-  part = F64(answer.thousandths(day.shade, day.daylight)) / 1000.0
+fn point(day: Shares, spot: Size, answer: Advice, span: Span) -> Vector {
+  part = F64(answer.thousandths(day.shade[spot], day.daylight)) / 1000.0
   Vector { x: left_of(day.date, span, days_later: 0.5), y: height * (1.0 - part) }
 }
 
@@ -61,17 +61,19 @@ pub fn ring(at: Vector) -> Html {
   "<circle class='least' cx='{px(at.x)}' cy='{px(at.y)}' r='4.5' fill='none' stroke='#c8452f' stroke-width='2'/>"
 }
 
-pub fn draw(days: [Share], answer: Advice, span: Span) -> Html {
+pub fn draw(spot: Size, answer: Advice, span: Span) -> Html {
+  days = answer.by_date
   var stretches = List<Html>()
   for run in days.chunks_by(day => day.is_dark()) {
     if run[0].is_dark() { continue }
-    stretches.push(stretch(run.map(day => point(day, answer, span)), days.size <= most_dotted))
+    points = run.map(day => point(day, spot, answer, span))
+    stretches.push(stretch(points, days.size <= most_dotted))
   }
 
-  least = days[shares.least(days) else panic("there's no advice without daylight")]
+  least = point(answer.least(spot), spot, answer, span)
   """
     <g class='chart'><rect width='{width}' height='{height}' fill='#fff' stroke='#c9c4b4'/>{months(span)}
     <g class='ruler' text-anchor='end'><text x='-7' y='4'>100%</text><text x='-7' y='{height + 3.0}'>0%</text></g>
-    <g fill='#3e4896'>{stretches}</g>{ring(point(least, answer, span))}</g>
+    <g fill='#3e4896'>{stretches}</g>{ring(least)}</g>
     """
 }

@@ -72,11 +72,7 @@ pub fn list_height(answer: Advice) -> F64 {
 }
 
 fn season_row(answer: Advice, judged: Season) -> Html {
-  gaps = if answer.dates.any(one => one.daylight == 0) {
-    ", with a gap where it's dark"
-  } else {
-    ""
-  }
+  gaps = if answer.by_date.any(day => day.is_dark()) { ", with a gap where it's dark" } else { "" }
 
   """
     <text y='24'>{report.season_text(judged)}</text>
@@ -85,12 +81,11 @@ fn season_row(answer: Advice, judged: Season) -> Html {
 }
 
 // What goes below a spot's row, if there's a season.
-fn through_season(suggestion: Suggestion, answer: Advice) -> Html {
+fn through_season(spot: Size, answer: Advice) -> Html {
   judged = answer.question.season else return ""
-  days = answer.on_each_date(suggestion)
   """
-    {chart.ring(Vector { x: 184.0, y: 21.0 })}<text x='202' y='26'>{report.least_text(answer, days)}</text>
-    <g transform='translate(652 14)'>{chart.draw(days, answer, judged.span)}</g>
+    {chart.ring(Vector { x: 184.0, y: 21.0 })}<text x='202' y='26'>{report.least_text(answer, spot)}</text>
+    <g transform='translate(652 14)'>{chart.draw(spot, answer, judged.span)}</g>
     """
 }
 
@@ -106,7 +101,7 @@ pub fn list(answer: Advice) -> Html {
       <rect x='30' y='-12' width='{px(filled)}' height='14' fill='#3e4896'/>
       <text x='202' font-weight='700'>{report.share_text(answer, spot.shade)} shade</text>
       <text class='quiet' x='320'>{report.place_text(spot.place)}</text>
-      <text x='614'>{providers_text(suggestion, answer)}</text>{through_season(suggestion, answer)}</g>
+      <text x='614'>{providers_text(suggestion, answer)}</text>{through_season(at, answer)}</g>
       """)
   }
 
