@@ -1,23 +1,23 @@
 // Answers the question of where a bench should go.
 import time { Date }
-import ./bench { Shade, Shortlist, Spot }
+import ./bench { Shade, Shortlist }
 import ./cell_size
 import ./clock { Hours }
 import ./coverage
+import ./explanation { Suggestion, has_dates, has_shade }
 import ./grid { Grid }
 import ./measure { Extent, Length, Rect }
-import ./plan { Obstacle, Plan }
-import ./providers { Provider, Tally }
+import ./place_shade { daylight_on, during, has_no_sun, shade_of }
+import ./plan { Plan }
+import ./providers { Provider }
 import ./season { Season }
 import ./shares { Shares }
-import ./sun { Sample }
 import ./sun_map { SunMap }
+import ./totals { total_daylight, total_shade }
 
 part proofs/advice
 
 pub data Question { size: Extent, hours: Hours, shortlist: Shortlist, season: Season? = none }
-
-pub data Suggestion { spot: Spot, providers: List<Provider> }
 
 pub data Advice {
   question: Question,
@@ -35,198 +35,6 @@ fn Question.dates(self, playground: Plan) -> List<Date> {
   claim result == if @season is some(judged) { judged.dates() } else { [playground.date] }
 
   if @season is some(judged) { judged.dates() } else { [playground.date] }
-}
-
-// Every minute of daylight on these dates.
-spec fn daylight_on(playground: Plan, dates: [Date]) -> [Sample] {
-  dates.flat_map(date => playground.daylight(date))
-}
-
-spec fn during(hours: Hours, samples: [Sample]) -> [Sample] {
-  samples.filter(sample => hours.start <= sample.minute < hours.end)
-}
-
-// What the claims mean by a place's shade.
-spec fn shade_of(place: Rect, playground: Plan, cells: Grid, samples: [Sample]) -> Int {
-  opaque
-
-  coverage.counted_cells(cells, place)
-    .sum(cell => sun_map.shaded_minutes(playground, cells, samples, cell))
-}
-
-spec fn has_no_sun(place: Rect, playground: Plan, cells: Grid, samples: [Sample]) -> Bool {
-  opaque
-
-  every cell in coverage.counted_cells(cells, place) {
-    every sample in samples { sun_map.is_shaded(playground, cells, sample, cell) }
-  }
-}
-
-// Whether these are the dates, each with its own daylight in those hours.
-spec fn has_dates(by_date: [Shares], hours: Hours, playground: Plan, dates: [Date]) -> Bool {
-  by_date.size == dates.size and every at, day in by_date {
-    day.date == dates[at] and day.daylight == during(hours, playground.daylight(dates[at])).size
-  }
-}
-
-// Whether the shade that each date has for this spot is the place's own, in those hours.
-spec fn has_shade(
-  by_date: [Shares],
-  spot: Int,
-  place: Rect,
-  hours: Hours,
-  playground: Plan,
-  cells: Grid,
-) -> Bool {
-  every day in by_date {
-    0 <= spot < day.shade.size
-      and day.shade[spot]
-        == shade_of(place, playground, cells, during(hours, playground.daylight(day.date)))
-  }
-}
-
-fn wanted(hours: Hours, samples: [Sample]) -> List<Sample> {
-  claim identical(result, during(hours, samples))
-
-  samples.filter(sample => hours.has(sample.minute))
-}
-
-// How many minutes the sun is up in those hours, on all the dates.
-fn total_daylight(hours: Hours, playground: Plan, dates: [Date]) -> Size {
-  claim result == during(hours, daylight_on(playground, dates)).size
-
-  var minutes: Size = 0
-  for at, date in dates {
-    invariant minutes == during(hours, daylight_on(playground, dates[..at])).size
-
-    proof next_date_follows(hours, playground, dates, at)
-    minutes += wanted(hours, playground.daylight(date)).size
-  }
-
-  minutes
-}
-
-fn add_shade(edit totals: [u32], map: SunMap) {
-  require totals.size == map.shaded.size
-  claim every cell in 0..totals.size { totals[cell] == (old totals)[cell] + map.shaded[cell] }
-
-  for cell, minutes in map.shaded { totals[cell] += minutes }
-}
-
-// Each cell's shaded minutes on all the dates, in those hours and in the whole day. Only one date's
-// samples and map are held at a time.
-fn total_shade(
-  hours: Hours,
-  playground: Plan,
-  cells: Grid,
-  dates: [Date],
-  day: SunMap,
-) -> (List<u32>, List<u32>) {
-  proved require day.is_of(playground, cells, playground.daylight(playground.date))
-  claim are_totals(result.0, playground, cells, during(hours, daylight_on(playground, dates)))
-  claim are_totals(result.1, playground, cells, daylight_on(playground, dates))
-
-  var in_hours = List.filled(cells.size(), u32(0)), all_day = List.filled(cells.size(), u32(0))
-  for at, date in dates {
-    invariant are_totals(
-      in_hours,
-      playground,
-      cells,
-      during(hours, daylight_on(playground, dates[..at])),
-    )
-    invariant are_totals(all_day, playground, cells, daylight_on(playground, dates[..at]))
-
-    samples = playground.daylight(date)
-    proof next_date_follows(hours, playground, dates, at)
-    add_shade(edit in_hours, SunMap.of(playground, cells, wanted(hours, samples)))
-    if date == playground.date {
-      add_shade(edit all_day, day)
-    } else {
-      add_shade(edit all_day, SunMap.of(playground, cells, samples))
-    }
-  }
-
-  (in_hours, all_day)
-}
-
-// Whether there's a tally for each spot, which has counted just these samples.
-spec fn are_tallies(
-  tallies: [Tally],
-  spots: [Spot],
-  playground: Plan,
-  cells: Grid,
-  samples: [Sample],
-) -> Bool {
-  tallies.size == spots.size and every at, tally in tallies {
-    tally.place == spots[at].place
-      and tally.is_of(playground, cells)
-      and identical(tally.counted, samples)
-  }
-}
-
-// Counts a date's minutes for every spot, and returns each one's shade in them.
-fn add_date(edit tallies: [Tally], playground: Plan, cells: Grid, samples: [Sample]) -> List<Int> {
-  proved require every tally in tallies { tally.is_of(playground, cells) }
-  claim result.size == tallies.size and every at, tally in tallies {
-    tally.place == (old tallies)[at].place
-      and tally.is_of(playground, cells)
-      and identical(tally.counted, (old tallies)[at].counted + samples)
-      and result[at] == shade_of(tally.place, playground, cells, samples)
-  }
-
-  var shade = List<Int>()
-  shade.reserve(tallies.size)
-  for at in 0..tallies.size {
-    proof minutes_give_shade(tallies[at].place, playground, cells, samples)
-    shade.push(tallies[at].add(playground, cells, samples))
-  }
-
-  shade
-}
-
-// Finds what shades each spot, and the spots' shade on each date.
-fn explain(
-  spots: [Spot],
-  hours: Hours,
-  playground: Plan,
-  cells: Grid,
-  dates: [Date],
-) -> (List<Suggestion>, List<Shares>) {
-  proved require every spot in spots { cells.holds(spot.place) }
-  spec asked = during(hours, daylight_on(playground, dates))
-  claim result.0.size == spots.size and has_dates(result.1, hours, playground, dates)
-  claim every at, spot in spots {
-    result.0[at].spot == spot
-      and providers.are_right(result.0[at].providers, spot.place, playground, cells, asked)
-      and has_shade(result.1, at, spot.place, hours, playground, cells)
-  }
-
-  var tallies = spots.map(spot => Tally.new(spot.place, playground)), by_date = List<Shares>()
-  for done, date in dates {
-    invariant are_tallies(
-      tallies,
-      spots,
-      playground,
-      cells,
-      during(hours, daylight_on(playground, dates[..done])),
-    )
-    invariant has_dates(by_date, hours, playground, dates[..done])
-    invariant every at, spot in spots {
-      has_shade(by_date, at, spot.place, hours, playground, cells)
-    }
-
-    proof next_date_follows(hours, playground, dates, done)
-    samples = wanted(hours, playground.daylight(date))
-    shade = add_date(edit tallies, playground, cells, samples)
-    by_date.push(Shares { date, daylight: samples.size, shade })
-  }
-
-  var suggestions = List<Suggestion>()
-  for at, tally in take tallies {
-    suggestions.push(Suggestion { spot: spots[at], providers: tally.named(playground) })
-  }
-
-  (suggestions, by_date)
 }
 
 // `day` is for the whole of the plan's own date.
@@ -346,29 +154,33 @@ pub fn ask(question: Question, playground: Plan, cells: Grid, day: SunMap) -> Ad
   prove bench.is_tested_either_way(playground, cells, question.size, spots[0].place)
   proof tested_places_are_held(playground, cells, question.size)
   proof tested_places_have_enough_cells(playground, cells, question.size)
-  proof totals_give_shade(in_hours, playground, cells, asked)
-  proof totals_give_shade(all_day, playground, cells, samples)
+  proof totals.totals_give_shade(in_hours, playground, cells, asked)
+  proof totals.totals_give_shade(all_day, playground, cells, samples)
   prove every spot in spots {
     covered == coverage.counted_cells(cells, spot.place).size
       and 0 <= spot.shade <= covered * asked.size
       and (spot.shade == covered * asked.size) == has_no_sun(spot.place, playground, cells, asked)
   } by {
     coverage.counted_cells_are_a_block(cells, spot.place)
-    shade_is_at_most_whole(spot.place, playground, cells, asked)
+    place_shade.shade_is_at_most_whole(spot.place, playground, cells, asked)
   }
 
-  (suggestions, by_date) = explain(spots, question.hours, playground, cells, dates)
+  (suggestions, by_date) = explanation.explain(spots, question.hours, playground, cells, dates)
   prove every suggestion in suggestions {
     every provider in suggestion.providers { 0 < provider.shade <= suggestion.spot.shade }
   } by {
-    providers_give_part(suggestion.providers, suggestion.spot.place, playground, cells, asked)
+    place_shade.providers_give_part(
+      suggestion.providers, suggestion.spot.place, playground, cells, asked,
+    )
   }
 
-  proof daylight_adds_up(by_date, question.hours, playground, dates)
+  proof explanation.daylight_adds_up(by_date, question.hours, playground, dates)
   prove every at, suggestion in suggestions {
     suggestion.spot.shade == by_date.sum(one => one.shade[at])
   } by {
-    shade_adds_up(by_date, at, suggestion.spot.place, question.hours, playground, cells, dates)
+    explanation.shade_adds_up(
+      by_date, at, suggestion.spot.place, question.hours, playground, cells, dates,
+    )
   }
 
   Advice { question, daylight, cell: cells.cell, covered, suggestions, by_date }

@@ -1,6 +1,7 @@
 // Draws the suggested spots on the plan, and lists them below it.
 import markup
-import /src/advice { Advice, Suggestion }
+import /src/advice { Advice }
+import /src/explanation { Suggestion }
 import /src/providers { Provider }
 import /src/report
 import /src/shadow
