@@ -1,6 +1,6 @@
 // Answers the question of where a bench should go.
 import time { Date }
-import ./bench { Shade, Shortlist }
+import ./bench { Shade, Shortlist, Spot }
 import ./cell_size
 import ./clock { Hours }
 import ./coverage
@@ -12,10 +12,11 @@ import ./plan { Plan }
 import ./providers { Provider }
 import ./season { Season }
 import ./shares { Shares }
+import ./sun { Sample }
 import ./sun_map { SunMap }
 import ./totals { total_daylight, total_shade }
 
-part proofs/advice
+part advice_claims, proofs/advice
 
 pub data Question { size: Extent, hours: Hours, shortlist: Shortlist, season: Season? = none }
 
@@ -37,94 +38,53 @@ fn Question.dates(self, playground: Plan) -> List<Date> {
   if @season is some(judged) { judged.dates() } else { [playground.date] }
 }
 
-// `day` is for the whole of the plan's own date.
+// The best first, or none if the bench fits nowhere.
+fn shadiest_spots(question: Question, playground: Plan, cells: Grid, day: SunMap) -> List<Spot> {
+  proved require cells.fits(playground.ground)
+  proved require day.is_of(playground, cells, playground.daylight(playground.date))
+  claim question.is_ranking(result, playground, cells)
+  claim every spot in result { cells.holds(spot.place) }
+
+  dates = question.dates(playground)
+  (in_hours, all_day) = total_shade(question.hours, playground, cells, dates, day)
+  proof tested_places_are_held(playground, cells, question.size)
+  proof totals.totals_give_shade(in_hours, playground, cells, question.asked(playground))
+  proof totals.totals_give_shade(all_day, playground, cells, question.samples(playground))
+  bench.suggest(playground, Shade { cells, in_hours, all_day }, question.size, question.shortlist)
+}
+
+// If the bench would fit on the empty ground, there may be room between the grid's corners.
+fn lack_of_room(size: Extent, ground: Extent, cell: Length) -> NoAdvice {
+  if ground.holds(size) or ground.holds(size.turned()) {
+    :no_room_at_corners(cell)
+  } else {
+    :no_room
+  }
+}
+
+// `day` is for the whole of the plan's own date. advice_claims.stet has the terms of the claims.
 pub fn ask(question: Question, playground: Plan, cells: Grid, day: SunMap) -> Advice {
   proved require cells.fits(playground.ground)
   proved require day.is_of(playground, cells, playground.daylight(playground.date))
-  spec samples = daylight_on(playground, question.dates(playground))
-  spec asked = during(question.hours, samples)
   claim if succeeds {
-    result.question == question and result.daylight == asked.size and result.cell == cells.cell
+    result.question == question
+      and result.daylight == question.asked(playground).size
+      and result.cell == cells.cell
   }
 
-  // The judged dates are the question's, each with its own daylight in those hours.
   claim if succeeds {
-    has_dates(result.by_date, question.hours, playground, question.dates(playground))
-      and result.daylight == result.by_date.sum(one => one.daylight)
+    question.is_ranking(result.suggestions.map(one => one.spot), playground, cells)
   }
 
-  // A spot's shade on each date is that date's own, and the season's is their sum.
-  claim if succeeds {
-    every at, suggestion in result.suggestions {
-      has_shade(result.by_date, at, suggestion.spot.place, question.hours, playground, cells)
-        and suggestion.spot.shade == result.by_date.sum(one => one.shade[at])
-    }
-  }
-
-  // Shares that aren't rough rest on at least 10 cells each way.
-  claim if succeeds and not result.is_rough() {
-    every suggestion in result.suggestions {
-      cells.middles_within(suggestion.spot.place.width) >= 10
-        and cells.middles_within(suggestion.spot.place.depth) >= 10
-    }
-  }
-
-  // Each suggestion is a tested position, and its shade is that of the hours that were asked for.
-  claim if succeeds {
-    every suggestion in result.suggestions {
-      bench.is_tested_either_way(playground, cells, question.size, suggestion.spot.place)
-        and suggestion.spot.shade == shade_of(suggestion.spot.place, playground, cells, asked)
-        and suggestion.spot.all_day == shade_of(suggestion.spot.place, playground, cells, samples)
-    }
-  }
-
-  // No tested position has more shade in those hours than the first, or as much and a shadier day.
-  claim every place: Rect {
-    if succeeds and bench.is_tested_either_way(playground, cells, question.size, place) {
-      not result.suggestions[0].spot.is_beaten_by(
-        shade_of(place, playground, cells, asked),
-        shade_of(place, playground, cells, samples),
-      )
-    }
-  }
-
-  // A spot's shade is at most the whole that `thousandths` divides by, and is all of that just if
-  // no counted cell has any sun.
-  claim if succeeds {
-    every suggestion in result.suggestions {
-      place = suggestion.spot.place
-      whole = result.covered * result.daylight
-      result.covered == coverage.counted_cells(cells, place).size
-        and 0 <= suggestion.spot.shade <= whole
-        and (suggestion.spot.shade == whole) == has_no_sun(place, playground, cells, asked)
-    }
-  }
-
-  // What's named is just what shades each spot in those hours.
-  claim if succeeds {
-    every suggestion in result.suggestions {
-      providers.are_right(suggestion.providers, suggestion.spot.place, playground, cells, asked)
-    }
-  }
-
-  // No obstacle's share is more than its spot's.
-  claim if succeeds {
-    every suggestion in result.suggestions {
-      every provider in suggestion.providers { 0 < provider.shade <= suggestion.spot.shade }
-    }
-  }
-
-  // The rest follow in order.
-  claim if succeeds {
-    every later in 1..result.suggestions.size {
-      result.suggestions[later].spot.shade <= result.suggestions[later - 1].spot.shade
-    }
-  }
+  claim if succeeds { result.has_right_dates(playground, cells) }
+  claim if succeeds { result.has_right_wholes(playground, cells) }
+  claim if succeeds { result.has_right_names(playground, cells) }
+  claim if succeeds and not result.is_rough() { result.has_enough_cells(cells) }
 
   // There's advice just if the bench is over half a cell each way, the sun is up, and there's room.
   claim succeeds
     == (2 * min(question.size.width, question.size.depth) > cells.cell
-      and asked.size > 0
+      and question.asked(playground).size > 0
       and any place: Rect {
         bench.is_tested_either_way(playground, cells, question.size, place)
       })
@@ -139,51 +99,20 @@ pub fn ask(question: Question, playground: Plan, cells: Grid, day: SunMap) -> Ad
 
   covered = cells.covered_by(question.size)
   if covered == 0 { fail NoAdvice.too_narrow }
+
   dates = question.dates(playground)
   daylight = total_daylight(question.hours, playground, dates)
   if daylight == 0 { fail NoAdvice.dark }
 
-  (in_hours, all_day) = total_shade(question.hours, playground, cells, dates, day)
-  shade = Shade { cells, in_hours, all_day }
-  spots = bench.suggest(playground, shade, question.size, question.shortlist)
+  spots = shadiest_spots(question, playground, cells, day)
   if spots.is_empty() {
-    fits = playground.ground.holds(question.size) or playground.ground.holds(question.size.turned())
-    fail if fits { NoAdvice.no_room_at_corners(cells.cell) } else { NoAdvice.no_room }
-  }
-
-  prove bench.is_tested_either_way(playground, cells, question.size, spots[0].place)
-  proof tested_places_are_held(playground, cells, question.size)
-  proof tested_places_have_enough_cells(playground, cells, question.size)
-  proof totals.totals_give_shade(in_hours, playground, cells, asked)
-  proof totals.totals_give_shade(all_day, playground, cells, samples)
-  prove every spot in spots {
-    covered == coverage.counted_cells(cells, spot.place).size
-      and 0 <= spot.shade <= covered * asked.size
-      and (spot.shade == covered * asked.size) == has_no_sun(spot.place, playground, cells, asked)
-  } by {
-    coverage.counted_cells_are_a_block(cells, spot.place)
-    place_shade.shade_is_at_most_whole(spot.place, playground, cells, asked)
+    fail lack_of_room(question.size, playground.ground, cells.cell)
   }
 
   (suggestions, by_date) = explanation.explain(spots, question.hours, playground, cells, dates)
-  prove every suggestion in suggestions {
-    every provider in suggestion.providers { 0 < provider.shade <= suggestion.spot.shade }
-  } by {
-    place_shade.providers_give_part(
-      suggestion.providers, suggestion.spot.place, playground, cells, asked,
-    )
-  }
-
-  proof explanation.daylight_adds_up(by_date, question.hours, playground, dates)
-  prove every at, suggestion in suggestions {
-    suggestion.spot.shade == by_date.sum(one => one.shade[at])
-  } by {
-    explanation.shade_adds_up(
-      by_date, at, suggestion.spot.place, question.hours, playground, cells, dates,
-    )
-  }
-
-  Advice { question, daylight, cell: cells.cell, covered, suggestions, by_date }
+  answer = Advice { question, daylight, cell: cells.cell, covered, suggestions, by_date }
+  proof numbers_agree(answer, spots, playground, cells)
+  answer
 }
 
 pub fn Advice.is_rough(self) -> Bool { cell_size.is_too_coarse(@cell, @question.size) }

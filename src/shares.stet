@@ -18,6 +18,7 @@ pub fn Shares.is_dark(self) -> Bool { @daylight == 0 }
 // The place of the date with the spot's lowest share before rounding, or none if all of them are
 // dark.
 pub fn least(days: [Shares], spot: Size) -> Size? {
+  require every day in days { spot < day.shade.size }
   claim (result is none) == every day in days { day.daylight == 0 }
   claim if result is some(at) { at < days.size and days[at].daylight > 0 }
 

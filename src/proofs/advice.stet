@@ -18,6 +18,60 @@ proof fn tested_places_have_enough_cells(playground: Plan, cells: Grid, size: Ex
   }
 }
 
+// The ranking and the explanation count the same shade in two ways, by cells and by minutes.
+proof fn numbers_agree(answer: Advice, spots: [Spot], playground: Plan, cells: Grid) {
+  spec question = answer.question
+  spec dates = question.dates(playground)
+  spec asked = question.asked(playground)
+
+  require answer.daylight == asked.size and answer.cell == cells.cell
+  require answer.covered == cells.covered_by(question.size)
+  require every spot in spots {
+    question.is_measured(spot, playground, cells) and cells.holds(spot.place)
+  }
+
+  require answer.suggestions.size == spots.size
+  require has_dates(answer.by_date, question.hours, playground, dates)
+  require every at, suggestion in answer.suggestions {
+    suggestion.spot == spots[at]
+      and providers.are_right(suggestion.providers, spots[at].place, playground, cells, asked)
+      and has_shade(answer.by_date, at, spots[at].place, question.hours, playground, cells)
+  }
+
+  claim answer.has_right_dates(playground, cells)
+  claim answer.has_right_wholes(playground, cells)
+  claim answer.has_right_names(playground, cells)
+  claim if not answer.is_rough() { answer.has_enough_cells(cells) }
+
+  tested_places_have_enough_cells(playground, cells, question.size)
+  explanation.daylight_adds_up(answer.by_date, question.hours, playground, dates)
+  prove every at, suggestion in answer.suggestions {
+    suggestion.spot.shade == answer.by_date.sum(day => day.shade[at])
+  } by {
+    explanation.shade_adds_up(
+      answer.by_date, at, suggestion.spot.place, question.hours, playground, cells, dates,
+    )
+  }
+
+  prove every spot in spots {
+    whole = answer.covered * asked.size
+    answer.covered == coverage.counted_cells(cells, spot.place).size
+      and 0 <= spot.shade <= whole
+      and (spot.shade == whole) == has_no_sun(spot.place, playground, cells, asked)
+  } by {
+    coverage.counted_cells_are_a_block(cells, spot.place)
+    place_shade.shade_is_at_most_whole(spot.place, playground, cells, asked)
+  }
+
+  prove every suggestion in answer.suggestions {
+    every provider in suggestion.providers { 0 < provider.shade <= suggestion.spot.shade }
+  } by {
+    place_shade.providers_give_part(
+      suggestion.providers, suggestion.spot.place, playground, cells, asked,
+    )
+  }
+}
+
 // A date's shade in a season is what `ask` finds with no season, if the plan has that date.
 pub proof fn a_date_is_as_its_own_plan(
   question: Question,
