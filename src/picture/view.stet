@@ -43,15 +43,22 @@ pub fn View.polygon(self, class: Literal, points: [Vector]) -> Html {
   "<polygon class='{class}' points='{numbers_text(@coordinates(points))}'/>"
 }
 
-fn View.circle(self, class: Literal, centre: Vector, radius: F64) -> Html {
+// An outline has its own `style`, since a rule in the style sheet would be in every picture. Html
+// takes no text in that attribute, so the tag is written both ways.
+fn View.circle(
+  self,
+  class: Literal,
+  centre: Vector,
+  radius: F64,
+  is_outline: Bool = false,
+) -> Html {
   at = @pixel(centre)
-  "<circle class='{class}' cx='{px(at.x)}' cy='{px(at.y)}' r='{px(radius * @scale)}'/>"
-}
-
-// A rule in the style sheet would change the picture of every plan, even one with no bare tree.
-fn View.bare_top(self, centre: Vector, radius: F64) -> Html {
-  at = @pixel(centre)
-  "<circle class='treetop' style='fill: none' cx='{px(at.x)}' cy='{px(at.y)}' r='{px(radius * @scale)}'/>"
+  (x, y, r) = (px(at.x), px(at.y), px(radius * @scale))
+  if is_outline {
+    "<circle class='{class}' style='fill: none' cx='{x}' cy='{y}' r='{r}'/>"
+  } else {
+    "<circle class='{class}' cx='{x}' cy='{y}' r='{r}'/>"
+  }
 }
 
 pub fn px(number: F64) -> Text { numbers_text([number]) }
@@ -76,13 +83,8 @@ fn View.obstacle(self, obstacle: Obstacle, date: time.Date) -> Html {
     :building(base) => @polygon("building", shadow.rect_outline(base))
     :wall(wall) => @polygon("wall", shadow.wall_outline(wall))
     :tree(tree) => {
-      (centre, radius) = (Vector.of(tree.centre), F64(tree.radius))
-      top = if obstacle.is_bare(date) {
-        @bare_top(centre, radius)
-      } else {
-        @circle("treetop", centre, radius)
-      }
-
+      centre = Vector.of(tree.centre)
+      top = @circle("treetop", centre, F64(tree.radius), is_outline: obstacle.is_bare(date))
       "{top}{@circle("trunk", centre, F64(tree.trunk) / 2.0)}"
     }
   }
