@@ -5,6 +5,7 @@ import unicode
 import /src/plan { Name, Obstacle }
 import /src/shadow
 import /src/vector { Vector }
+import ./text_width
 import ./view { View, panel_width, px }
 
 // In pixels. `above` and `below` are from a label's baseline, and allow for its white edge.
@@ -18,17 +19,6 @@ const longest_name = 36
 
 pub fn shortened(name: Name) -> Name {
   Name { ..name, written: unicode.truncate(name.written, longest_name) }
-}
-
-// The most that text can take in a common font, in font sizes. `view.text_width` is an average.
-fn greatest_width(text: Str) -> F64 {
-  text.char_list().sum(letter => match letter {
-    ' ' | '.' | ',' | '\'' | '(' | ')' | '-' | 'f' | 'i' | 'j' | 'l' | 'r' | 't' | 'I' => 0.42
-    'm' | 'w' | 'M' | 'W' => 1.0
-    'a'..='z' | '0'..='9' => 0.64
-    'A'..='Z' => 0.79
-    else => [0.0, 1.1, 1.3][unicode.char_width(letter)]
-  })
 }
 
 // The part of a convex outline where `depth` isn't negative.
@@ -78,21 +68,27 @@ fn anchor(obstacle: Obstacle, middle: Vector, panel: View) -> Vector? {
   }
 }
 
-// A label that would stick out slides in, and stops short of the compass, which would hide it.
-fn slid_inside(text: Str, at: Vector, panel: View) -> Vector {
-  half = greatest_width(text) * font_size / 2.0 + beside
+// The nearest place to `at` where a label is between the panel's left edge and `right`. It reaches
+// `half` to each side.
+fn slid(at: Vector, half: F64, right: F64) -> Vector {
+  Vector { x: min(max(at.x, half), right - half), y: at.y }
+}
+
+// The label of an obstacle that shows is wholly inside the panel. If it has to move for that, it
+// stops short of the compass, which would hide it.
+fn place_for_shown(text: Str, at: Vector, panel: View) -> Vector {
+  half = text_width.greatest(text) * font_size / 2.0 + beside
   y = at.y.clamp(above, panel.height() - below)
   if y == at.y and half <= at.x <= panel_width - half { return at }
   right = if y - above < view.compass_size { panel_width - view.compass_size } else { panel_width }
-  Vector { x: min(max(at.x, half), right - half), y }
+  slid(Vector { x: at.x, y }, half, right)
 }
 
 // Even if its obstacle doesn't show, part of a label may. Then a shared name keeps its line.
-fn slid_to_show_line(name: Name, text: Str, at: Vector) -> Vector {
-  half = view.text_width(text) * font_size / 2.0
+fn place_for_hidden(name: Name, text: Str, at: Vector) -> Vector {
+  half = text_width.typical(text) * font_size / 2.0
   is_in_sight = -half < at.x < panel_width + half
-  if name.line is none or not is_in_sight { return at }
-  Vector { x: min(max(at.x, half), panel_width - half), y: at.y }
+  if name.line is not none and is_in_sight { slid(at, half, panel_width) } else { at }
 }
 
 fn written(text: Str, at: Vector) -> Html {
@@ -114,9 +110,9 @@ pub fn draw(obstacle: Obstacle, date: time.Date, panel: View) -> Html {
   ending = if obstacle.is_bare(date) { " (bare)" } else { "" }
   near = anchor(obstacle, at, panel) else {
     whole = "{name}{ending}"
-    return written(whole, slid_to_show_line(name, whole, at.plus(down)))
+    return written(whole, place_for_hidden(name, whole, at.plus(down)))
   }
 
   text = "{shortened(name)}{ending}"
-  written(text, slid_inside(text, near.plus(down), panel))
+  written(text, place_for_shown(text, near.plus(down), panel))
 }

@@ -10,6 +10,7 @@ import ./heat_map
 import ./label
 import ./moving_shadows
 import ./spots
+import ./text_width
 import ./timeline { Timeline }
 import ./view { View, panel_width }
 
@@ -66,7 +67,7 @@ fn map_panel(
 
 fn heading(playground: Plan, samples: [Sample]) -> Html {
   // A long title is made smaller, to stay clear of the clock.
-  bold_width = 1.15 * view.text_width(playground.title)
+  bold_width = 1.15 * text_width.typical(playground.title)
   title_size = (panel_width / bold_width).to_int_clamped(0, 28)
   """
     <text class='title' x='{edge}' y='50' font-size='{title_size}'>{playground.title}</text>

@@ -9,6 +9,7 @@ import /src/season { Season }
 import /src/vector { Vector }
 import ./chart
 import ./label
+import ./text_width
 import ./view { View, px }
 
 // In pixels.
@@ -55,7 +56,7 @@ fn providers_text(suggestion: Suggestion, answer: Advice) -> Text {
   if all.is_empty() { return "Nothing shades it" }
   for count in reverse 2..=min(all.size, most_named) {
     text = naming(all, count, answer)
-    if view.text_width(text) * font_size <= view.panel_width { return text }
+    if text_width.typical(text) * font_size <= view.panel_width { return text }
   }
 
   naming(all, 1, answer)

@@ -1,7 +1,6 @@
 // A panel that shows the plan from above, and the parts that both panels draw.
 import markup
 import time
-import unicode
 import /src/measure { Extent }
 import /src/plan { Obstacle, Plan }
 import /src/shadow
@@ -62,16 +61,6 @@ fn View.circle(
 }
 
 pub fn px(number: F64) -> Text { numbers_text([number]) }
-
-// How wide text is, in font sizes. The viewer chooses the font, so this allows for a wide one.
-pub fn text_width(text: Str) -> F64 {
-  text.char_list().sum(letter => match letter {
-    ' ' | '.' | ',' => 0.35
-    'A'..='Z' | '0'..='9' => 0.7
-    '%' => 1.0
-    else => 0.57 * F64(unicode.char_width(letter))
-  })
-}
 
 pub fn View.ground_polygon(self, class: Literal) -> Html {
   whole = measure.Rect { left: 0, bottom: 0, width: @ground.width, depth: @ground.depth }
