@@ -8,6 +8,7 @@ import /src/sun { Sample }
 import ./dial
 import ./heat_map
 import ./label
+import ./layout { edge, page_width, panels_top, second_column }
 import ./moving_shadows
 import ./spots
 import ./text_width
@@ -15,12 +16,6 @@ import ./timeline { Timeline }
 import ./view { View, panel_width }
 
 const style: Html = embed "style.html"
-
-// In pixels.
-const edge = 24.0
-const second_column = 2.0 * edge + panel_width
-const page_width = second_column + panel_width + edge
-const panels_top = 160.0
 
 fn moved(x: F64, y: F64, contents: Html) -> Html {
   "<g transform='translate({x} {y})'>{contents}</g>"

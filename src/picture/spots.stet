@@ -9,6 +9,7 @@ import /src/season { Season }
 import /src/vector { Vector }
 import ./chart
 import ./label
+import ./layout
 import ./text_width
 import ./view { View, px }
 
@@ -17,6 +18,10 @@ const row_height = 30.0
 const chart_room = chart.height + 30.0
 const bar_width = 160.0
 const font_size = 14.0
+
+// These are from the list's left, where the first column starts. A chart has its marks on its left.
+const second_column = layout.second_column - layout.edge
+const chart_left = second_column + 38.0
 
 // No more fit on a row. The printed report names them all.
 const most_named = 3
@@ -78,7 +83,7 @@ fn season_row(answer: Advice, judged: Season) -> Html {
 
   """
     <text y='24'>{report.season_text(judged)}</text>
-    <text class='quiet' x='614' y='24'>Each chart has the spot's share of shade by date{gaps}.</text>
+    <text class='quiet' x='{second_column}' y='24'>Each chart has the spot's share of shade by date{gaps}.</text>
     """
 }
 
@@ -87,7 +92,7 @@ fn through_season(spot: Size, answer: Advice) -> Html {
   judged = answer.question.season else return ""
   """
     {chart.ring(Vector { x: 184.0, y: 21.0 })}<text x='202' y='26'>{report.least_text(answer, spot)}</text>
-    <g transform='translate(652 14)'>{chart.draw(spot, answer, judged.span)}</g>
+    <g transform='translate({chart_left} 14)'>{chart.draw(spot, answer, judged.span)}</g>
     """
 }
 
@@ -103,7 +108,7 @@ pub fn list(answer: Advice) -> Html {
       <rect x='30' y='-12' width='{px(filled)}' height='14' fill='#3e4896'/>
       <text x='202' font-weight='700'>{report.share_text(answer, spot.shade)} shade</text>
       <text class='quiet' x='320'>{report.place_text(spot.place)}</text>
-      <text x='614'>{providers_text(suggestion, answer)}</text>{through_season(at, answer)}</g>
+      <text x='{second_column}'>{providers_text(suggestion, answer)}</text>{through_season(at, answer)}</g>
       """)
   }
 
