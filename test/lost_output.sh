@@ -40,5 +40,13 @@ for out, stdout, stderr in itertools.product(
         print(f"{arguments} ended with {code}")
         is_wrong = True
 
+# The picture is written first, so it's whole even if the report is then lost on standard error. In
+# the last case, that's the file that the picture replaces.
+for arguments in [f"--out /dev/stdout >out 2>{place}" for place in broken] + ["--out out >out 2>&1"]:
+    code, (sent, _, _) = run(arguments)
+    if code != 3 or sent != picture:
+        print(f"{arguments} ended with {code}, and sent {len(sent)} of {len(picture)} bytes")
+        is_wrong = True
+
 sys.exit(is_wrong)
 END
