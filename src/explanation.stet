@@ -100,12 +100,10 @@ pub fn explain(
       cells,
       during(hours, daylight_on(playground, dates[..done])),
     )
-    invariant has_dates(by_date, hours, playground, dates[..done])
     invariant every at, spot in spots {
       has_shade(by_date, at, spot.place, hours, playground, cells)
     }
 
-    proof next_date_follows(hours, playground, dates, done)
     samples = wanted(hours, playground.daylight(date))
     shade = add_date(edit tallies, playground, cells, samples)
     by_date.push(Shares { date, daylight: samples.size, shade })

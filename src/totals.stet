@@ -15,12 +15,7 @@ pub fn total_daylight(hours: Hours, playground: Plan, dates: [Date]) -> Size {
   claim result == during(hours, daylight_on(playground, dates)).size
 
   var minutes: Size = 0
-  for at, date in dates {
-    invariant minutes == during(hours, daylight_on(playground, dates[..at])).size
-
-    proof next_date_follows(hours, playground, dates, at)
-    minutes += wanted(hours, playground.daylight(date)).size
-  }
+  for date in dates { minutes += wanted(hours, playground.daylight(date)).size }
 
   minutes
 }

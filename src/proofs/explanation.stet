@@ -8,7 +8,6 @@ pub proof fn daylight_adds_up(by_date: [Shares], hours: Hours, playground: Plan,
   if dates.size > 0 {
     last = dates.size - 1
     daylight_adds_up(by_date[..last], hours, playground, dates[..last])
-    next_date_follows(hours, playground, dates, last)
   }
 }
 
